@@ -10,11 +10,13 @@ import server/members
 import server/saved_state
 import ./accounts
 import ./libraries
+import ./staff
 import ./state { consortium_role, database }
 
 fn add_routes(edit router: http.Router<Text>) {
   accounts.add_routes(edit router)
   libraries.add_routes(edit router)
+  staff.add_routes(edit router)
   router.health("/healthz", () => true)
 }
 

@@ -11,3 +11,20 @@ pub fn log_in(name: Str) -> TestClient {
   login = json.object().put("name", name).put("password", "{name} password").finish()
   as_user(name).with_login(anonymous().post("/login", login))
 }
+
+pub fn add_library(admin: TestClient, code: Str) {
+  library = json.object().put("code", code).put("name", "The {code} library").finish()
+  expect admin.post("/libraries", library).status() == 201
+}
+
+pub fn hire(admin: TestClient, library: Str, name: Str, duties: List<Text>) -> TestClient {
+  staffer = json.object().put("name", name).put("password", "{name} password").put("duties", duties)
+  expect admin.post("/libraries/{library}/staff", staffer.finish()).status() == 201
+  log_in(name)
+}
+
+// Adds a library, and returns someone who has every duty there.
+pub fn join(admin: TestClient, library: Str) -> TestClient {
+  add_library(admin, library)
+  hire(admin, library, library, ["borrowing", "lending", "cataloging"])
+}

@@ -12,8 +12,21 @@ pub fn is_library_code(text: Str) -> Bool {
 
 pub data Library { name: Name }
 
+pub type Duty = borrowing | lending | cataloging
+pub type Duties = List<Duty> where 1 <= it.size <= 3, "must list 1 to 3 duties"
+pub data Staffer { name: Text, library: Text, duties: Duties }
+pub data StafferIndexes { library: store.Index<Text> }
+
+pub StafferIndexes is store.Indexes<Text, Staffer> {
+  fn add_keys(edit self, _id: Text, staffer: Staffer) { @library.add(staffer.library) }
+}
+
 pub type State {
-  pub libraries: store.Table<Text, Library> = store.Table(),  // by code
+  // By code.
+  pub libraries: store.Table<Text, Library> = store.Table(),
+
+  // By member id.
+  pub staff: store.Table<Text, Staffer, store.InMemory, StafferIndexes> = store.Table(),
 }
 
 pub State is store.Tables
@@ -23,6 +36,10 @@ pub const database = saved_state.Database<State>.new()
 // The role of the consortium's own accounts. Everyone who works at a library has role 0.
 pub const consortium_role = 1
 
+pub fn State.acts_for(self, user_id: Str, library: Str, duty: Duty) -> Bool {
+  @staff.get(user_id) is some(staffer) and staffer.library == library and staffer.duties.has(duty)
+}
+
 pub State is saved_state.Stored {
   keeps_members = true
 
@@ -30,9 +47,11 @@ pub State is saved_state.Stored {
   // saved.
   fn rules(before: State, after: State, edit tx: Tx) {
     // A new table won't compile until it's listed here.
-    State { libraries } = after
+    State { libraries, staff } = after
 
-    by_consortium = libraries.all_changes(before.libraries, (_, _, _) => tx.role >= consortium_role)
-    tx.guard_rule("only the consortium manages libraries", by_consortium)
+    is_consortium = tx.role >= consortium_role
+    by_consortium = libraries.all_changes(before.libraries, (_, _, _) => is_consortium)
+      and staff.all_changes(before.staff, (_, _, _) => is_consortium)
+    tx.guard_rule("only the consortium manages libraries and staff", by_consortium)
   }
 }
