@@ -1,0 +1,58 @@
+// Which part of a journal someone means.
+import json { Json }
+
+pub const max_number = 999_999
+
+pub type Number = Int where 1 <= it <= max_number  // of a volume or an issue
+pub type Year = Int where 1600 <= it <= 2199
+
+// An issue is counted within the volume, or else within the year. With neither, the journal numbers
+// its issues straight through.
+pub data Citation is Json { volume: Number? = none, issue: Number? = none, year: Year? = none }
+  where volume is not none or issue is not none or year is not none,
+    "must have a volume, an issue or a year"
+
+// Whether two citations are to the same volume, or else the same year. It's none if they can't be
+// compared. Volumes come first, since a year may have several and a volume may span two years.
+fn Citation.shares_unit_with(self, other: Citation) -> Bool? {
+  if @volume is not none and other.volume is not none { return @volume == other.volume }
+  if @year is not none and other.year is not none { return @year == other.year }
+  none
+}
+
+// Whether all that `other` could mean is within this citation.
+pub fn Citation.covers(self, other: Citation) -> Bool {
+  claim if self == other { result }
+  claim if @volume is not none and other.volume is not none {
+    result == (@volume == other.volume and (@issue is none or @issue == other.issue))
+  }
+
+  claim if @volume is none and @year is not none and other.year is not none {
+    result == (@year == other.year and (@issue is none or @issue == other.issue))
+  }
+
+  if @issue is not none and @issue != other.issue { return false }
+  are_numbered_straight_through = @issue is not none and @volume is none and other.volume is none
+  @shares_unit_with(other) else are_numbered_straight_through
+}
+
+// Whether the two surely have no issue in common.
+pub fn Citation.is_apart_from(self, other: Citation) -> Bool {
+  claim if result { not @covers(other) and not other.covers(self) }
+
+  issues_differ = @issue is not none and other.issue is not none and @issue != other.issue
+  issues_differ or @shares_unit_with(other) == false
+}
+
+// It's written in the shorthand of holdings, as v.7:no.2(1994), 1994:no.2 or no.45.
+pub Citation is Shown {
+  fn text(self) -> Text {
+    issue = if @issue is some(number) { ":no.{number}" } else { "" }
+    match (@volume, @year) {
+      (some(volume), some(year)) => "v.{volume}{issue}({year})"
+      (some(volume), none) => "v.{volume}{issue}"
+      (none, some(year)) => "{year}{issue}"
+      (none, none) => issue.trim_prefix(":")
+    }
+  }
+}

@@ -1,0 +1,125 @@
+// What a holdings statement means, and whether it includes a citation.
+import json { Json }
+import ./citation { Citation, Number, max_number }
+
+// One issue. Its unit is a volume or a year, or 0 if issues are numbered straight through.
+pub data Place { unit: Int, issue: Number }
+
+pub fn Place.is_before(self, other: Place) -> Bool {
+  @unit < other.unit or (@unit == other.unit and @issue < other.issue)
+}
+
+// The issues from `first` through `last`. A statement doesn't say how many issues a volume has, so
+// a whole one ends at `max_number`.
+pub data Span { first: Place, last: Place } where not last.is_before(first)
+
+spec fn Span.has(self, unit: Int, issue: Int) -> Bool {
+  (unit > @first.unit or (unit == @first.unit and issue >= @first.issue))
+    and (unit < @last.unit or (unit == @last.unit and issue <= @last.issue))
+}
+
+// How much of a citation lies in a run. It's unknown if, say, one gives only a volume and the other
+// only years.
+pub type Overlap = apart | unknown | part | whole
+
+fn Span.overlap(self, unit: Int, issue: Number?) -> Overlap {
+  first = Place { unit, issue: issue else 1 }
+  last = Place { unit, issue: issue else max_number }
+  if last.is_before(@first) or @last.is_before(first) { return :apart }
+  if first.is_before(@first) or @last.is_before(last) { :part } else { :whole }
+}
+
+// An unbroken stretch of a journal, described in each of the ways that the statement gives.
+pub data Run { volumes: Span? = none, numbers: Span? = none, years: Span? = none }
+
+pub fn Run.overlap(self, cited: Citation) -> Overlap {
+  if @volumes is some(span) and cited.volume is some(volume) {
+    return span.overlap(volume, cited.issue)
+  }
+
+  if @numbers is some(span) and cited.volume is none and cited.issue is not none {
+    return span.overlap(0, cited.issue)
+  }
+
+  if @years is some(span) and cited.year is some(year) { return span.overlap(year, cited.issue) }
+  :unknown
+}
+
+// Whether a library that holds this run has at least some of what's cited. The year has to agree
+// too, since a journal may start a new series and use its volume numbers again.
+fn Run.reaches(self, cited: Citation) -> Bool {
+  claim if result { @lists_some_of(cited) }
+
+  if @years is some(span) and cited.year is some(year) {
+    if year < span.first.unit or year > span.last.unit { return false }
+  }
+
+  @overlap(cited) is :part | :whole
+}
+
+// `lacking` and `doubted` take precedence over `held`. A run that's marked uncertain is both held
+// and doubted.
+pub data Holdings { held: List<Run> = [], lacking: List<Run> = [], doubted: List<Run> = [] }
+
+pub type Coverage = absent | uncertain | definite
+pub Coverage is Json
+
+pub fn Holdings.coverage(self, cited: Citation) -> Coverage {
+  // A holder lists at least one issue of what's cited, and doesn't say that it lacks a cited issue.
+  claim if result is not :absent { @held.any(run => run.lists_some_of(cited)) }
+
+  claim if result is not :absent and cited.issue is some(issue) {
+    @lacking.all(run => not run.lists(cited, issue))
+  }
+
+  // A library that lists an issue by its number, and doesn't say that it lacks it, is a holder.
+  claim if cited.issue is some(issue) and cited.year is none {
+    if @held.any(run => run.lists(cited, issue))
+        and @lacking.all(run => not run.lists(cited, issue)) {
+      result is not :absent
+    }
+  }
+
+  // Whichever issue the article turns out to be in, a definite holder has it.
+  claim if result is :definite {
+    every issue: Int {
+      if may_mean(cited, issue) {
+        @held.any(run => run.lists(cited, issue))
+          and @lacking.all(run => not run.lists(cited, issue))
+          and @doubted.all(run => not run.lists(cited, issue))
+      }
+    }
+  }
+
+  if not @held.any(run => run.reaches(cited)) or @lacks(cited) { return :absent }
+  is_definite = @held.any(run => run.reaches(cited) and run.overlap(cited) is :whole)
+    and @lacking.all(run => run.overlap(cited) is :apart)
+    and @doubted.all(run => run.overlap(cited) is :apart)
+  if is_definite { :definite } else { :uncertain }
+}
+
+fn Holdings.lacks(self, cited: Citation) -> Bool {
+  @lacking.any(run => run.overlap(cited) is :whole)
+}
+
+spec fn may_mean(cited: Citation, issue: Int) -> Bool {
+  1 <= issue <= max_number and (cited.issue is none or cited.issue == issue)
+}
+
+// Whether the run has this issue of the cited volume or year.
+spec fn Run.lists(self, cited: Citation, issue: Int) -> Bool {
+  if @volumes is some(span) and cited.volume is some(volume) { return span.has(volume, issue) }
+  if @numbers is some(span) and cited.volume is none and cited.issue is not none {
+    return span.has(0, issue)
+  }
+
+  @years is some(span) and cited.year is some(year) and span.has(year, issue)
+}
+
+// If a run has any of a volume or a year, it has its first issue there, or else begins within it.
+spec fn Run.lists_some_of(self, cited: Citation) -> Bool {
+  if cited.issue is some(issue) { return @lists(cited, issue) }
+  @lists(cited, 1)
+    or (@volumes is some(volumes) and @lists(cited, volumes.first.issue))
+    or (@years is some(years) and @lists(cited, years.first.issue))
+}

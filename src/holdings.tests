@@ -1,0 +1,52 @@
+fn whole(first: Int, last: Int) -> Span {
+  Span { first: Place { unit: first, issue: 1 }, last: Place { unit: last, issue: max_number } }
+}
+
+fn one_issue(unit: Int, issue: Number) -> Span {
+  Span { first: Place { unit, issue }, last: Place { unit, issue } }
+}
+
+const dated_run = Run { volumes: whole(3, 19), years: whole(1990, 2006) }
+
+test "volumes 3 to 19, with volume 7 missing" {
+  holdings = Holdings { held: [dated_run], lacking: [Run { volumes: whole(7, 7) }] }
+  issue: Number? = each(none, some(4))
+  for volume in 1..=25 {
+    is_held = 3 <= volume <= 19 and volume != 7
+    cited = Citation { volume: Number(volume), issue }
+    expect holdings.coverage(cited) == if is_held { :definite } else { :absent }
+  }
+}
+
+test "a year is uncertain if a missing volume could be in it" {
+  undated = Holdings { held: [dated_run], lacking: [Run { volumes: whole(7, 7) }] }
+  expect undated.coverage(Citation { year: 2000 }) == :uncertain
+  expect undated.coverage(Citation { year: 2007 }) == :absent
+
+  lost = Run { volumes: whole(7, 7), years: whole(1994, 1994) }
+  dated = Holdings { held: [dated_run], lacking: [lost] }
+  expect dated.coverage(Citation { year: 2000 }) == :definite
+  expect dated.coverage(Citation { year: 1994 }) == :absent
+}
+
+test "a volume that lacks an issue is uncertain, unless the issue is named" {
+  holdings = Holdings { held: [dated_run], lacking: [Run { volumes: one_issue(7, 2) }] }
+  expect holdings.coverage(Citation { volume: 7 }) == :uncertain
+  expect holdings.coverage(Citation { volume: 7, issue: 2 }) == :absent
+  expect holdings.coverage(Citation { volume: 7, issue: 3 }) == :definite
+}
+
+test "a year is never worked out from a volume, and has to agree with it" {
+  undated = Holdings { held: [Run { volumes: whole(3, 19) }] }
+  expect undated.coverage(Citation { year: 1994 }) == :absent
+  expect undated.coverage(Citation { volume: 7, year: 2020 }) == :definite
+  expect Holdings { held: [dated_run] }.coverage(Citation { volume: 7, year: 2020 }) == :absent
+}
+
+test "a doubt outweighs a run around it, and holds nothing by itself" {
+  doubted: List<Run> = [Run { volumes: whole(19, 20) }]
+  holdings = Holdings { held: [dated_run], doubted }
+  expect holdings.coverage(Citation { volume: 18 }) == :definite
+  expect holdings.coverage(Citation { volume: 19 }) == :uncertain
+  expect holdings.coverage(Citation { volume: 20 }) == :absent
+}
