@@ -45,6 +45,17 @@ pub fn Run.overlap(self, cited: Citation) -> Overlap {
   :unknown
 }
 
+// Whether two runs surely have an issue in common.
+pub fn Run.meets(self, other: Run) -> Bool {
+  for pair in [(@volumes, other.volumes), (@numbers, other.numbers), (@years, other.years)] {
+    if pair is (some(a), some(b)) {
+      return not (a.last.is_before(b.first) or b.last.is_before(a.first))
+    }
+  }
+
+  false
+}
+
 // Whether a library that holds this run has at least some of what's cited. The year has to agree
 // too, since a journal may start a new series and use its volume numbers again.
 fn Run.reaches(self, cited: Citation) -> Bool {

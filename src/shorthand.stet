@@ -1,0 +1,248 @@
+// Reads the shorthand in which libraries describe their holdings. README.md shows what it accepts.
+// Anything else is unreadable, and so is anything that a librarian could take in two ways. One bad
+// part makes the whole statement unreadable, since it may be the part that says what's lacking.
+import ./citation { Number, Year, max_number }
+import ./holdings { Holdings, Place, Run, Span }
+import ./tokens { Kind, Problem, Token, Unreadable }
+
+pub fn read(statement: Str) -> Holdings fails Unreadable {
+  var reader = Reader { tokens: tokens.split(statement) }
+  if not reader.skip(:nothing) {
+    reader.read_clause()
+    while reader.skip(:semicolon) { reader.read_clause() }
+  }
+
+  reader.need(:end)
+  reader.holdings
+}
+
+type Reader {
+  tokens: List<Token>,
+  position: Int = 0,
+  holdings: Holdings = Holdings {},
+  has_read_lacking: Bool = false,
+}
+
+// What a run is counted in.
+type Scale = volumes | years | numbers
+
+// One end of a run, as it's written. Its unit is as in a Place.
+data End { unit: Int, issue: Number? }
+
+// A run as it's written. It has no `last` if it's still being received.
+data Range { scale: Scale, first: End, last: End? }
+
+// Years in parentheses.
+type Dates = single(Year) | between(Year, Year) | since(Year)
+
+// The unit at which a run that's still being received ends.
+const open_end = max_number
+
+fn Reader.peek(self, ahead: Int = 0) -> Kind { @tokens.get(@position + ahead)?.kind else :end }
+
+fn Reader.offset(self) -> Int { @tokens[@position].offset }
+
+fn Reader.trouble(self, problem: Problem) -> Unreadable {
+  Unreadable { offset: @offset(), problem }
+}
+
+fn Reader.skip(edit self, kind: Kind) -> Bool {
+  if @peek() != kind { return false }
+  @position += 1
+  true
+}
+
+fn Reader.need(edit self, kind: Kind) {
+  if not @skip(kind) { fail @trouble(:unexpected) }
+}
+
+// Reads what's held, what's lacking or both, up to a semicolon.
+fn Reader.read_clause(edit self) {
+  if @holdings.held.is_empty() or @peek() is not :lacks {
+    @read_runs(are_lacking: false)
+    _ = @peek(1) is :lacks | :with_word and @skip(:comma)
+  }
+
+  if @skip(:lacks) {
+    @read_runs(are_lacking: true)
+  } else if @skip(:with_word) {
+    @read_runs(are_lacking: true)
+    @need(:lacks)
+  } else if @peek(1) is :lacks and @skip(:open) {
+    @need(:lacks)
+    @read_runs(are_lacking: true)
+    @need(:close)
+  }
+}
+
+// Reads runs with commas between them.
+fn Reader.read_runs(edit self, are_lacking: Bool) {
+  var previous: Range? = none
+  loop {
+    offset = @offset()
+    (range, run) = @read_run(previous)
+    is_doubted = @skip(:doubt)
+
+    // Nothing marks where a list of what's lacking ends, so the writer may have meant the 21 in
+    // "v.3-19 lacks v.7, v.21" as held, and the 9 in "v.3-19; lacks v.7; v.9" as lacking.
+    is_unclear = if are_lacking {
+      previous is not none and not @holdings.held.any(held => held.meets(run))
+    } else {
+      @has_read_lacking and not is_doubted and @holdings.held.any(held => held.meets(run))
+    }
+
+    if is_unclear { fail Unreadable { offset, problem: :unclear_gap } }
+
+    if is_doubted { @holdings.doubted.push(run) }
+    if not are_lacking {
+      @holdings.held.push(run)
+    } else if not is_doubted {
+      @holdings.lacking.push(run)
+    }
+
+    previous = range
+    if @peek(1) is :lacks | :with_word or not @skip(:comma) { break }
+  }
+
+  if are_lacking { @has_read_lacking = true }
+}
+
+fn Reader.read_run(edit self, previous: Range?) -> (Range, Run) {
+  offset = @offset()
+  (scale, first) = @read_first_end(previous)
+  var range = Range { scale, first, last: first }, dates = @read_dates(scale)
+  var do_dates_fit = true
+  if @skip(:dash) {
+    range.last = @read_last_end(scale, first)
+    match (dates, @read_dates(scale)) {
+      (some(:single(from)), some(:single(to))) => dates = :between(from, to)
+      (some(:single(from)), none) => dates = :since(from)
+      (some(_), _) => do_dates_fit = false
+      (none, at_last) => dates = at_last
+    }
+  }
+
+  run = to_run(range, dates) catch problem { fail Unreadable { offset, problem } }
+  if not do_dates_fit { fail Unreadable { offset, problem: :unclear_years } }
+  (range, run)
+}
+
+// A run that doesn't say what it counts goes on from the one before it in its list.
+fn Reader.read_first_end(edit self, previous: Range?) -> (Scale, End) {
+  unclear = @trouble(:unclear_number)
+  if @skip(:volume) { return (:volumes, @read_end(:volumes)) }
+  if @skip(:issue) {
+    if previous is some(range) and range.is_issues_of_one_unit() {
+      return (range.scale, End { unit: range.first.unit, issue: @read_number() })
+    }
+
+    // "v.7, no.2" may be one issue or two runs, and "v.3-19 lacks no.2" doesn't say which no.2.
+    is_straight_through = @holdings.held.all(run => run.numbers is not none)
+      and previous?.scale is none | some(:numbers)
+    if not is_straight_through { fail unclear }
+    return (:numbers, @read_end(:numbers))
+  }
+
+  :number(number) = @peek() else fail @trouble(:unexpected)
+  if is_year(number) {
+    // In "v.7, 1994" it may be the volume's date.
+    if previous?.scale is some(:volumes | :numbers) { fail unclear }
+    return (:years, @read_end(:years))
+  }
+
+  // In "v.7:no.2, 9" it may be a volume or an issue.
+  range = previous else fail unclear
+  if range.scale is :volumes and range.last?.issue is not none { fail unclear }
+  (range.scale, @read_end(range.scale))
+}
+
+fn Reader.read_last_end(edit self, scale: Scale, first: End) -> End? {
+  unclear = @trouble(:unclear_number)
+  if @skip(:volume) {
+    if scale is not :volumes { fail unclear }
+    return @read_end(scale)
+  }
+
+  if @skip(:issue) {
+    if first.issue is none { fail unclear }
+    return End { unit: first.unit, issue: @read_number() }
+  }
+
+  :number(number) = @peek() else return none
+  if scale is :years and is_year(number) { return @read_end(scale) }
+
+  // A bare number counts what the first end's last number does, so "v.7:no.2-4" is three issues.
+  // But "v.3-1990" may mean from v.3 until that year.
+  is_issue = first.issue is not none and @peek(1) is not :colon | :issue
+  counted_from: Int = if is_issue and first.issue is some(issue) { issue } else { first.unit }
+  if is_year(number) and not is_year(counted_from) { fail unclear }
+  if is_issue { End { unit: first.unit, issue: @read_number() } } else { @read_end(scale) }
+}
+
+fn Reader.read_end(edit self, scale: Scale) -> End {
+  if scale is :numbers { return End { unit: 0, issue: @read_number() } }
+  unit: Int = if scale is :years { @read_year() } else { @read_number() }
+  has_colon = @skip(:colon)
+  has_caption = @skip(:issue)
+  End { unit, issue: if has_colon or has_caption { @read_number() } else { none } }
+}
+
+fn Reader.read_dates(edit self, scale: Scale) -> Dates? {
+  if scale is :years or @peek(1) is not :number(_) or not @skip(:open) { return none }
+  first = @read_year()
+  var dates = Dates.single(first)
+  if @skip(:dash) {
+    dates = if @peek() is :close { :since(first) } else { :between(first, @read_year()) }
+  }
+
+  @need(:close)
+  dates
+}
+
+fn Reader.read_number(edit self) -> Number {
+  :number(number) = @peek() else fail @trouble(:unexpected)
+  @position += 1
+  number
+}
+
+fn Reader.read_year(edit self) -> Year {
+  bad_year = @trouble(:bad_year)
+  Year.of(@read_number()) else fail bad_year
+}
+
+fn is_year(number: Int) -> Bool { Year.of(number) is not none }
+
+fn Range.is_in_one_unit(self) -> Bool { @scale is not :numbers and @last?.unit == @first.unit }
+
+fn Range.is_issues_of_one_unit(self) -> Bool { @is_in_one_unit() and @first.issue is not none }
+
+// The range's issues, from and through these units.
+fn Range.span(self, first_unit: Int, last_unit: Int) -> Span {
+  first = Place { unit: first_unit, issue: @first.issue else 1 }
+  last = Place { unit: last_unit, issue: @last?.issue else max_number }
+  if last.is_before(first) { fail Problem.backwards }
+  Span { first, last }
+}
+
+fn Range.years(self, dates: Dates) -> Span {
+  // "v.3-19(2006)" dates only one end, and "v.3:no.2-19(1990-2006)" may end at v.19.
+  (fit, first, last): (Bool, Int, Int) = match dates {
+    :single(year) => (@is_in_one_unit() or @last == @first, year, year)
+    :between(from, to) =>
+      (@last is not none and (from == to or not @is_issues_of_one_unit()), from, to)
+    :since(from) => (@last is none, from, open_end)
+  }
+
+  if not fit { fail Problem.unclear_years }
+  @span(first, last)
+}
+
+fn to_run(range: Range, dates: Dates?) -> Run {
+  span = range.span(range.first.unit, range.last?.unit else open_end)
+  years = if dates is some(given) { some(range.years(given)) } else { none }
+  match range.scale {
+    :volumes => Run { volumes: span, years }
+    :numbers => Run { numbers: span, years }
+    :years => Run { years: span }
+  }
+}

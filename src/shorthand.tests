@@ -1,0 +1,136 @@
+import ./citation { Citation }
+
+fn show_place(place: Place, usual_issue: Int) -> Text {
+  if place.unit == open_end { return "" }
+  if place.issue == usual_issue { "{place.unit}" } else { "{place.unit}:{place.issue}" }
+}
+
+fn show_runs(sign: Str, runs: [Run]) -> List<Text> {
+  runs.map(run => {
+    var shown = "{sign}"
+    for (letter, span) in [("v", run.volumes), ("n", run.numbers), ("y", run.years)] {
+      Span { first, last } = span else continue
+      shown.add("{letter}{show_place(first, 1)}-{show_place(last, max_number)}")
+    }
+
+    shown
+  })
+}
+
+// What's held, then what's lacking after a !, and what's doubted after a ?.
+fn meaning(statement: Str) -> Text {
+  Holdings { held, lacking, doubted } = read(statement)
+  (show_runs("", held) + show_runs("!", lacking) + show_runs("?", doubted)).join(" ")
+}
+
+test "the ways of writing volumes 3 to 19 with volume 7 missing" {
+  statement = each(
+    "volumes 3 to 19 with volume 7 missing",
+    "v.3-19 lacks v.7",
+    "v.3-v.19, lacking v.7",
+    "V3–19; wanting V7",
+    "vols. 3-19 (missing vol. 7)",
+  )
+  expect meaning(statement) == "v3-19 !v7-7"
+}
+
+test "each form of a run" {
+  for (statement, expected) in [
+    ("none", ""),
+    ("v.3-6, 8-19; v.21-", "v3-6 v8-19 v21-"),
+    ("v.3:no.2-v.19:no.4", "v3:2-19:4"),
+    ("v.3 no.2-19:4", "v3:2-19:4"),
+    ("v.7:no.2-4, no.6-no.8, v.9", "v7:2-7:4 v7:6-7:8 v9-9"),
+    ("v.3(1990)-v.19(2006)", "v3-19y1990-2006"),
+    ("v.3-19 (1990-2006)", "v3-19y1990-2006"),
+    ("v.3(1990)-", "v3-y1990-"),
+    ("v.3- (1990-)", "v3-y1990-"),
+    ("v.7(1994-1995)", "v7-7y1994-1995"),
+    ("v.7:no.2-4(1994)", "v7:2-7:4y1994:2-1994:4"),
+    ("v.1990-2006", "v1990-2006"),
+    ("1990:no.3-2006, 2010-", "y1990:3-2006 y2010-"),
+    ("1990-2006 lacks 1994:no.2-3, 1999", "y1990-2006 !y1994:2-1994:3 !y1999-1999"),
+    ("no.5-250, 300- lacks no.45", "n0:5-0:250 n0:300- !n0:45-0:45"),
+    ("no.5(1990)-no.2000(2006)", "n0:5-0:2000y1990:5-2006:2000"),
+    ("v.1-2?, v.3 incomplete, v.4", "v1-2 v3-3 v4-4 ?v1-2 ?v3-3"),
+    ("v.3-19 lacks v.7?, v.9; v.21", "v3-19 v21-21 !v9-9 ?v7-7"),
+  ] {
+    expect meaning(statement) == expected
+  }
+}
+
+test "what is broken or could be taken in two ways is flagged where it shows" {
+  cases: List<(Text, Int, Problem)> = [
+    ("", 0, :unexpected),
+    ("v.3-19,", 7, :unexpected),
+    ("v.3-19;", 7, :unexpected),
+    ("v.3 v.5", 4, :unexpected),
+    ("v.3-5-7", 5, :unexpected),
+    ("lacks v.7", 0, :unexpected),
+    ("none; v.3", 4, :unexpected),
+    ("v.3-19, v.7 missing", 19, :unexpected),
+    ("v.3-19 with v.7", 15, :unexpected),
+    ("v.3-19 lacks some", 13, :unknown_word),
+    ("v.3(1990/91)", 8, :unknown_word),
+    ("v.19-3", 0, :backwards),
+    ("v.7:no.4-2", 0, :backwards),
+    ("v.3(2006)-v.19(1990)", 0, :backwards),
+    ("1990-96", 5, :bad_year),
+    ("v.7(2)", 4, :bad_year),
+    ("3-19", 0, :unclear_number),
+    ("v.3-1990", 4, :unclear_number),
+    ("v.7, 1994", 5, :unclear_number),
+    ("v.7, no.2", 5, :unclear_number),
+    ("v.7:no.2, 9", 10, :unclear_number),
+    ("v.3-no.4", 4, :unclear_number),
+    ("1990-v.4", 5, :unclear_number),
+    ("v.3-19 lacks 7", 13, :unclear_number),
+    ("v.3-19 lacks no.2", 13, :unclear_number),
+    ("v.3-19(2006)", 0, :unclear_years),
+    ("v.3(1990)-v.19", 0, :unclear_years),
+    ("v.3(1990)-(2006)", 0, :unclear_years),
+    ("v.3-19(1990-)", 0, :unclear_years),
+    ("v.3(1990-1991)-v.19(2006)", 0, :unclear_years),
+    ("v.3:no.2-19(1990-2006)", 0, :unclear_years),
+    ("v.3-19 lacks v.7, v.21", 18, :unclear_gap),
+    ("v.3-19; lacks v.7; v.9", 19, :unclear_gap),
+  ]
+
+  for (statement, offset, problem) in cases {
+    _ = read(statement) catch found {
+      expect (statement, found) == (statement, Unreadable { offset, problem })
+      continue
+    }
+
+    panic("{statement} was read")
+  }
+}
+
+type Small = Int where 1 <= it <= 8
+
+test "a list of ranges holds just the volumes that it names" (
+  first: (Small, Small),
+  more: List<(Small, Small)>,
+  lost: Small,
+  wanted: Small,
+) {
+  ranges = ([first] + more).map(((a, b)) => (min(a, b), max(a, b)))
+  statement = ranges.map(((from, to)) => "v.{from}-{to}").join(",") + " lacks v.{lost}"
+  is_held = wanted != lost and ranges.any(((from, to)) => from <= wanted <= to)
+  coverage = read(statement).coverage(Citation { volume: wanted })
+  expect coverage == if is_held { :definite } else { :absent }
+}
+
+const pieces = [
+  "v.", "no.", "3", "19", "1990", "2006", "-", ":", ",", ";", "(", ")", "?", " lacks ", " with ",
+  "none", "é",
+]
+
+test "any jumble is read or flagged, and never causes a panic" (choices: List<u8>, start: u8) {
+  opening = ["", "v.3", "v.3-19", "no.3", "1990"][start % 5]
+  statement = "{opening}" + choices.map(choice => pieces[choice % pieces.size]).join(" ")
+  _ = read(statement) catch found {
+    expect 0 <= found.offset <= statement.size
+    return
+  }
+}

@@ -1,0 +1,85 @@
+// Splits a holdings statement into its words, numbers and marks.
+import ./citation { Number }
+
+pub table Problem | advice: Str {
+  unknown_word    | "This word or mark isn't part of the shorthand."
+  bad_number      | "A volume or an issue has to be from 1 to 999999."
+  unexpected      | "Something is missing or out of place here."
+  bad_year        | "A year has to be written in full, from 1600 to 2199."
+  backwards       | "This run ends before it begins."
+  unclear_number  | "This could be read in two ways. Write it out, as in v.7:no.2."
+  unclear_years   | "These years don't match the two ends of the run."
+  unclear_gap     | "This could be held or lacking. List all that's held first, and then what's lacking."
+}
+
+// Why a statement can't be read, and how many bytes into it that shows.
+pub data Unreadable { offset: Int, problem: Problem }
+
+pub type Kind =
+  | number(Number)
+  | volume
+  | issue
+  | dash
+  | colon
+  | comma
+  | semicolon
+  | open
+  | close
+  | doubt
+  | lacks
+  | with_word
+  | nothing
+  | end
+
+pub data Token { kind: Kind, offset: Int }
+
+// A word may have a period after it, and may be in either case.
+table kind_of(word: Str) -> Kind? {
+  "v" or "vol" or "vols" or "volume" or "volumes" => :volume
+  "no" or "nos" or "issue" or "issues" => :issue
+  "lacks" or "lacking" or "missing" or "wanting" or "except" => :lacks
+  "-" or "–" or "to"                   => :dash
+  "?" or "incomplete"                  => :doubt
+  ":"                                  => :colon
+  ","                                  => :comma
+  ";"                                  => :semicolon
+  "("                                  => :open
+  ")"                                  => :close
+  "with"                               => :with_word
+  "none"                               => :nothing
+  else                                 => none
+}
+
+const blanks = ascii_set(" \t\r\n")
+const digits = ascii_set_where(byte => byte.is_digit())
+const letters = ascii_set_where(byte => byte.is_letter())
+
+// The last token is always :end.
+pub fn split(statement: Str) -> List<Token> {
+  var tokens = List<Token>(), offset = statement.skip(0, blanks)
+  while offset < statement.size {
+    (kind, size) = first_token(statement[offset..]) catch problem {
+      fail Unreadable { offset, problem }
+    }
+
+    tokens.push(Token { kind, offset })
+    offset = statement.skip(offset + size, blanks)
+  }
+
+  tokens.push(Token { kind: :end, offset })
+  tokens
+}
+
+// Returns the token that `text` begins with, and its size.
+fn first_token(text: Str) -> (Kind, Int) {
+  if text[0].is_digit() {
+    size = text.skip(0, digits)
+    value = text[..size].to_int() else fail Problem.bad_number
+    return (:number(Number.of(value) else fail Problem.bad_number), size)
+  }
+
+  is_word = text[0].is_letter()
+  size = if is_word { text.skip(0, letters) } else if text.starts_with("–") { "–".size } else { 1 }
+  kind = kind_of(text.first_bytes(size).lower_ascii()) else fail Problem.unknown_word
+  (kind, if is_word and text.get(size) == '.' { size + 1 } else { size })
+}
