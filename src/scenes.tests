@@ -1,6 +1,6 @@
 // Helpers for the scenes, which run the real server on a simulated network, disk and clock.
 import json
-import server/scenarios { TestClient, anonymous, as_user }
+import server/scenarios { Reply, TestClient, anonymous, as_user }
 import ./main
 
 pub fn with_server(scene: fn()) {
@@ -27,4 +27,18 @@ pub fn hire(admin: TestClient, library: Str, name: Str, duties: List<Text>) -> T
 pub fn join(admin: TestClient, library: Str) -> TestClient {
   add_library(admin, library)
   hire(admin, library, library, ["borrowing", "lending", "cataloging"])
+}
+
+// The ISSN of the journal that most scenes are about.
+pub const journal = "0028-0836"
+
+pub fn load(admin: TestClient, library: Str, statement: Str) -> Reply {
+  row = json.object().put("issn", journal).put("title", "Nature").put("statement", statement)
+  reply = admin.post("/libraries/{library}/holdings", `{"holdings":[` + row.finish() + `]}`)
+  expect reply.status() == 200
+  reply
+}
+
+pub fn correct(cataloger: TestClient, statement: Str) -> Reply {
+  cataloger.put("/holdings/{journal}", json.object().put("statement", statement).finish())
 }

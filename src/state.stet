@@ -2,6 +2,7 @@
 // synced to a log on disk before its response is sent.
 import server/saved_state { Tx }
 import server/store
+import ./record { Record }
 
 pub type LibraryCode = Text where is_library_code(it), "must be 1 to 32 of a-z, 0-9 and -"
 pub type Name = Text where not it.is_blank() and it.size <= 500, "must be 1 to 500 bytes, not blank"
@@ -21,12 +22,21 @@ pub StafferIndexes is store.Indexes<Text, Staffer> {
   fn add_keys(edit self, _id: Text, staffer: Staffer) { @library.add(staffer.library) }
 }
 
+pub data RecordIndexes { library: store.Index<Text> }
+
+pub RecordIndexes is store.Indexes<(Text, Text), Record> {
+  fn add_keys(edit self, key: (Text, Text), _record: Record) { @library.add(key.1) }
+}
+
 pub type State {
   // By code.
   pub libraries: store.Table<Text, Library> = store.Table(),
 
   // By member id.
   pub staff: store.Table<Text, Staffer, store.InMemory, StafferIndexes> = store.Table(),
+
+  // By ISSN and library.
+  pub records: store.Table<(Text, Text), Record, store.InMemory, RecordIndexes> = store.Table(),
 }
 
 pub State is store.Tables
@@ -47,11 +57,17 @@ pub State is saved_state.Stored {
   // saved.
   fn rules(before: State, after: State, edit tx: Tx) {
     // A new table won't compile until it's listed here.
-    State { libraries, staff } = after
+    State { libraries, staff, records } = after
 
     is_consortium = tx.role >= consortium_role
     by_consortium = libraries.all_changes(before.libraries, (_, _, _) => is_consortium)
       and staff.all_changes(before.staff, (_, _, _) => is_consortium)
     tx.guard_rule("only the consortium manages libraries and staff", by_consortium)
+
+    by_owner = records.all_changes(before.records, ((_, library), _, _) => {
+      is_consortium or before.acts_for(tx.user_id, library, :cataloging)
+    })
+
+    tx.guard_rule("only its library or the consortium changes a record", by_owner)
   }
 }

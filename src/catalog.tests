@@ -1,0 +1,61 @@
+import server/scenarios
+import ./scenes { correct, hire, join, journal, load, log_in, with_server }
+
+with scenarios
+
+const three_rows = """
+  \{"holdings":[
+    \{"issn":"0028-0836","title":"Nature","statement":"v.3-19 lacks v.7"},
+    \{"issn":"0036-8075","title":"Science","statement":"v.3-19 lacks some"},
+    \{"issn":"0140-6736","statement":"1990-"}
+  ]}
+  """
+
+test "a load keeps every statement, and flags those that can't be read" {
+  with_server(() => {
+    admin = log_in("admin")
+    (elm, oak) = (join(admin, "elm"), join(admin, "oak"))
+    report = admin.post("/libraries/elm/holdings", three_rows)
+    expect report.int_at("loaded") == 3 and report.int_at("flagged.size") == 1
+    expect report.text_at("flagged.0.issn") == "0036-8075"
+    expect report.text_at("flagged.0.unreadable.problem") == "unknown_word"
+    expect report.int_at("flagged.0.unreadable.offset") == 13
+
+    first = elm.get("/holdings?limit=2")
+    expect first.text_at("holdings.1.statement") == "v.3-19 lacks some"
+    expect elm.get("/holdings?from={first.text_at("next")}").int_at("holdings.size") == 1
+    expect oak.get("/holdings").int_at("holdings.size") == 0
+    expect oak.get("/holdings/{journal}").status() == 404
+  })
+}
+
+test "a load with a bad or repeated ISSN saves nothing" {
+  with_server(() => {
+    admin = log_in("admin")
+    elm = join(admin, "elm")
+    for wrong in ["0140-6737", journal] {
+      reply = admin.post("/libraries/elm/holdings", three_rows.replace("0140-6736", wrong))
+      expect reply.status() == 400 and reply.text_at("field") == "holdings[2].issn"
+    }
+
+    expect admin.post("/libraries/oak/holdings", three_rows).status() == 404
+    expect elm.post("/libraries/elm/holdings", three_rows).status() == 403
+    expect elm.get("/holdings").int_at("holdings.size") == 0
+  })
+}
+
+test "a cataloger's correction lasts until the consortium loads something new" {
+  with_server(() => {
+    admin = log_in("admin")
+    elm = join(admin, "elm")
+    _ = load(admin, "elm", "3-19")
+    expect correct(hire(admin, "elm", "ann", ["lending"]), "v.3-19").status() == 403
+    expect correct(elm, "v.3-19").body
+      == `{"issn":"0028-0836","title":"Nature","statement":"v.3-19"}`
+
+    expect load(admin, "elm", "3-19").int_at("flagged.size") == 0
+    expect elm.get("/holdings/{journal}").text_at("statement") == "v.3-19"
+    _ = load(admin, "elm", "v.3-20")
+    expect elm.get("/holdings/{journal}").text_at("statement") == "v.3-20"
+  })
+}
