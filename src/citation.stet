@@ -1,5 +1,6 @@
 // Which part of a journal someone means.
 import json { Json }
+import server/http
 
 pub const max_number = 999_999
 
@@ -11,6 +12,8 @@ pub type Year = Int where 1600 <= it <= 2199
 pub data Citation is Json { volume: Number? = none, issue: Number? = none, year: Year? = none }
   where volume is not none or issue is not none or year is not none,
     "must have a volume, an issue or a year"
+
+pub Citation is http.Query
 
 // Whether two citations are to the same volume, or else the same year. It's none if they can't be
 // compared. Volumes come first, since a year may have several and a volume may span two years.

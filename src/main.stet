@@ -10,6 +10,7 @@ import server/members
 import server/saved_state
 import ./accounts
 import ./catalog
+import ./journals
 import ./libraries
 import ./staff
 import ./state { consortium_role, database }
@@ -19,6 +20,7 @@ fn add_routes(edit router: http.Router<Text>) {
   libraries.add_routes(edit router)
   staff.add_routes(edit router)
   catalog.add_routes(edit router)
+  journals.add_routes(edit router)
   router.health("/healthz", () => true)
 }
 

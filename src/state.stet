@@ -3,6 +3,7 @@
 import server/saved_state { Tx }
 import server/store
 import ./record { Record }
+import ./shelf { Shelf }
 
 pub type LibraryCode = Text where is_library_code(it), "must be 1 to 32 of a-z, 0-9 and -"
 pub type Name = Text where not it.is_blank() and it.size <= 500, "must be 1 to 500 bytes, not blank"
@@ -48,6 +49,13 @@ pub const consortium_role = 1
 
 pub fn State.acts_for(self, user_id: Str, library: Str, duty: Duty) -> Bool {
   @staff.get(user_id) is some(staffer) and staffer.library == library and staffer.duties.has(duty)
+}
+
+// A shelf for each library that has a record of the journal, in the order of their codes.
+pub fn State.shelves(self, issn: Str) -> List<Shelf> {
+  var shelves = List<Shelf>()
+  for row in @records.all().under(issn) { shelves.push(Shelf(row.key().1, row.value())) }
+  shelves
 }
 
 pub State is saved_state.Stored {
