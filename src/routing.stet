@@ -1,0 +1,77 @@
+// Where a request is offered. It's with one library at a time: a definite holder if there is one,
+// and of equally good holders, the one that has given least for what it has received.
+import ./article_request { ArticleRequest, Turn }
+import ./holdings { Coverage }
+import ./shelf { Shelf }
+
+// Offers the request to the library that should have it, or leaves it waiting. An offer stands for
+// as long as there's no better holder, so it doesn't jump about as balances change.
+pub fn route(edit request: ArticleRequest, shelves: [Shelf], balance_of: pure fn(Str) -> Int) {
+  require request.is_unclaimed()
+  claim request.is_unclaimed()
+  claim request == ArticleRequest { ..old request, status: request.status }
+
+  // It goes to a holder, and to an uncertain one only if no definite one can be asked.
+  claim if request.status is :offered(turn) {
+    any shelf in shelves {
+      shelf.library == turn.lender
+        and shelf.library != request.borrower
+        and may_ask(old request, shelf)
+        and match shelf.coverage(request.cited) {
+          :absent => false
+          :uncertain => every other in shelves { standing(old request, other) is not :definite }
+          :definite => true
+        }
+    }
+  }
+
+  // It doesn't wait while a holder could be asked.
+  claim if request.status is :waiting {
+    every shelf in shelves { standing(old request, shelf) is :absent }
+  }
+
+  // A new offer passes over no equally good holder with a lower balance.
+  claim if request.status is :offered(turn) and request.status != old request.status {
+    every shelf in shelves {
+      if standing(old request, shelf) == best_standing(old request, shelves) {
+        balance_of(turn.lender) <= balance_of(shelf.library)
+      }
+    }
+  }
+
+  if is_well_placed(request, shelves) { return }
+  request.status = match choose(request, shelves, balance_of) {
+    some(lender) => :offered(Turn { lender })
+    none => :waiting
+  }
+}
+
+// Whether an unclaimed request may stay where it is.
+pub fn is_well_placed(request: ArticleRequest, shelves: [Shelf]) -> Bool {
+  best = best_standing(request, shelves)
+  :offered(turn) = request.status else return best is :absent
+  best is not :absent
+    and shelves.any(shelf => shelf.library == turn.lender and standing(request, shelf) == best)
+}
+
+// A tie goes to the first shelf. The offer raises that library's balance, so ties take turns.
+fn choose(request: ArticleRequest, shelves: [Shelf], balance_of: pure fn(Str) -> Int) -> Text? {
+  best = best_standing(request, shelves)
+  if best is :absent { return none }
+  finalists = shelves.filter(shelf => standing(request, shelf) == best)
+  finalists.min_by(shelf => balance_of(shelf.library))?.library
+}
+
+fn best_standing(request: ArticleRequest, shelves: [Shelf]) -> Coverage {
+  if shelves.any(shelf => standing(request, shelf) is :definite) { return :definite }
+  if shelves.any(shelf => standing(request, shelf) is :uncertain) { :uncertain } else { :absent }
+}
+
+// How good a holder a library is for this request. One that mustn't be asked counts as no holder.
+fn standing(request: ArticleRequest, shelf: Shelf) -> Coverage {
+  claim result == if may_ask(request, shelf) { shelf.coverage(request.cited) } else { :absent }
+
+  if may_ask(request, shelf) { shelf.coverage(request.cited) } else { :absent }
+}
+
+fn may_ask(request: ArticleRequest, shelf: Shelf) -> Bool { shelf.library != request.borrower }
