@@ -1,6 +1,7 @@
 // Who may do what. Handlers ask these functions, and don't test the caller themselves. The
 // consortium's routes take an `http.Staff` instead.
 import error
+import ./article_request { ArticleRequest }
 import ./state { Duty, State }
 
 // Someone who works at a library, acting for it.
@@ -23,4 +24,27 @@ pub fn desk_for(state: State, user_id: Str, duty: Duty) -> Desk {
   }
 
   found
+}
+
+// A request is shown to its borrower, and to the library that it's with. Others get 404.
+pub fn visible_request(state: State, user_id: Str, id: Str) -> ArticleRequest {
+  claim if succeeds {
+    state.staff.get(user_id) is some(staffer)
+      and (staffer.library == result.borrower or result.lender() == staffer.library)
+  }
+
+  library = desk(state, user_id).library
+  request = error.found(state.requests.get(id))
+  if request.borrower != library and request.lender() != library { fail error.not_found() }
+  request
+}
+
+// A request for its borrower to change.
+pub fn request_to_borrow(state: State, user_id: Str, id: Str) -> ArticleRequest {
+  claim if succeeds { state.acts_for(user_id, result.borrower, :borrowing) }
+
+  library = desk_for(state, user_id, :borrowing).library
+  request = error.found(state.requests.get(id))
+  if request.borrower != library { fail error.not_found() }
+  request
 }

@@ -1,4 +1,5 @@
 // A request for an article, and the steps of its life. routing.stet says where it's offered.
+import error
 import json { Json }
 import ./citation { Citation }
 
@@ -10,6 +11,10 @@ pub data Article is Json { title: Words, author: Words? = none, pages: Words? = 
 
 // A request is waiting if there's nobody to offer it to.
 pub type Status = waiting | offered(Turn) | canceled
+
+// A status without its details, as clients name it.
+pub type Stage = waiting | offered | canceled
+pub Stage is Json
 
 // One library's turn with a request.
 pub data Turn { lender: Text }
@@ -23,6 +28,14 @@ pub data ArticleRequest {
   status: Status = :waiting,
 }
 
+pub fn ArticleRequest.stage(self) -> Stage {
+  match @status {
+    :waiting => :waiting
+    :offered(_) => :offered
+    :canceled => :canceled
+  }
+}
+
 // Whether the service may still move it.
 pub fn ArticleRequest.is_unclaimed(self) -> Bool { @status is :waiting | :offered(_) }
 
@@ -32,4 +45,13 @@ pub fn ArticleRequest.lender(self) -> Text? {
     :offered(turn) => turn.lender
     :waiting | :canceled => none
   }
+}
+
+pub fn ArticleRequest.cancel(edit self) {
+  if @status is :canceled { fail @wrong_status() }
+  @status = :canceled
+}
+
+fn ArticleRequest.wrong_status(self) -> error.Error {
+  error.conflict("The request is {@stage()}.", code: "wrong_status")
 }

@@ -6,6 +6,7 @@ import server/verbs { Verbs }
 import ./access
 import ./issn { Issn }
 import ./paging { Paging }
+import ./queue
 import ./record { Record, Statement }
 import ./state { database, Name }
 
@@ -58,7 +59,7 @@ fn load_statements(admin: Staff<Text>, request: Request, library: Str, sent: Loa
       record.load(row.statement)
       if row.title is some(title) { record.title = title }
       if record.flag() is not none { flagged.push(view(row.issn, record)) }
-      state.records.put((row.issn, library), record)
+      queue.save_record(edit state, row.issn, library, record)
     }
 
     http.json_of(200, LoadReport { loaded: sent.holdings.size, flagged })
@@ -78,7 +79,7 @@ fn save_statement(
     var record = state.records.get((issn, library)) else Record { statement: sent.statement }
     record.correct(sent.statement)
     if sent.title is some(title) { record.title = title }
-    state.records.put((issn, library), record)
+    queue.save_record(edit state, issn, library, record)
     http.json_of(200, view(issn, record))
   })
 }

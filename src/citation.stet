@@ -1,6 +1,7 @@
 // Which part of a journal someone means.
 import json { Json }
 import server/http
+import server/store
 
 pub const max_number = 999_999
 
@@ -13,7 +14,7 @@ pub data Citation is Json { volume: Number? = none, issue: Number? = none, year:
   where volume is not none or issue is not none or year is not none,
     "must have a volume, an issue or a year"
 
-pub Citation is http.Query
+pub Citation is http.Query, store.Row
 
 // Whether two citations are to the same volume, or else the same year. It's none if they can't be
 // compared. Volumes come first, since a year may have several and a volume may span two years.

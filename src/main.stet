@@ -9,6 +9,7 @@ import server/http
 import server/members
 import server/saved_state
 import ./accounts
+import ./borrowing
 import ./catalog
 import ./journals
 import ./libraries
@@ -21,6 +22,7 @@ fn add_routes(edit router: http.Router<Text>) {
   staff.add_routes(edit router)
   catalog.add_routes(edit router)
   journals.add_routes(edit router)
+  borrowing.add_routes(edit router)
   router.health("/healthz", () => true)
 }
 

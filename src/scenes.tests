@@ -42,3 +42,21 @@ pub fn load(admin: TestClient, library: Str, statement: Str) -> Reply {
 pub fn correct(cataloger: TestClient, statement: Str) -> Reply {
   cataloger.put("/holdings/{journal}", json.object().put("statement", statement).finish())
 }
+
+// Requests an article from `journal`. `citation` is JSON.
+pub fn ask(borrower: TestClient, citation: Str) -> Reply {
+  body = `{"issn":"0028-0836","article":{"title":"On shelves"},"citation":CITATION}`
+  borrower.post("/requests", body.replace("CITATION", citation))
+}
+
+// Takes one step with a request, such as "cancel".
+pub fn act(client: TestClient, id: Str, step: Str, body: Str = `{}`) -> Reply {
+  client.post("/requests/{id}/{step}", body)
+}
+
+// Where a request is, as in "offered elm" or "waiting".
+pub fn place_of(borrower: TestClient, id: Str) -> Text {
+  shown = json.parse(borrower.get("/requests/{id}").body)
+  status = shown.at("status").text()
+  if shown.at("lender").opt_text() is some(lender) { "{status} {lender}" } else { status }
+}

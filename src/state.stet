@@ -2,7 +2,9 @@
 // synced to a log on disk before its response is sent.
 import server/saved_state { Tx }
 import server/store
+import ./article_request { ArticleRequest }
 import ./record { Record }
+import ./routing
 import ./shelf { Shelf }
 
 pub type LibraryCode = Text where is_library_code(it), "must be 1 to 32 of a-z, 0-9 and -"
@@ -29,6 +31,22 @@ pub RecordIndexes is store.Indexes<(Text, Text), Record> {
   fn add_keys(edit self, key: (Text, Text), _record: Record) { @library.add(key.1) }
 }
 
+pub data RequestIndexes {
+  borrower: store.Index<Text>,
+  borrower_stage: store.Index<(Text, Text)>,
+  lender: store.Index<Text>,
+  unclaimed: store.Index<Text>,  // by ISSN
+}
+
+pub RequestIndexes is store.Indexes<Text, ArticleRequest> {
+  fn add_keys(edit self, _id: Text, request: ArticleRequest) {
+    @borrower.add(request.borrower)
+    @borrower_stage.add((request.borrower, request.stage().name))
+    if request.lender() is some(lender) { @lender.add(lender) }
+    if request.is_unclaimed() { @unclaimed.add(request.issn) }
+  }
+}
+
 pub type State {
   // By code.
   pub libraries: store.Table<Text, Library> = store.Table(),
@@ -38,6 +56,9 @@ pub type State {
 
   // By ISSN and library.
   pub records: store.Table<(Text, Text), Record, store.InMemory, RecordIndexes> = store.Table(),
+
+  // By id, which is the order in which they were made.
+  pub requests: store.Table<Text, ArticleRequest, store.InMemory, RequestIndexes> = store.Table(),
 }
 
 pub State is store.Tables
@@ -58,6 +79,37 @@ pub fn State.shelves(self, issn: Str) -> List<Shelf> {
   shelves
 }
 
+// What a library is being asked to give.
+pub fn State.balance(self, library: Str) -> Int { @requests.count_by(it => it.lender, library) }
+
+fn State.unclaimed_count(self, borrower: Str) -> Int {
+  @requests.count_by(it => it.borrower_stage, (borrower, "waiting"))
+    + @requests.count_by(it => it.borrower_stage, (borrower, "offered"))
+}
+
+// Looks at each request that has changed, and at all those for a journal whose records have.
+fn State.is_well_routed_since(self, before: State) -> Bool {
+  var journals = Set<Text>()
+  _ = @records.all_changes(before.records, ((issn, _), _, _) => {
+    journals.add(issn)
+    true
+  })
+
+  journals.all(issn => @is_journal_well_routed(issn))
+    and @requests.all_changes(before.requests, (_, _, saved) => {
+      request = saved else return true
+      if not request.is_unclaimed() or journals.has(request.issn) { return true }
+      routing.is_well_placed(request, @shelves(request.issn))
+    })
+}
+
+fn State.is_journal_well_routed(self, issn: Str) -> Bool {
+  unclaimed = @requests.all_with_key(it => it.unclaimed, issn).values()
+  if unclaimed.is_empty() { return true }
+  shelves = @shelves(issn)
+  unclaimed.all(request => routing.is_well_placed(request, shelves))
+}
+
 pub State is saved_state.Stored {
   keeps_members = true
 
@@ -65,7 +117,7 @@ pub State is saved_state.Stored {
   // saved.
   fn rules(before: State, after: State, edit tx: Tx) {
     // A new table won't compile until it's listed here.
-    State { libraries, staff, records } = after
+    State { libraries, staff, records, requests } = after
 
     is_consortium = tx.role >= consortium_role
     by_consortium = libraries.all_changes(before.libraries, (_, _, _) => is_consortium)
@@ -77,5 +129,23 @@ pub State is saved_state.Stored {
     })
 
     tx.guard_rule("only its library or the consortium changes a record", by_owner)
+
+    is_well_routed = after.is_well_routed_since(before)
+    tx.guard_rule("an unclaimed request is with a best holder, if there is one", is_well_routed)
+
+    // This bounds the work of moving a journal's requests.
+    within_quota = requests.all_changes(before.requests, (_, old_row, new_row) => {
+      if old_row is none and new_row is some(request) {
+        after.unclaimed_count(request.borrower) <= 1_000
+      } else {
+        true
+      }
+    })
+
+    tx.guard_rule(
+      "a library can't add to 1,000 unclaimed requests",
+      within_quota,
+      message: "Your library has 1,000 unclaimed requests. Cancel some first.",
+    )
   }
 }

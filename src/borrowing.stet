@@ -1,0 +1,74 @@
+// The routes for a library's own requests.
+import error
+import json { Json }
+import time
+import server/http { Created, Reply, Request, Response, SignedIn }
+import server/verbs { Verbs }
+import ./access
+import ./article_request { Article, ArticleRequest, Stage }
+import ./citation { Citation }
+import ./issn { Issn }
+import ./paging { PageSize }
+import ./queue
+import ./request_views { RequestPage, RequestView, view, view_saved }
+import ./state { database }
+
+pub fn add_routes(edit router: http.Router<Text>) {
+  router.write("POST /requests", create)
+  router.read("GET /requests", list)
+  router.read("GET /requests/:id", show)
+  router.write("POST /requests/:id/cancel", cancel)
+}
+
+data NewRequest is Json { issn: Issn, citation: Citation, article: Article }
+
+fn create(caller: SignedIn<Text>, request: Request, new: NewRequest) -> Response {
+  database.write(request, caller, (state, tx) => {
+    borrower = access.desk_for(state, tx.user_id, :borrowing).library
+
+    // A run that's still being received would cover any year. Next year's issues may be out early.
+    if new.citation.year is some(year) and year > time.date(tx.now).year + 1 {
+      fail error.with_field(error.bad_request("is in the future"), "citation.year")
+    }
+
+    id = tx.new_id()
+    queue.save_request(edit state, id, ArticleRequest {
+      borrower,
+      issn: new.issn,
+      cited: new.citation,
+      article: new.article,
+      made_at: tx.now,
+    })
+
+    Created(view_saved(state, id)).respond()
+  })
+}
+
+data Filter is http.Query { status: Stage?, from: Text = "", limit: PageSize = 50 }
+
+// The newest come first.
+fn list(caller: SignedIn<Text>, request: Request, filter: Filter) -> RequestPage {
+  database.read(request, state => {
+    library = access.desk(state, caller.id).library
+    rows = match filter.status {
+      some(stage) => state.requests.all_with_key(it => it.borrower_stage, (library, stage.name))
+      none => state.requests.all_with_key(it => it.borrower, library)
+    }
+
+    page = rows.reversed().page(filter.from, filter.limit, (id, found) => view(state, id, found))
+    RequestPage { requests: page.items, next: page.next }
+  })
+}
+
+fn show(caller: SignedIn<Text>, request: Request, id: Str) -> RequestView {
+  database.read(request, state => view(state, id, access.visible_request(state, caller.id, id)))
+}
+
+fn cancel(caller: SignedIn<Text>, request: Request, id: Str) -> Response {
+  database.write(request, caller, (state, tx) => {
+    var found = access.request_to_borrow(state, tx.user_id, id)
+    found.cancel()
+    queue.save_request(edit state, id, found)
+    http.json_of(200, view_saved(state, id))
+  })
+}

@@ -1,0 +1,46 @@
+// A request as its borrower and its lender are shown it.
+import json { Json }
+import ./article_request { Article, ArticleRequest, Stage }
+import ./citation { Citation }
+import ./holdings { Coverage }
+import ./shelf { Shelf }
+import ./state { State }
+
+// `coverage` says how sure the lender's holdings are.
+pub data RequestView is Json {
+  id: Text,
+  status: Stage,
+  borrower: Text,
+  issn: Text,
+  citation: Citation,
+  article: Article,
+  made_at: Moment,
+  lender: Text?,
+  coverage: Coverage? = none,
+}
+
+pub data RequestPage is Json { requests: List<RequestView>, next: Text? }
+
+pub fn view(state: State, id: Str, request: ArticleRequest) -> RequestView {
+  var shown = RequestView {
+    id,
+    status: request.stage(),
+    borrower: request.borrower,
+    issn: request.issn,
+    citation: request.cited,
+    article: request.article,
+    made_at: request.made_at,
+    lender: request.lender(),
+  }
+
+  if request.status is :offered(turn) {
+    record = state.records.get((request.issn, turn.lender)) else panic("a lender has a record")
+    shown.coverage = Shelf(turn.lender, record).coverage(request.cited)
+  }
+
+  shown
+}
+
+pub fn view_saved(state: State, id: Str) -> RequestView {
+  view(state, id, state.requests.get(id) else panic("the request was just saved"))
+}
