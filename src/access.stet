@@ -48,3 +48,15 @@ pub fn request_to_borrow(state: State, user_id: Str, id: Str) -> ArticleRequest 
   if request.borrower != library { fail error.not_found() }
   request
 }
+
+// A request for the library that it's with to act on.
+pub fn request_to_lend(state: State, user_id: Str, id: Str) -> ArticleRequest {
+  claim if succeeds {
+    result.lender() is some(lender) and state.acts_for(user_id, lender, :lending)
+  }
+
+  library = desk_for(state, user_id, :lending).library
+  request = error.found(state.requests.get(id))
+  if request.lender() != library { fail error.not_found() }
+  request
+}

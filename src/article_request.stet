@@ -10,14 +10,20 @@ pub type Words = Text
 pub data Article is Json { title: Words, author: Words? = none, pages: Words? = none }
 
 // A request is waiting if there's nobody to offer it to.
-pub type Status = waiting | offered(Turn) | canceled
+pub type Status = waiting | offered(Turn) | claimed(Turn) | filled(Delivery) | canceled
 
 // A status without its details, as clients name it.
-pub type Stage = waiting | offered | canceled
+pub type Stage = waiting | offered | claimed | filled | canceled
 pub Stage is Json
 
 // One library's turn with a request.
 pub data Turn { lender: Text }
+
+pub data Delivery { lender: Text, at: Moment, note: Words? }
+
+// A turn that ended without the article.
+pub data Pass { lender: Text, at: Moment, reason: Reason }
+pub type Reason = declined
 
 pub data ArticleRequest {
   borrower: Text,
@@ -26,12 +32,15 @@ pub data ArticleRequest {
   article: Article,
   made_at: Moment,
   status: Status = :waiting,
+  passes: List<Pass> = [],
 }
 
 pub fn ArticleRequest.stage(self) -> Stage {
   match @status {
     :waiting => :waiting
     :offered(_) => :offered
+    :claimed(_) => :claimed
+    :filled(_) => :filled
     :canceled => :canceled
   }
 }
@@ -39,16 +48,36 @@ pub fn ArticleRequest.stage(self) -> Stage {
 // Whether the service may still move it.
 pub fn ArticleRequest.is_unclaimed(self) -> Bool { @status is :waiting | :offered(_) }
 
-// The library whose turn it is.
+// The library whose turn it is, or that filled it.
 pub fn ArticleRequest.lender(self) -> Text? {
   match @status {
-    :offered(turn) => turn.lender
+    :offered(turn) | :claimed(turn) => turn.lender
+    :filled(delivery) => delivery.lender
     :waiting | :canceled => none
   }
 }
 
+pub fn ArticleRequest.is_closed(self) -> Bool { @status is :filled(_) | :canceled }
+
+pub fn ArticleRequest.accept_offer(edit self) {
+  :offered(turn) = @status else fail @wrong_status()
+  @status = :claimed(turn)
+}
+
+pub fn ArticleRequest.fill(edit self, note: Words?, now: Moment) {
+  :claimed(turn) = @status else fail @wrong_status()
+  @status = :filled(Delivery { lender: turn.lender, at: now, note })
+}
+
+// Ends the lender's turn.
+pub fn ArticleRequest.pass_on(edit self, reason: Reason, now: Moment) {
+  :offered(turn) | :claimed(turn) = @status else fail @wrong_status()
+  @passes.push(Pass { lender: turn.lender, at: now, reason })
+  @status = :waiting
+}
+
 pub fn ArticleRequest.cancel(edit self) {
-  if @status is :canceled { fail @wrong_status() }
+  if @is_closed() { fail @wrong_status() }
   @status = :canceled
 }
 

@@ -12,6 +12,7 @@ import ./accounts
 import ./borrowing
 import ./catalog
 import ./journals
+import ./lending
 import ./libraries
 import ./staff
 import ./state { consortium_role, database }
@@ -23,6 +24,7 @@ fn add_routes(edit router: http.Router<Text>) {
   catalog.add_routes(edit router)
   journals.add_routes(edit router)
   borrowing.add_routes(edit router)
+  lending.add_routes(edit router)
   router.health("/healthz", () => true)
 }
 

@@ -17,7 +17,12 @@ pub data RequestView is Json {
   made_at: Moment,
   lender: Text?,
   coverage: Coverage? = none,
+  filled_at: Moment? = none,
+  note: Text? = none,
+  passes: List<PassView>,
 }
+
+pub data PassView is Json { lender: Text, at: Moment, reason: Text }
 
 pub data RequestPage is Json { requests: List<RequestView>, next: Text? }
 
@@ -31,11 +36,21 @@ pub fn view(state: State, id: Str, request: ArticleRequest) -> RequestView {
     article: request.article,
     made_at: request.made_at,
     lender: request.lender(),
+    passes: request.passes.map(pass => PassView {
+      lender: pass.lender,
+      at: pass.at,
+      reason: pass.reason.name,
+    }),
   }
 
-  if request.status is :offered(turn) {
+  if request.status is :offered(turn) | :claimed(turn) {
     record = state.records.get((request.issn, turn.lender)) else panic("a lender has a record")
     shown.coverage = Shelf(turn.lender, record).coverage(request.cited)
+  }
+
+  if request.status is :filled(delivery) {
+    shown.filled_at = delivery.at
+    shown.note = delivery.note
   }
 
   shown

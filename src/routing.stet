@@ -74,4 +74,6 @@ fn standing(request: ArticleRequest, shelf: Shelf) -> Coverage {
   if may_ask(request, shelf) { shelf.coverage(request.cited) } else { :absent }
 }
 
-fn may_ask(request: ArticleRequest, shelf: Shelf) -> Bool { shelf.library != request.borrower }
+fn may_ask(request: ArticleRequest, shelf: Shelf) -> Bool {
+  shelf.library != request.borrower and request.passes.all(pass => pass.lender != shelf.library)
+}

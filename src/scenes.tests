@@ -60,3 +60,20 @@ pub fn place_of(borrower: TestClient, id: Str) -> Text {
   status = shown.at("status").text()
   if shown.at("lender").opt_text() is some(lender) { "{status} {lender}" } else { status }
 }
+
+pub data Partners { admin: TestClient, ash: TestClient, elm: TestClient, oak: TestClient }
+
+// Ash holds nothing, and Elm and Oak have these statements.
+pub fn partners(elm_holds: Str, oak_holds: Str) -> Partners {
+  admin = log_in("admin")
+  joined = Partners {
+    admin,
+    ash: join(admin, "ash"),
+    elm: join(admin, "elm"),
+    oak: join(admin, "oak"),
+  }
+
+  _ = load(admin, "elm", elm_holds)
+  _ = load(admin, "oak", oak_holds)
+  joined
+}

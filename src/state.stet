@@ -2,7 +2,7 @@
 // synced to a log on disk before its response is sent.
 import server/saved_state { Tx }
 import server/store
-import ./article_request { ArticleRequest }
+import ./article_request { ArticleRequest, Stage }
 import ./record { Record }
 import ./routing
 import ./shelf { Shelf }
@@ -34,7 +34,7 @@ pub RecordIndexes is store.Indexes<(Text, Text), Record> {
 pub data RequestIndexes {
   borrower: store.Index<Text>,
   borrower_stage: store.Index<(Text, Text)>,
-  lender: store.Index<Text>,
+  lender_stage: store.Index<(Text, Text)>,
   unclaimed: store.Index<Text>,  // by ISSN
 }
 
@@ -42,7 +42,7 @@ pub RequestIndexes is store.Indexes<Text, ArticleRequest> {
   fn add_keys(edit self, _id: Text, request: ArticleRequest) {
     @borrower.add(request.borrower)
     @borrower_stage.add((request.borrower, request.stage().name))
-    if request.lender() is some(lender) { @lender.add(lender) }
+    if request.lender() is some(lender) { @lender_stage.add((lender, request.stage().name)) }
     if request.is_unclaimed() { @unclaimed.add(request.issn) }
   }
 }
@@ -79,12 +79,28 @@ pub fn State.shelves(self, issn: Str) -> List<Shelf> {
   shelves
 }
 
-// What a library is being asked to give.
-pub fn State.balance(self, library: Str) -> Int { @requests.count_by(it => it.lender, library) }
+// How many of a library's own requests are at this stage.
+pub fn State.borrowing_count(self, library: Str, stage: Stage) -> Int {
+  @requests.count_by(it => it.borrower_stage, (library, stage.name))
+}
 
-fn State.unclaimed_count(self, borrower: Str) -> Int {
-  @requests.count_by(it => it.borrower_stage, (borrower, "waiting"))
-    + @requests.count_by(it => it.borrower_stage, (borrower, "offered"))
+// How many requests are with a library at this stage.
+pub fn State.lending_count(self, library: Str, stage: Stage) -> Int {
+  @requests.count_by(it => it.lender_stage, (library, stage.name))
+}
+
+pub fn State.in_hand_count(self, library: Str) -> Int {
+  @lending_count(library, :offered) + @lending_count(library, :claimed)
+}
+
+// What a library has given, less what it has received. The requests that it has in hand count as
+// given, or a burst of them would all go to one library.
+pub fn State.balance(self, library: Str) -> Int {
+  @lending_count(library, :filled) + @in_hand_count(library) - @borrowing_count(library, :filled)
+}
+
+fn State.unclaimed_count(self, library: Str) -> Int {
+  @borrowing_count(library, :waiting) + @borrowing_count(library, :offered)
 }
 
 // Looks at each request that has changed, and at all those for a journal whose records have.
@@ -129,6 +145,25 @@ pub State is saved_state.Stored {
     })
 
     tx.guard_rule("only its library or the consortium changes a record", by_owner)
+
+    closed_is_final = requests.all_old_rows(before.requests, request => not request.is_closed())
+    tx.guard_rule("a filled or canceled request never changes", closed_is_final)
+
+    by_lender = requests.all_changes(before.requests, (_, old_row, new_row) => {
+      match (old_row?.status, new_row?.status) {
+        (some(:offered(offer)), some(:claimed(turn))) =>
+          offer.lender == turn.lender and before.acts_for(tx.user_id, turn.lender, :lending)
+        (some(:claimed(turn)), some(:filled(delivery))) =>
+          turn.lender == delivery.lender and before.acts_for(tx.user_id, turn.lender, :lending)
+        (_, some(:claimed(_) | :filled(_))) => false
+        else => true
+      }
+    })
+
+    tx.guard_rule(
+      "only the library that it's offered to claims a request, and then fills it",
+      by_lender,
+    )
 
     is_well_routed = after.is_well_routed_since(before)
     tx.guard_rule("an unclaimed request is with a best holder, if there is one", is_well_routed)

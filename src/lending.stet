@@ -1,0 +1,60 @@
+// The routes for the requests that a library is asked to supply.
+import json { Json }
+import server/http { Request, Response, SignedIn }
+import server/verbs { Verbs }
+import ./access
+import ./article_request { Stage, Words }
+import ./paging { PageSize }
+import ./queue
+import ./request_views { RequestPage, view, view_saved }
+import ./state { database }
+
+pub fn add_routes(edit router: http.Router<Text>) {
+  router.read("GET /lending", list)
+  router.write("POST /requests/:id/claim", claim_request)
+  router.write("POST /requests/:id/fill", fill)
+  router.write("POST /requests/:id/decline", decline)
+}
+
+data Filter is http.Query { status: Stage = :offered, from: Text = "", limit: PageSize = 50 }
+
+// The oldest come first.
+fn list(caller: SignedIn<Text>, request: Request, filter: Filter) -> RequestPage {
+  database.read(request, state => {
+    library = access.desk(state, caller.id).library
+    rows = state.requests.all_with_key(it => it.lender_stage, (library, filter.status.name))
+    page = rows.page(filter.from, filter.limit, (id, found) => view(state, id, found))
+    RequestPage { requests: page.items, next: page.next }
+  })
+}
+
+fn claim_request(caller: SignedIn<Text>, request: Request, id: Str) -> Response {
+  database.write(request, caller, (state, tx) => {
+    var found = access.request_to_lend(state, tx.user_id, id)
+    found.accept_offer()
+    queue.save_request(edit state, id, found)
+    http.json_of(200, view_saved(state, id))
+  })
+}
+
+// The note says how the article was sent.
+data Sent is Json { note: Words? }
+
+fn fill(caller: SignedIn<Text>, request: Request, id: Str, sent: Sent) -> Response {
+  database.write(request, caller, (state, tx) => {
+    var found = access.request_to_lend(state, tx.user_id, id)
+    found.fill(sent.note, tx.now)
+    queue.save_request(edit state, id, found)
+    http.json_of(200, view_saved(state, id))
+  })
+}
+
+// The request is no longer the caller's to see, so the reply is empty.
+fn decline(caller: SignedIn<Text>, request: Request, id: Str) -> Response {
+  database.write(request, caller, (state, tx) => {
+    var found = access.request_to_lend(state, tx.user_id, id)
+    found.pass_on(:declined, tx.now)
+    queue.save_request(edit state, id, found)
+    http.empty(204)
+  })
+}

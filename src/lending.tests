@@ -1,0 +1,82 @@
+import tasks
+import server/scenarios { TestClient }
+import ./scenes { Partners, act, ask, hire, load, partners, place_of, with_server }
+
+with scenarios
+
+const issue = `{"volume":7,"issue":2}`
+
+fn supply(lender: TestClient, id: Str) {
+  for step in ["claim", "fill"] { expect act(lender, id, step).status() == 200 }
+}
+
+test "the library that's offered a request claims it, and fills it once" {
+  with_server(() => {
+    Partners { admin, ash, elm, oak } = partners("v.1-", "v.1-")
+    id = ask(ash, issue).text_at("id")
+    expect elm.get("/lending").text_at("requests.0.id") == id
+    expect oak.get("/lending").int_at("requests.size") == 0
+    expect act(oak, id, "claim").status() == 404 and act(ash, id, "claim").status() == 404
+    expect act(hire(admin, "elm", "clerk", ["borrowing"]), id, "claim").status() == 403
+    expect act(elm, id, "fill").status() == 409
+    expect act(elm, id, "claim").text_at("status") == "claimed"
+    expect elm.get("/lending?status=claimed").text_at("requests.0.id") == id
+
+    // Someone is already on the way to the shelf, so a new statement doesn't take it from them.
+    _ = load(admin, "elm", "none")
+    expect act(elm, id, "fill", `{"note":"Sent by email"}`).text_at("status") == "filled"
+    expect ash.get("/requests/{id}").text_at("note") == "Sent by email"
+    for step in ["claim", "fill", "decline"] { expect act(elm, id, step).status() == 409 }
+    expect act(ash, id, "cancel").status() == 409
+  })
+}
+
+test "a declined request goes to the next holder, and then waits" {
+  with_server(() => {
+    Partners { ash, elm, oak, .. } = partners("v.1-?", "v.1-")
+    id = ask(ash, issue).text_at("id")
+    expect act(oak, id, "decline").status() == 204 and place_of(ash, id) == "offered elm"
+    expect act(elm, id, "claim").status() == 200 and act(elm, id, "decline").status() == 204
+    expect place_of(ash, id) == "waiting"
+    expect ash.get("/requests/{id}").text_at("passes.1.reason") == "declined"
+  })
+}
+
+test "a library that has received more is asked more, until they're even" {
+  with_server(() => {
+    Partners { ash, elm, oak, .. } = partners("v.1-", "v.1-")
+    for _ in 0..2 { supply(elm, ask(oak, issue).text_at("id")) }
+    totals = ash.get("/libraries")
+    expect totals.int_at("libraries.1.given") == 2 and totals.int_at("libraries.2.received") == 2
+    expect totals.int_at("libraries.2.balance") == -2
+
+    lenders = List.filled_by(8, _ => ask(ash, issue).text_at("lender"))
+    expect lenders.join(" ") == "oak oak oak oak elm oak elm oak"
+  })
+}
+
+test "of two lenders and a borrower who act at once, one claims and one closes" {
+  with_server(() => {
+    Partners { admin, ash, elm, .. } = partners("v.1-", "none")
+    lenders = [elm, hire(admin, "elm", "clerk", ["lending"])]
+    id = ask(ash, issue).text_at("id")
+    (claims, closes) = simulate(
+      only: [],
+      () => (
+        tasks.map_index(2, i => act(lenders[i], id, "claim").status()),
+        tasks.map_index(3, i => if i < 2 {
+          act(lenders[i], id, "fill").status()
+        } else {
+          act(ash, id, "cancel").status()
+        }),
+      ),
+    )
+
+    expect claims.sorted() == [200, 409]
+    if closes[2] == 200 {
+      expect closes == [404, 404, 200] and place_of(ash, id) == "canceled"
+    } else {
+      expect closes.sorted() == [200, 409, 409] and place_of(ash, id) == "filled elm"
+    }
+  })
+}
