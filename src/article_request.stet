@@ -23,7 +23,7 @@ pub data Delivery { lender: Text, at: Moment, note: Words? }
 
 // A turn that ended without the article.
 pub data Pass { lender: Text, at: Moment, reason: Reason }
-pub type Reason = declined
+pub type Reason = declined | missing(Citation)
 
 pub data ArticleRequest {
   borrower: Text,

@@ -11,6 +11,7 @@ import server/saved_state
 import ./accounts
 import ./borrowing
 import ./catalog
+import ./gaps
 import ./journals
 import ./lending
 import ./libraries
@@ -25,6 +26,7 @@ fn add_routes(edit router: http.Router<Text>) {
   journals.add_routes(edit router)
   borrowing.add_routes(edit router)
   lending.add_routes(edit router)
+  gaps.add_routes(edit router)
   router.health("/healthz", () => true)
 }
 

@@ -1,4 +1,6 @@
 // One library's record of one journal.
+import error
+import ./citation { Citation }
 import ./holdings { Holdings }
 import ./shorthand
 import ./tokens { Unreadable }
@@ -7,9 +9,19 @@ pub const max_statement_bytes = 4_000
 
 pub type Statement = Text where it.size <= max_statement_bytes
 
+const max_gaps = 1_000
+
+// Something that the library's staff looked for and didn't find.
+pub data Gap { id: Text, cited: Citation, reported_at: Moment }
+
 // The statement is kept as it was written, and is read each time that it's needed. `last_loaded` is
 // what the consortium last sent, which the library's cataloger may have changed since.
-pub data Record { title: Text = "", statement: Statement, last_loaded: Statement? = none }
+pub data Record {
+  title: Text = "",
+  statement: Statement,
+  last_loaded: Statement? = none,
+  gaps: List<Gap> = [],
+}
 
 // It's none if the statement can't be read.
 pub fn Record.holdings(self) -> Holdings? {
@@ -23,6 +35,8 @@ pub fn Record.flag(self) -> Unreadable? {
 
 // Takes a statement from the consortium. Loading the same one again doesn't undo a correction.
 pub fn Record.load(edit self, statement: Statement) {
+  claim @gaps == old @gaps
+
   if @last_loaded == statement { return }
   @last_loaded = statement
   @statement = statement
@@ -30,3 +44,20 @@ pub fn Record.load(edit self, statement: Statement) {
 
 // Takes a statement from the library's own cataloger.
 pub fn Record.correct(edit self, statement: Statement) { @statement = statement }
+
+pub fn Record.has_gap(self, cited: Citation) -> Bool { @gaps.any(gap => gap.cited == cited) }
+
+pub fn Record.report(edit self, take gap: Gap) {
+  claim if succeeds { @has_gap(old gap.cited) }
+  claim every earlier in old @gaps { @gaps.has(earlier) }
+
+  if @has_gap(gap.cited) { return }
+  if @gaps.size >= max_gaps {
+    fail error.conflict(
+      "This record has {max_gaps} gaps. A cataloger has to close some first.",
+      code: "too_many_gaps",
+    )
+  }
+
+  @gaps.push(gap)
+}

@@ -1,6 +1,6 @@
 // A request as its borrower and its lender are shown it.
 import json { Json }
-import ./article_request { Article, ArticleRequest, Stage }
+import ./article_request { Article, ArticleRequest, Pass, Stage }
 import ./citation { Citation }
 import ./holdings { Coverage }
 import ./shelf { Shelf }
@@ -22,7 +22,7 @@ pub data RequestView is Json {
   passes: List<PassView>,
 }
 
-pub data PassView is Json { lender: Text, at: Moment, reason: Text }
+pub data PassView is Json { lender: Text, at: Moment, reason: Text, missing: Citation? = none }
 
 pub data RequestPage is Json { requests: List<RequestView>, next: Text? }
 
@@ -36,11 +36,7 @@ pub fn view(state: State, id: Str, request: ArticleRequest) -> RequestView {
     article: request.article,
     made_at: request.made_at,
     lender: request.lender(),
-    passes: request.passes.map(pass => PassView {
-      lender: pass.lender,
-      at: pass.at,
-      reason: pass.reason.name,
-    }),
+    passes: request.passes.map(pass => view_pass(pass)),
   }
 
   if request.status is :offered(turn) | :claimed(turn) {
@@ -54,6 +50,14 @@ pub fn view(state: State, id: Str, request: ArticleRequest) -> RequestView {
   }
 
   shown
+}
+
+fn view_pass(pass: Pass) -> PassView {
+  Pass { lender, at, reason } = pass
+  match reason {
+    :declined => PassView { lender, at, reason: "declined" }
+    :missing(missing) => PassView { lender, at, reason: "missing", missing }
+  }
 }
 
 pub fn view_saved(state: State, id: Str) -> RequestView {

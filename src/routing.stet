@@ -1,6 +1,6 @@
 // Where a request is offered. It's with one library at a time: a definite holder if there is one,
 // and of equally good holders, the one that has given least for what it has received.
-import ./article_request { ArticleRequest, Turn }
+import ./article_request { ArticleRequest, Pass, Turn }
 import ./holdings { Coverage }
 import ./shelf { Shelf }
 
@@ -22,6 +22,15 @@ pub fn route(edit request: ArticleRequest, shelves: [Shelf], balance_of: pure fn
           :uncertain => every other in shelves { standing(old request, other) is not :definite }
           :definite => true
         }
+    }
+  }
+
+  // It doesn't go to a library on the strength of an unreadable statement, or against its report.
+  claim if request.status is :offered(turn) {
+    any shelf in shelves {
+      shelf.library == turn.lender
+        and shelf.holdings is not none
+        and every gap in shelf.gaps { not gap.covers(request.cited) }
     }
   }
 
@@ -75,5 +84,13 @@ fn standing(request: ArticleRequest, shelf: Shelf) -> Coverage {
 }
 
 fn may_ask(request: ArticleRequest, shelf: Shelf) -> Bool {
-  shelf.library != request.borrower and request.passes.all(pass => pass.lender != shelf.library)
+  shelf.library != request.borrower and request.passes.all(pass => not still_bars(pass, shelf))
+}
+
+// A library that couldn't find the issue may have the request back once it has that issue again.
+fn still_bars(pass: Pass, shelf: Shelf) -> Bool {
+  pass.lender == shelf.library and match pass.reason {
+    :declined => true
+    :missing(reported) => shelf.coverage(reported) is :absent
+  }
 }

@@ -140,11 +140,22 @@ pub State is saved_state.Stored {
       and staff.all_changes(before.staff, (_, _, _) => is_consortium)
     tx.guard_rule("only the consortium manages libraries and staff", by_consortium)
 
-    by_owner = records.all_changes(before.records, ((_, library), _, _) => {
-      is_consortium or before.acts_for(tx.user_id, library, :cataloging)
+    by_owner = records.all_changes(before.records, ((_, library), old_row, new_row) => {
+      is_consortium
+        or before.acts_for(tx.user_id, library, :cataloging)
+        or (before.acts_for(tx.user_id, library, :lending)
+          and old_row?.statement == new_row?.statement)
     })
 
     tx.guard_rule("only its library or the consortium changes a record", by_owner)
+
+    gaps_are_kept = records.all_changes(before.records, ((_, library), old_row, new_row) => {
+      earlier = old_row else return true
+      before.acts_for(tx.user_id, library, :cataloging)
+        or (new_row is some(later) and earlier.gaps.all(gap => later.has_gap(gap.cited)))
+    })
+
+    tx.guard_rule("only its library's cataloger closes a gap", gaps_are_kept)
 
     closed_is_final = requests.all_old_rows(before.requests, request => not request.is_closed())
     tx.guard_rule("a filled or canceled request never changes", closed_is_final)

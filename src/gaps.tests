@@ -1,0 +1,72 @@
+import server/scenarios { kill, start }
+import ./scenes {
+  Partners, act, ask, correct, hire, journal, load, partners, place_of, with_server,
+}
+
+with scenarios
+
+const issue = `{"volume":7,"issue":2,"year":1994}`
+const dated = "v.3-19 (1990-2006)"
+
+test "a report moves the request on, along with other offers of that issue" {
+  with_server(() => {
+    Partners { admin, ash, elm, .. } = partners(dated, "v.7?")
+    (first, second) = (ask(ash, issue).text_at("id"), ask(ash, issue).text_at("id"))
+    other = ask(ash, `{"volume":7,"issue":3}`).text_at("id")
+    clerk = hire(admin, "elm", "clerk", ["lending"])
+    expect act(elm, first, "claim").status() == 200 and act(clerk, first, "missing").status() == 204
+    expect place_of(ash, first) == "offered oak" and place_of(ash, second) == "offered oak"
+    expect place_of(ash, other) == "offered elm"
+    expect ash.get("/requests/{first}").json_at("passes.0.missing") == issue
+    expect act(elm, first, "missing").status() == 404
+  })
+}
+
+test "a gap outlasts a crash, new loads and edits that leave it out" {
+  with_server(() => {
+    Partners { admin, ash, elm, .. } = partners(dated, "none")
+    id = ask(ash, issue).text_at("id")
+    _ = act(elm, id, "missing")
+    kill()
+    start([])
+    for statement in [dated, "v.3-19 lacks v.7", "v.3-20 (1990-2007)"] {
+      _ = load(admin, "elm", statement)
+    }
+
+    for statement in ["a typo", "v.3-21 (1990-2008)"] { _ = correct(elm, statement) }
+
+    expect place_of(ash, id) == "waiting"
+    for same in [issue, `{"volume":7,"issue":2}`, `{"year":1994,"issue":2}`] {
+      expect ask(ash, same).text_at("status") == "waiting"
+    }
+
+    expect ask(ash, `{"volume":7}`).text_at("coverage") == "uncertain"
+    expect ask(ash, `{"volume":8,"issue":2}`).text_at("coverage") == "definite"
+  })
+}
+
+test "a lender may say which issue of the volume is missing, but not name another" {
+  with_server(() => {
+    Partners { ash, elm, .. } = partners(dated, "none")
+    id = ask(ash, `{"volume":7}`).text_at("id")
+    expect act(elm, id, "missing", `{"volume":8}`).text_at("error") == "other_issue"
+    expect act(elm, id, "missing", `{"issue":2,"year":1994}`).status() == 204
+    expect place_of(ash, id) == "waiting"
+    expect ask(ash, `{"year":1994,"issue":2}`).text_at("status") == "waiting"
+
+    third = ask(ash, `{"volume":7,"issue":3}`)
+    expect third.text_at("coverage") == "definite"
+    expect act(elm, third.text_at("id"), "missing", `{"issue":4}`).status() == 400
+  })
+}
+
+test "a lender reports a gap without a request" {
+  with_server(() => {
+    Partners { ash, elm, .. } = partners(dated, "v.7?")
+    id = ask(ash, issue).text_at("id")
+    whole_volume = `{"citation":{"volume":7}}`
+    expect ash.post("/holdings/{journal}/gaps", whole_volume).status() == 404
+    expect elm.post("/holdings/{journal}/gaps", whole_volume).status() == 204
+    expect place_of(ash, id) == "offered oak"
+  })
+}
