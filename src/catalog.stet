@@ -8,6 +8,7 @@ import ./issn { Issn }
 import ./paging { Paging }
 import ./queue
 import ./record { Record, Statement }
+import ./record_views { RecordPage, RecordView, view }
 import ./state { database, Name }
 
 pub fn add_routes(edit router: http.Router<Text>) {
@@ -17,20 +18,6 @@ pub fn add_routes(edit router: http.Router<Text>) {
   router.with(http.Options { max_body: 8_000_000, cpu: 2s }, group => {
     group.write("POST /libraries/:library/holdings", load_statements)
   })
-}
-
-// `offset` counts bytes from the start of the statement.
-data Flag is Json { offset: Int, problem: Text, advice: Text }
-data RecordView is Json { issn: Text, title: Text, statement: Text, unreadable: Flag? }
-
-fn view(issn: Str, record: Record) -> RecordView {
-  unreadable = record.flag().map(found => Flag {
-    offset: found.offset,
-    problem: found.problem.name,
-    advice: found.problem.advice,
-  })
-
-  RecordView { issn, title: record.title, statement: record.statement, unreadable }
 }
 
 // A record keeps its title if none is sent.
@@ -90,8 +77,6 @@ fn show(caller: SignedIn<Text>, request: Request, issn: Issn) -> RecordView {
     view(issn, error.found(state.records.get((issn, library))))
   })
 }
-
-data RecordPage is Json { holdings: List<RecordView>, next: Text? }
 
 fn list(caller: SignedIn<Text>, request: Request, paging: Paging) -> RecordPage {
   database.read(request, state => {

@@ -51,7 +51,7 @@ test "a cataloger's correction lasts until the consortium loads something new" {
     _ = load(admin, "elm", "3-19")
     expect correct(hire(admin, "elm", "ann", ["lending"]), "v.3-19").status() == 403
     expect correct(elm, "v.3-19").body
-      == `{"issn":"0028-0836","title":"Nature","statement":"v.3-19"}`
+      == `{"issn":"0028-0836","title":"Nature","statement":"v.3-19","gaps":[]}`
 
     expect load(admin, "elm", "3-19").int_at("flagged.size") == 0
     expect elm.get("/holdings/{journal}").text_at("statement") == "v.3-19"

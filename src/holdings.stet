@@ -109,7 +109,20 @@ pub fn Holdings.coverage(self, cited: Citation) -> Coverage {
   if is_definite { :definite } else { :uncertain }
 }
 
-fn Holdings.lacks(self, cited: Citation) -> Bool {
+// Whether the statement shows that none of this is held. It takes more than an absent coverage,
+// which may only mean that the two can't be compared.
+pub fn Holdings.rules_out(self, cited: Citation) -> Bool {
+  claim if result { @coverage(cited) is :absent }
+
+  @lacks(cited) or @held.all(run => run.overlap(cited) is :apart)
+}
+
+pub fn Holdings.is_numbered_straight_through(self) -> Bool {
+  @held.all(run => run.numbers is not none)
+}
+
+// Whether the statement names all of this as lacking.
+pub fn Holdings.lacks(self, cited: Citation) -> Bool {
   @lacking.any(run => run.overlap(cited) is :whole)
 }
 

@@ -11,6 +11,7 @@ import server/saved_state
 import ./accounts
 import ./borrowing
 import ./catalog
+import ./corrections
 import ./gaps
 import ./journals
 import ./lending
@@ -27,6 +28,7 @@ fn add_routes(edit router: http.Router<Text>) {
   borrowing.add_routes(edit router)
   lending.add_routes(edit router)
   gaps.add_routes(edit router)
+  corrections.add_routes(edit router)
   router.health("/healthz", () => true)
 }
 

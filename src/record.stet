@@ -42,8 +42,15 @@ pub fn Record.load(edit self, statement: Statement) {
   @statement = statement
 }
 
-// Takes a statement from the library's own cataloger.
-pub fn Record.correct(edit self, statement: Statement) { @statement = statement }
+// Takes a statement from the library's own cataloger. If it puts back something that the last one
+// named as lacking, that closes its gap. No other edit does, so a slip can't erase a shelf check.
+pub fn Record.correct(edit self, statement: Statement) {
+  earlier = @holdings()
+  @statement = statement
+  if earlier is some(was) and @holdings() is some(now) {
+    @gaps.retain(gap => not was.lacks(gap.cited) or now.rules_out(gap.cited))
+  }
+}
 
 pub fn Record.has_gap(self, cited: Citation) -> Bool { @gaps.any(gap => gap.cited == cited) }
 

@@ -6,6 +6,7 @@ import ./article_request { ArticleRequest, Stage }
 import ./record { Record }
 import ./routing
 import ./shelf { Shelf }
+import ./suggestions
 
 pub type LibraryCode = Text where is_library_code(it), "must be 1 to 32 of a-z, 0-9 and -"
 pub type Name = Text where not it.is_blank() and it.size <= 500, "must be 1 to 500 bytes, not blank"
@@ -25,10 +26,14 @@ pub StafferIndexes is store.Indexes<Text, Staffer> {
   fn add_keys(edit self, _id: Text, staffer: Staffer) { @library.add(staffer.library) }
 }
 
-pub data RecordIndexes { library: store.Index<Text> }
+pub data RecordIndexes { library: store.Index<Text>, to_correct: store.Index<Text> }
 
 pub RecordIndexes is store.Indexes<(Text, Text), Record> {
-  fn add_keys(edit self, key: (Text, Text), _record: Record) { @library.add(key.1) }
+  fn add_keys(edit self, key: (Text, Text), record: Record) {
+    (_, library) = key
+    @library.add(library)
+    if suggestions.needs_correction(record) { @to_correct.add(library) }
+  }
 }
 
 pub data RequestIndexes {

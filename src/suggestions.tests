@@ -1,0 +1,43 @@
+import ./record { Gap }
+
+fn with_gaps(statement: Statement, missing: [Citation]) -> Record {
+  Record {
+    statement,
+    gaps: missing.map(cited => Gap { id: "", cited, reported_at: Moment.epoch() }),
+  }
+}
+
+fn suggested(statement: Statement, missing: [Citation]) -> Text? {
+  corrected_statement(with_gaps(statement, missing))
+}
+
+test "a suggestion adds just the gaps that the statement doesn't have" {
+  missing = [
+    Citation { volume: 7, issue: 2, year: 1994 },
+    Citation { volume: 9 },
+    Citation { volume: 30 },
+  ]
+  expect suggested("v.3-19 lacks v.9 ", missing) == "v.3-19 lacks v.9; lacks v.7:no.2(1994)"
+  expect suggested("v.3-", missing) == "v.3-; lacks v.7:no.2(1994); lacks v.9; lacks v.30"
+  expect suggested("v.10-19", missing) is none
+    and not needs_correction(with_gaps("v.10-19", missing))
+}
+
+test "a suggestion numbers issues as the statement does" {
+  missing = [Citation { year: 1994, issue: 45 }]
+  expect suggested("1990-", missing) == "1990-; lacks 1994:no.45"
+  expect suggested("no.1-250", missing) == "no.1-250; lacks no.45(1994)"
+}
+
+test "a record stays on the list if there's nothing to suggest" {
+  too_long = "v.1" + ",v.1".repeat(999)
+  record = with_gaps(Statement(each("1-19", too_long)), [Citation { volume: 1 }])
+  expect needs_correction(record) and corrected_statement(record) is none
+}
+
+test "any gap in a run of volumes gets a suggestion that no longer includes it" (cited: Citation) {
+  if cited.volume is none and cited.year is none { return }
+  statement = suggested("v.1(1600)-", [cited]) else panic("there's no suggestion")
+  holdings = Record { statement: Statement(statement) }.holdings() else panic("it's unreadable")
+  expect holdings.coverage(cited) == :absent
+}
