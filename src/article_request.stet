@@ -16,14 +16,17 @@ pub type Status = waiting | offered(Turn) | claimed(Turn) | filled(Delivery) | c
 pub type Stage = waiting | offered | claimed | filled | canceled
 pub Stage is Json
 
-// One library's turn with a request.
-pub data Turn { lender: Text }
+// One library's turn with a request. It lapses, so that a closed desk can't hold a request up.
+pub data Turn { lender: Text, lapses_at: Moment }
+
+pub const time_to_claim = 96h  // enough for a long weekend
+const time_to_fill = 336h
 
 pub data Delivery { lender: Text, at: Moment, note: Words? }
 
 // A turn that ended without the article.
 pub data Pass { lender: Text, at: Moment, reason: Reason }
-pub type Reason = declined | missing(Citation)
+pub type Reason = declined | lapsed | missing(Citation)
 
 pub data ArticleRequest {
   borrower: Text,
@@ -59,9 +62,9 @@ pub fn ArticleRequest.lender(self) -> Text? {
 
 pub fn ArticleRequest.is_closed(self) -> Bool { @status is :filled(_) | :canceled }
 
-pub fn ArticleRequest.accept_offer(edit self) {
+pub fn ArticleRequest.accept_offer(edit self, now: Moment) {
   :offered(turn) = @status else fail @wrong_status()
-  @status = :claimed(turn)
+  @status = :claimed(Turn { lender: turn.lender, lapses_at: now + time_to_fill })
 }
 
 pub fn ArticleRequest.fill(edit self, note: Words?, now: Moment) {
@@ -74,6 +77,12 @@ pub fn ArticleRequest.pass_on(edit self, reason: Reason, now: Moment) {
   :offered(turn) | :claimed(turn) = @status else fail @wrong_status()
   @passes.push(Pass { lender: turn.lender, at: now, reason })
   @status = :waiting
+}
+
+// Lets those who declined it or didn't answer be asked again.
+pub fn ArticleRequest.retry(edit self) {
+  if @status is not :waiting { fail @wrong_status() }
+  @passes.retain(pass => pass.reason is :missing(_))
 }
 
 pub fn ArticleRequest.cancel(edit self) {

@@ -18,6 +18,7 @@ pub fn add_routes(edit router: http.Router<Text>) {
   router.read("GET /requests", list)
   router.read("GET /requests/:id", show)
   router.write("POST /requests/:id/cancel", cancel)
+  router.write("POST /requests/:id/retry", retry)
 }
 
 data NewRequest is Json { issn: Issn, citation: Citation, article: Article }
@@ -32,13 +33,15 @@ fn create(caller: SignedIn<Text>, request: Request, new: NewRequest) -> Response
     }
 
     id = tx.new_id()
-    queue.save_request(edit state, id, ArticleRequest {
+    made = ArticleRequest {
       borrower,
       issn: new.issn,
       cited: new.citation,
       article: new.article,
       made_at: tx.now,
-    })
+    }
+
+    queue.save_request(edit state, id, made, tx.now)
 
     Created(view_saved(state, id)).respond()
   })
@@ -68,7 +71,16 @@ fn cancel(caller: SignedIn<Text>, request: Request, id: Str) -> Response {
   database.write(request, caller, (state, tx) => {
     var found = access.request_to_borrow(state, tx.user_id, id)
     found.cancel()
-    queue.save_request(edit state, id, found)
+    queue.save_request(edit state, id, found, tx.now)
+    http.json_of(200, view_saved(state, id))
+  })
+}
+
+fn retry(caller: SignedIn<Text>, request: Request, id: Str) -> Response {
+  database.write(request, caller, (state, tx) => {
+    var found = access.request_to_borrow(state, tx.user_id, id)
+    found.retry()
+    queue.save_request(edit state, id, found, tx.now)
     http.json_of(200, view_saved(state, id))
   })
 }

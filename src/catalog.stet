@@ -38,7 +38,7 @@ fn load_statements(admin: Staff<Text>, request: Request, library: Str, sent: Loa
     seen.add(row.issn)
   }
 
-  database.write(request, admin, (state, _) => {
+  database.write(request, admin, (state, tx) => {
     if not state.libraries.has(library) { fail error.not_found() }
     var flagged = List<RecordView>()
     for row in sent.holdings {
@@ -46,7 +46,7 @@ fn load_statements(admin: Staff<Text>, request: Request, library: Str, sent: Loa
       record.load(row.statement)
       if row.title is some(title) { record.title = title }
       if record.flag() is not none { flagged.push(view(row.issn, record)) }
-      queue.save_record(edit state, row.issn, library, record)
+      queue.save_record(edit state, row.issn, library, record, tx.now)
     }
 
     http.json_of(200, LoadReport { loaded: sent.holdings.size, flagged })
@@ -66,7 +66,7 @@ fn save_statement(
     var record = state.records.get((issn, library)) else Record { statement: sent.statement }
     record.correct(sent.statement)
     if sent.title is some(title) { record.title = title }
-    queue.save_record(edit state, issn, library, record)
+    queue.save_record(edit state, issn, library, record, tx.now)
     http.json_of(200, view(issn, record))
   })
 }

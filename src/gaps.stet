@@ -2,6 +2,7 @@
 import error
 import json { Json }
 import server/http { Request, Response, SignedIn }
+import server/saved_state { Tx }
 import server/verbs { Verbs }
 import ./access
 import ./citation { Citation, Number, Year }
@@ -46,13 +47,8 @@ fn report_for_request(
     library = access.desk(state, tx.user_id).library
     missing = what_is_missing(found.cited, details)
     found.pass_on(:missing(missing), tx.now)
-    add_gap(edit state, found.issn, library, Gap {
-      id: tx.new_id(),
-      cited: missing,
-      reported_at: tx.now,
-    })
-
-    queue.save_request(edit state, id, found)
+    add_gap(edit state, edit tx, found.issn, library, missing)
+    queue.save_request(edit state, id, found, tx.now)
     http.empty(204)
   })
 }
@@ -68,18 +64,13 @@ fn report_from_shelf(
 ) -> Response {
   database.write(request, caller, (state, tx) => {
     library = access.desk_for(state, tx.user_id, :lending).library
-    add_gap(edit state, issn, library, Gap {
-      id: tx.new_id(),
-      cited: sent.citation,
-      reported_at: tx.now,
-    })
-
+    add_gap(edit state, edit tx, issn, library, sent.citation)
     http.empty(204)
   })
 }
 
-fn add_gap(edit state: State, issn: Str, library: Str, take gap: Gap) {
+fn add_gap(edit state: State, edit tx: Tx, issn: Str, library: Str, missing: Citation) {
   var record = error.found(state.records.get((issn, library)))
-  record.report(gap)
-  queue.save_record(edit state, issn, library, record)
+  record.report(Gap { id: tx.new_id(), cited: missing, reported_at: tx.now })
+  queue.save_record(edit state, issn, library, record, tx.now)
 }

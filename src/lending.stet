@@ -1,19 +1,24 @@
 // The routes for the requests that a library is asked to supply.
 import json { Json }
 import server/http { Request, Response, SignedIn }
+import server/jobs
+import server/saved_state { Tx }
 import server/verbs { Verbs }
 import ./access
 import ./article_request { Stage, Words }
 import ./paging { PageSize }
 import ./queue
 import ./request_views { RequestPage, view, view_saved }
-import ./state { database }
+import ./state { database, State }
 
 pub fn add_routes(edit router: http.Router<Text>) {
   router.read("GET /lending", list)
   router.write("POST /requests/:id/claim", claim_request)
   router.write("POST /requests/:id/fill", fill)
   router.write("POST /requests/:id/decline", decline)
+  router.background(
+    () => jobs.when_due(database, state => state.requests.times(it => it.lapses), lapse)
+  )
 }
 
 data Filter is http.Query { status: Stage = :offered, from: Text = "", limit: PageSize = 50 }
@@ -31,8 +36,8 @@ fn list(caller: SignedIn<Text>, request: Request, filter: Filter) -> RequestPage
 fn claim_request(caller: SignedIn<Text>, request: Request, id: Str) -> Response {
   database.write(request, caller, (state, tx) => {
     var found = access.request_to_lend(state, tx.user_id, id)
-    found.accept_offer()
-    queue.save_request(edit state, id, found)
+    found.accept_offer(tx.now)
+    queue.save_request(edit state, id, found, tx.now)
     http.json_of(200, view_saved(state, id))
   })
 }
@@ -44,7 +49,7 @@ fn fill(caller: SignedIn<Text>, request: Request, id: Str, sent: Sent) -> Respon
   database.write(request, caller, (state, tx) => {
     var found = access.request_to_lend(state, tx.user_id, id)
     found.fill(sent.note, tx.now)
-    queue.save_request(edit state, id, found)
+    queue.save_request(edit state, id, found, tx.now)
     http.json_of(200, view_saved(state, id))
   })
 }
@@ -54,7 +59,13 @@ fn decline(caller: SignedIn<Text>, request: Request, id: Str) -> Response {
   database.write(request, caller, (state, tx) => {
     var found = access.request_to_lend(state, tx.user_id, id)
     found.pass_on(:declined, tx.now)
-    queue.save_request(edit state, id, found)
+    queue.save_request(edit state, id, found, tx.now)
     http.empty(204)
   })
+}
+
+fn lapse(edit state: State, edit tx: Tx, id: Str) {
+  var found = state.requests.get(id) else panic("a request that's due is there")
+  found.pass_on(:lapsed, tx.now)
+  queue.save_request(edit state, id, found, tx.now)
 }

@@ -1,5 +1,5 @@
 import tasks
-import server/scenarios { TestClient }
+import server/scenarios { TestClient, kill, start, wait }
 import ./scenes { Partners, act, ask, hire, load, partners, place_of, with_server }
 
 with scenarios
@@ -78,5 +78,36 @@ test "of two lenders and a borrower who act at once, one claims and one closes" 
     } else {
       expect closes.sorted() == [200, 409, 409] and place_of(ash, id) == "filled elm"
     }
+  })
+}
+
+test "an offer lapses after four days and a claim after fourteen, even across a restart" {
+  with_server(() => {
+    Partners { ash, oak, .. } = partners("v.1-", "v.1-?")
+    id = ask(ash, issue).text_at("id")
+    wait(95h)
+    expect place_of(ash, id) == "offered elm"
+    kill()
+    start([])
+    wait(2h)
+    expect place_of(ash, id) == "offered oak"
+
+    _ = act(oak, id, "claim")
+    wait(335h)
+    expect place_of(ash, id) == "claimed oak"
+    wait(2h)
+    expect place_of(ash, id) == "waiting"
+    expect ash.get("/requests/{id}").text_at("passes.1.reason") == "lapsed"
+  })
+}
+
+test "a retry asks those who declined, but not one that couldn't find the issue" {
+  with_server(() => {
+    Partners { ash, elm, oak, .. } = partners("v.1-", "v.1-?")
+    id = ask(ash, `{"volume":7}`).text_at("id")
+    expect act(ash, id, "retry").status() == 409
+    _ = act(elm, id, "missing", `{"issue":2}`)
+    _ = act(oak, id, "decline")
+    expect act(ash, id, "retry").text_at("lender") == "oak"
   })
 }

@@ -5,16 +5,16 @@ import ./routing
 import ./state { State }
 
 // Saves a request, and offers it to a holder if it needs one.
-pub fn save_request(edit state: State, id: Str, take request: ArticleRequest) {
+pub fn save_request(edit state: State, id: Str, take request: ArticleRequest, now: Moment) {
   if request.is_unclaimed() {
-    routing.route(edit request, state.shelves(request.issn), library => state.balance(library))
+    routing.route(edit request, state.shelves(request.issn), now, library => state.balance(library))
   }
 
   state.requests.put(id, request)
 }
 
 // Saves a record, and moves the journal's unclaimed requests to suit it, oldest first.
-pub fn save_record(edit state: State, issn: Str, library: Str, take record: Record) {
+pub fn save_record(edit state: State, issn: Str, library: Str, take record: Record, now: Moment) {
   if state.records.get((issn, library)) == record { return }
   state.records.put((issn, library), record)
 
@@ -23,7 +23,7 @@ pub fn save_record(edit state: State, issn: Str, library: Str, take record: Reco
   shelves = state.shelves(issn)
   for (id, stored) in unclaimed {
     var request = stored
-    routing.route(edit request, shelves, holder => state.balance(holder))
+    routing.route(edit request, shelves, now, holder => state.balance(holder))
     if request.status != stored.status { state.requests.put(id, request) }
   }
 }

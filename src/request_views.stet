@@ -17,6 +17,7 @@ pub data RequestView is Json {
   made_at: Moment,
   lender: Text?,
   coverage: Coverage? = none,
+  lapses_at: Moment? = none,
   filled_at: Moment? = none,
   note: Text? = none,
   passes: List<PassView>,
@@ -42,6 +43,7 @@ pub fn view(state: State, id: Str, request: ArticleRequest) -> RequestView {
   if request.status is :offered(turn) | :claimed(turn) {
     record = state.records.get((request.issn, turn.lender)) else panic("a lender has a record")
     shown.coverage = Shelf(turn.lender, record).coverage(request.cited)
+    shown.lapses_at = turn.lapses_at
   }
 
   if request.status is :filled(delivery) {
@@ -56,6 +58,7 @@ fn view_pass(pass: Pass) -> PassView {
   Pass { lender, at, reason } = pass
   match reason {
     :declined => PassView { lender, at, reason: "declined" }
+    :lapsed => PassView { lender, at, reason: "lapsed" }
     :missing(missing) => PassView { lender, at, reason: "missing", missing }
   }
 }

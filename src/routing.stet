@@ -1,12 +1,17 @@
 // Where a request is offered. It's with one library at a time: a definite holder if there is one,
 // and of equally good holders, the one that has given least for what it has received.
-import ./article_request { ArticleRequest, Pass, Turn }
+import ./article_request { ArticleRequest, Pass, Turn, time_to_claim }
 import ./holdings { Coverage }
 import ./shelf { Shelf }
 
 // Offers the request to the library that should have it, or leaves it waiting. An offer stands for
 // as long as there's no better holder, so it doesn't jump about as balances change.
-pub fn route(edit request: ArticleRequest, shelves: [Shelf], balance_of: pure fn(Str) -> Int) {
+pub fn route(
+  edit request: ArticleRequest,
+  shelves: [Shelf],
+  now: Moment,
+  balance_of: pure fn(Str) -> Int,
+) {
   require request.is_unclaimed()
   claim request.is_unclaimed()
   claim request == ArticleRequest { ..old request, status: request.status }
@@ -50,7 +55,7 @@ pub fn route(edit request: ArticleRequest, shelves: [Shelf], balance_of: pure fn
 
   if is_well_placed(request, shelves) { return }
   request.status = match choose(request, shelves, balance_of) {
-    some(lender) => :offered(Turn { lender })
+    some(lender) => :offered(Turn { lender, lapses_at: now + time_to_claim })
     none => :waiting
   }
 }
@@ -90,7 +95,7 @@ fn may_ask(request: ArticleRequest, shelf: Shelf) -> Bool {
 // A library that couldn't find the issue may have the request back once it has that issue again.
 fn still_bars(pass: Pass, shelf: Shelf) -> Bool {
   pass.lender == shelf.library and match pass.reason {
-    :declined => true
+    :declined | :lapsed => true
     :missing(reported) => shelf.coverage(reported) is :absent
   }
 }

@@ -24,8 +24,11 @@ fn routed(shelves: [Shelf], lender: Text? = none) -> Text? {
     made_at: Moment.epoch(),
   }
 
-  if lender is some(library) { request.status = :offered(Turn { lender: library }) }
-  route(edit request, shelves, library => balance(library))
+  if lender is some(library) {
+    request.status = :offered(Turn { lender: library, lapses_at: Moment.epoch() })
+  }
+
+  route(edit request, shelves, Moment.epoch(), library => balance(library))
   request.lender()
 }
 

@@ -41,6 +41,7 @@ pub data RequestIndexes {
   borrower_stage: store.Index<(Text, Text)>,
   lender_stage: store.Index<(Text, Text)>,
   unclaimed: store.Index<Text>,  // by ISSN
+  lapses: store.Due,
 }
 
 pub RequestIndexes is store.Indexes<Text, ArticleRequest> {
@@ -49,6 +50,7 @@ pub RequestIndexes is store.Indexes<Text, ArticleRequest> {
     @borrower_stage.add((request.borrower, request.stage().name))
     if request.lender() is some(lender) { @lender_stage.add((lender, request.stage().name)) }
     if request.is_unclaimed() { @unclaimed.add(request.issn) }
+    if request.status is :offered(turn) | :claimed(turn) { @lapses.add(turn.lapses_at) }
   }
 }
 
