@@ -1,0 +1,118 @@
+// Tests of the whole server, which find each route by themselves.
+import json
+import tasks
+import server/access_test { Customer }
+import server/request_search
+import server/scenarios { Reply, TestClient }
+import ./scenes {
+  Partners, act, add_library, ask, hire, journal, log_in, partners, place_of, with_server,
+}
+
+with scenarios
+
+const issue = `{"volume":7,"issue":2}`
+
+fn with_key(client: TestClient, key: Str) -> TestClient {
+  client.with_header("idempotency-key", key)
+}
+
+test "whatever fails, a report saves both the gap and the move, or neither" {
+  with_server(() => {
+    Partners { ash, elm, .. } = partners("v.3-19", "v.3-19?")
+    id = ask(ash, issue).text_at("id")
+    reply = simulate(() => act(with_key(elm, "report"), id, "missing"))
+
+    gap_count = elm.get("/holdings/{journal}").int_at("gaps.size")
+    if reply.end is :status(204) { expect gap_count == 1 }
+    expect place_of(ash, id) == if gap_count == 1 { "offered oak" } else { "offered elm" }
+    expect act(with_key(elm, "report"), id, "missing").status() == 204
+    expect place_of(ash, id) == "offered oak"
+  })
+}
+
+test "whatever fails, an acknowledged request is kept and a retry doesn't make it twice" {
+  with_server(() => {
+    ash = partners("v.3-19", "v.3-19").ash
+    replies = simulate(() => tasks.map_index(2, i => ask(with_key(ash, "key-{i}"), issue)))
+    saved = ash.get("/requests")
+    for reply in replies {
+      if reply.end is :status(201) { expect saved.contains(reply.text_at("id")) }
+    }
+
+    lenders = tasks.map_index(2, i => ask(with_key(ash, "key-{i}"), issue).text_at("lender"))
+    expect lenders.sorted() == ["elm", "oak"] and ash.get("/requests").int_at("requests.size") == 2
+  })
+}
+
+test "a request that's made during a report never stays with the library that reported" {
+  with_server(() => {
+    Partners { ash, elm, .. } = partners("v.3-19", "v.3-19?")
+    id = ask(ash, issue).text_at("id")
+    replies = simulate(only: [], () => tasks.map_index(2, i => if i == 0 {
+      ask(ash, issue)
+    } else {
+      act(elm, id, "missing")
+    }))
+
+    expect place_of(ash, replies[0].text_at("id")) == "offered oak"
+  })
+}
+
+// A customer here is two libraries that borrow from each other, and have a journal to themselves.
+fn set_up_customer(name: Str) -> Customer {
+  admin = log_in("admin")
+  issn = if name == access_test.names[0] { "0036-8075" } else { "0140-6736" }
+  (borrower, lender) = (scenes.join(admin, "{name}-east"), scenes.join(admin, "{name}-west"))
+  spare = hire(admin, "{name}-west", "{name}-spare", ["lending"])
+  row = json.object().put("issn", issn).put("title", "{name} review").put("statement", "v.1-")
+  _ = admin.post("/libraries/{name}-west/holdings", `{"holdings":[` + row.finish() + `]}`)
+
+  for volume, steps in [
+    [],
+    ["claim"],
+    ["claim", "fill"],
+    ["missing"],
+    ["decline", "retry"],
+    ["decline"],
+  ] {
+    new = json.object()
+      .put("issn", issn)
+      .object("citation", json.object().put("volume", volume + 1))
+      .object(
+        "article",
+        json.object().put("title", "{name} article").put("author", name).put("pages", "1-9"),
+      )
+    body = new.finish()
+    if volume == 0 { _ = lender.post("/requests", body) }
+    id = borrower.post("/requests", body).text_at("id")
+    for step in steps {
+      _ = act(if step == "retry" { borrower } else { lender }, id, step)
+    }
+  }
+
+  spare_path = "/libraries/{name}-west/staff/{spare.get("/me").text_at("id")}"
+  Customer {
+    people: [lender, borrower],
+    staff: [admin],
+    staff_only: ["POST /libraries", "/libraries/:library/*"],
+    leavers: [(spare, admin.new_request("DELETE", spare_path, ""))],
+  }
+}
+
+test "each route keeps libraries apart" {
+  set_time_limit(5m)
+  access_test.run(with_server, set_up_customer, [
+    :shared_reply("GET /libraries"),  // Every partner sees every balance.
+    :shared("/journals/*"),           // Anyone's staff may ask who has an issue.
+
+    // A journal is nobody's. Any library may hold it or request from it.
+    :shared_input("/holdings/*", "issn"),
+    :shared_input("POST /requests", "issn"),
+  ])
+}
+
+// This fails if a generated request breaks a rule in state.stet, causes a panic or gets a 500.
+test "no sequence of requests breaks a rule" (seed: request_search.Seed) {
+  // A change of password needs the old one, which the search can't guess. staff.tests covers it.
+  request_search.run(with_server, seed, set_up_customer, except: ["POST /password"])
+}

@@ -1,0 +1,107 @@
+// These tests break each rule in `State.rules` on purpose. The routes never do, so nothing else
+// would notice if a rule were weakened or removed.
+import ./article_request { Article, Delivery, Status, Turn }
+import ./citation { Citation }
+import ./record { Gap, Statement }
+
+const issn = "0028-0836"
+
+fn turn(lender: Str) -> Turn { Turn { lender, lapses_at: Moment.epoch() } }
+
+fn request(volume: citation.Number, take status: Status) -> ArticleRequest {
+  ArticleRequest {
+    borrower: "ash",
+    issn,
+    cited: Citation { volume },
+    article: Article { title: "On shelves" },
+    made_at: Moment.epoch(),
+    status,
+  }
+}
+
+// Elm is a definite holder that has lost v.9, and Oak an uncertain one. Each has a "lending" and a
+// "cataloging" staffer, as in "elm lending".
+fn sample() -> State {
+  var state = State {}
+  for library in ["elm", "oak"] {
+    for duty in [Duty.lending, Duty.cataloging] {
+      state.staff.put("{library} {duty}", Staffer { name: "", library, duties: [duty] })
+    }
+  }
+
+  lost = Gap { id: "gap", cited: Citation { volume: 9 }, reported_at: Moment.epoch() }
+  state.records.put((issn, "elm"), Record { statement: "v.3-19", gaps: [lost] })
+  state.records.put((issn, "oak"), Record { statement: "v.3-19?" })
+  state.requests.put("offered", request(7, :offered(turn("elm"))))
+  state.requests.put("claimed", request(7, :claimed(turn("elm"))))
+  state.requests.put("canceled", request(7, :canceled))
+  state
+}
+
+fn is_allowed(user_id: Str, make_edit: fn(edit State)) -> Bool {
+  before = sample()
+  role = if user_id == "admin" { consortium_role } else { 0 }
+  var after = copy before, tx = saved_state.fake_tx(user_id, Moment.epoch(), role)
+  make_edit(edit after)
+  saved_state.run_rules(before, after, edit tx)
+  tx.broken_rule is none
+}
+
+fn may_set(user_id: Str, id: Str, status: Status) -> Bool {
+  is_allowed(user_id, state => state.requests.put(id, request(7, status)))
+}
+
+fn may_restate(user_id: Str, library: Str, statement: Statement) -> Bool {
+  is_allowed(user_id, state => {
+    _ = state.records.update((issn, library), record => record.statement = statement)
+  })
+}
+
+test "only the consortium manages libraries and staff" {
+  user_id = each("admin", "elm cataloging")
+  expect is_allowed(user_id, state => state.libraries.put("fir", Library { name: "Fir" }))
+    == (user_id == "admin")
+  expect is_allowed(user_id, state => state.staff.remove("oak lending")) == (user_id == "admin")
+}
+
+test "only its cataloger or the consortium changes a statement" {
+  for user_id in ["admin", "elm cataloging"] { expect may_restate(user_id, "elm", "v.3-20") }
+  for user_id in ["", "elm lending", "oak cataloging"] {
+    expect not may_restate(user_id, "elm", "v.3-20")
+  }
+}
+
+test "only its library's cataloger closes a gap" {
+  user_id = each("elm cataloging", "elm lending", "admin")
+  is_closed =
+    is_allowed(user_id, state => state.records.put((issn, "elm"), Record { statement: "v.3-19" }))
+  expect is_closed == (user_id == "elm cataloging")
+}
+
+test "a request is claimed and then filled, by the library that it's with" {
+  filled = Status.filled(Delivery { lender: "elm", at: Moment.epoch(), note: none })
+  expect may_set("elm lending", "offered", :claimed(turn("elm")))
+  expect not may_set("oak lending", "offered", :claimed(turn("elm")))
+  expect not may_set("oak lending", "offered", :claimed(turn("oak")))
+  expect may_set("elm lending", "claimed", filled)
+  expect not may_set("oak lending", "claimed", filled)
+  expect not may_set("elm lending", "offered", filled)
+  expect not may_set("elm lending", "canceled", :offered(turn("elm")))
+}
+
+test "an unclaimed request is with a best holder" {
+  expect may_set("", "new", :offered(turn("elm")))
+  for wrong in [Status.waiting, :offered(turn("oak")), :offered(turn("fir"))] {
+    expect not may_set("", "new", wrong)
+  }
+
+  expect not is_allowed("", state => state.requests.put("new", request(9, :offered(turn("elm")))))
+  expect not may_restate("admin", "elm", "v.8-19") and not may_restate("admin", "elm", "3-19")
+}
+
+test "a library can't add to 1,000 unclaimed requests" {
+  count = each(999, 1_000)  // It has one already.
+  are_added =
+    is_allowed("", state => for i in 0..count { state.requests.put("{i}", request(1, :waiting)) })
+  expect are_added == (count == 999)
+}
