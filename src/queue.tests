@@ -159,6 +159,8 @@ test "every request is where the model says" (day: Day) {
       :request(0, 1),
       :request(0, 2),
       :request(3, 1),
+      :take_up(2),
+      :take_up(2),
     ]
     var model = Model {}
     for step in opening + day {
@@ -167,6 +169,11 @@ test "every request is where the model says" (day: Day) {
       for asked in model.requests {
         lender = if asked.lender is some(partner) { " {codes[partner]}" } else { "" }
         expect place_of(staff[asked.borrower], asked.id) == "{asked.stage}{lender}"
+      }
+
+      totals = admin.get("/libraries")
+      for partner in 0..codes.size {
+        expect totals.int_at("libraries.{partner}.balance") == model.balance(partner)
       }
     }
   })
