@@ -14,8 +14,8 @@ import ./state { database, Name }
 pub fn add_routes(edit router: http.Router<Text>) {
   router.read("GET /holdings", list)
   router.read("GET /holdings/:issn", show)
-  router.write("PUT /holdings/:issn", save_statement)
-  router.with(http.Options { max_body: 8_000_000, cpu: 2s }, group => {
+  router.with(queue.slow, group => group.write("PUT /holdings/:issn", save_statement))
+  router.with(http.Options { ..queue.slow, max_body: 8_000_000 }, group => {
     group.write("POST /libraries/:library/holdings", load_statements)
   })
 }

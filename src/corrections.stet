@@ -11,7 +11,7 @@ import ./state { database }
 
 pub fn add_routes(edit router: http.Router<Text>) {
   router.read("GET /corrections", list)
-  router.write("DELETE /holdings/:issn/gaps/:id", close_gap)
+  router.with(queue.slow, group => group.write("DELETE /holdings/:issn/gaps/:id", close_gap))
 }
 
 fn list(caller: SignedIn<Text>, request: Request, paging: Paging) -> RecordPage {

@@ -12,8 +12,10 @@ import ./record { Gap }
 import ./state { database, State }
 
 pub fn add_routes(edit router: http.Router<Text>) {
-  router.write("POST /requests/:id/missing", report_for_request)
-  router.write("POST /holdings/:issn/gaps", report_from_shelf)
+  router.with(queue.slow, group => {
+    group.write("POST /requests/:id/missing", report_for_request)
+    group.write("POST /holdings/:issn/gaps", report_from_shelf)
+  })
 }
 
 // What the lender learned at the shelf, such as which issue of the cited volume the article is in.

@@ -1,6 +1,7 @@
 // Runs generated days at a small consortium, and checks every offer against a plain model. The
 // model is written from the spec, and knows each issue by name instead of reading any shorthand.
 import json
+import random
 import server/scenarios { TestClient }
 import ./scenes { act, ask, join, journal, load, log_in, place_of, with_server }
 
@@ -145,26 +146,28 @@ fn Model.settle_all_but(edit self, index: Int) {
   @settle()
 }
 
-type Day = List<Step> where it.size <= 30
+fn random_step(edit rng: random.Rng) -> Step {
+  (partner, choice) = (Partner(rng.below(4)), u8(rng.below(256)))
+  match rng.below(16) {
+    0..=3 => :state(partner, Said.all[rng.below(3)], Said.all[rng.below(3)])
+    4 => :garble(partner)
+    5..=7 => :request(partner, Issue(1 + rng.below(2)))
+    8..=11 => :take_up(choice)
+    12 => :decline(choice)
+    13 => :report(choice)
+    else => :find(partner)
+  }
+}
 
-test "every request is where the model says" (day: Day) {
+// Generated lists are too short to reach a busy queue, so this draws its steps from a seed.
+test "every request is where the model says" (seed: u64) {
   set_time_limit(5m)
   with_server(() => {
     admin = log_in("admin")
     staff = codes.map(code => join(admin, code))
-    opening: List<Step> = [
-      :state(1, :held, :doubted),
-      :state(2, :held, :held),
-      :state(3, :doubted, :held),
-      :request(0, 1),
-      :request(0, 2),
-      :request(3, 1),
-      :take_up(2),
-      :take_up(2),
-    ]
-    var model = Model {}
-    for step in opening + day {
-      model.take_step(step, admin, staff)
+    var model = Model {}, rng = random.new(seed)
+    for _ in 0..80 {
+      model.take_step(random_step(edit rng), admin, staff)
       model.settle()
       for asked in model.requests {
         lender = if asked.lender is some(partner) { " {codes[partner]}" } else { "" }

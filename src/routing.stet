@@ -62,10 +62,14 @@ pub fn route(
 
 // Whether an unclaimed request may stay where it is.
 pub fn is_well_placed(request: ArticleRequest, shelves: [Shelf]) -> Bool {
-  best = best_standing(request, shelves)
-  :offered(turn) = request.status else return best is :absent
-  best is not :absent
-    and shelves.any(shelf => shelf.library == turn.lender and standing(request, shelf) == best)
+  :offered(turn) = request.status else return best_standing(request, shelves) is :absent
+  shelves.any(
+    shelf => shelf.library == turn.lender and match standing(request, shelf) {
+      :definite => true
+      :uncertain => best_standing(request, shelves) is :uncertain
+      :absent => false
+    }
+  )
 }
 
 // A tie goes to the first shelf. The offer raises that library's balance, so ties take turns.
