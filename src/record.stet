@@ -29,6 +29,8 @@ pub fn Record.holdings(self) -> Holdings? {
 }
 
 pub fn Record.flag(self) -> Unreadable? {
+  claim (result is none) == (@holdings() is not none)
+
   _ = shorthand.read(@statement) catch unreadable { return unreadable }
   none
 }
@@ -45,6 +47,10 @@ pub fn Record.load(edit self, statement: Statement) {
 // Takes a statement from the library's own cataloger. If it puts back something that the last one
 // named as lacking, that closes its gap. No other edit does, so a slip can't erase a shelf check.
 pub fn Record.correct(edit self, statement: Statement) {
+  claim every gap in old @gaps {
+    @gaps.has(gap) or ((old self).holdings() is some(was) and was.lacks(gap.cited))
+  }
+
   earlier = @holdings()
   @statement = statement
   if earlier is some(was) and @holdings() is some(now) {

@@ -93,6 +93,12 @@ fn standing(request: ArticleRequest, shelf: Shelf) -> Coverage {
 }
 
 fn may_ask(request: ArticleRequest, shelf: Shelf) -> Bool {
+  // Any other library may be asked, unless it has already had this request.
+  claim if shelf.library != request.borrower
+      and not request.passes.any(pass => pass.lender == shelf.library) {
+    result
+  }
+
   shelf.library != request.borrower and request.passes.all(pass => not still_bars(pass, shelf))
 }
 
