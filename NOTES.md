@@ -6,6 +6,9 @@
   Today that library counts as an uncertain holder, so it's asked only after the definite ones.
 - **Does a consortium's load count as a library correcting its record?** Today it doesn't, since a
   load may be older than the shelf check. Only the library's own cataloger can close a gap.
+- **Is a differently cited request the same issue?** A gap at v.7:no.2 with no year can't be matched
+  to a request for 1994:no.2 without guessing. Today that library is still asked, as an uncertain
+  holder. A lender prevents that by giving both the volume and the year in the report.
 
 ## Rules that must always hold
 1. My library is offered a request only if our holdings include it or are marked uncertain.
@@ -16,3 +19,25 @@
 6. My request is with one lender at a time, is filled once at most, and never waits while a holder
    could be asked.
 7. No other library can change our holdings, or act on a request that isn't with them.
+
+## Other rules
+- A journal is known only by its ISSN, written as 0028-0836 with the right check digit.
+- A year is never worked out from a volume, or the reverse. So `v.3-19` doesn't include a request
+  for 1994. If a run and a citation both give a volume and a year, both have to fit.
+- A request can't be for a year after next year. It's never offered to the library that made it.
+- A balance is requests filled, offered and claimed as a lender, less those received. A tie goes to
+  the first library code.
+- An offer moves only if its library stops being a best holder, passes it on or lets it lapse. A
+  waiting request is offered as soon as a holder appears. New holdings don't move a claimed one.
+- An offer lapses after 4 days, and a claim after 14. Like a decline, that records no gap.
+- A report with no issue number makes a gap of the whole volume or year.
+- A gap closes when the cataloger says that it's found, or saves a statement without the `lacks`
+  that covered it. Accepting a suggestion takes it off the list of corrections but keeps it, so it's
+  back on the list if a later load includes the issue.
+- A load replaces the statements that it names and leaves the rest. One that repeats the last loaded
+  statement doesn't undo a cataloger's edit. A bad or repeated ISSN refuses the whole load.
+- An unreadable statement replaces a readable one, and the library gets no offers for that journal.
+- A request is seen only by its borrower and by the library that has it or filled it.
+- To change someone's duties or replace a lost password, the consortium removes and adds the account.
+- Limits: 1,000 statements in a load, 4,000 bytes in a statement, 1,000 gaps in a record, and no new
+  request from a library that has 1,000 waiting or offered.

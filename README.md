@@ -1,3 +1,108 @@
 # Who Has That Issue
 
-An HTTP service that queues article requests among partner libraries. SPEC.md is its brief.
+An HTTP service that queues article requests among partner libraries. It reads each library's
+holdings shorthand, and offers a request to one holder at a time: definite holders first, and of
+those, the one that has given least for what it has received. When a lender finds an issue missing,
+the request moves on, the gap is recorded, and its catalogers get a suggested correction.
+
+## Running it
+
+    stet build
+    ADMIN_NAME=admin ADMIN_PASSWORD='a long password' tmp/main
+
+It listens on `HOST` and `PORT` (127.0.0.1:8080), and saves to the folder `DATA` (data/). The two
+`ADMIN_` settings create the consortium's account. In another shell:
+
+```sh
+call() { curl -s -H "Authorization: Bearer $1" "127.0.0.1:8080$2" ${3:+--json "$3"}; }
+field() { python3 -c "import json, sys; print(json.load(sys.stdin)['$1'])"; }
+log_in() { curl -s 127.0.0.1:8080/login -d "name=$1&password=a+long+password" | field token; }
+
+# The consortium adds two libraries with their staff, and loads Elm's holdings.
+admin=$(log_in admin)
+call $admin /libraries '{"code":"ash","name":"Ash College"}'
+call $admin /libraries '{"code":"elm","name":"Elm University"}'
+call $admin /libraries/ash/staff '{"name":"ann","password":"a long password","duties":["borrowing"]}'
+call $admin /libraries/elm/staff '{"name":"eve","password":"a long password","duties":["lending","cataloging"]}'
+call $admin /libraries/elm/holdings '{"holdings":[{"issn":"0028-0836","title":"Nature","statement":"v.3-19 lacks v.7"}]}'
+
+# Ash asks for an article. Elm claims the request, but the issue isn't on the shelf.
+ann=$(log_in ann) eve=$(log_in eve)
+id=$(call $ann /requests '{"issn":"0028-0836","citation":{"volume":9,"issue":2},"article":{"title":"On shelves"}}' | field id)
+call $eve /lending
+call $eve /requests/$id/claim '{}'
+call $eve /requests/$id/missing '{}'
+call $eve /corrections    # suggests "v.3-19 lacks v.7; lacks v.9:no.2"
+```
+
+## Routes
+
+Bodies are JSON, and a field marked ? is optional. A *citation* has one or more of `volume`, `issue`
+and `year`. "Staff" is anyone who works at a library, and the three duties are `borrowing`,
+`lending` and `cataloging`. Lists of holdings and requests take `limit`, and a page's `next` as `from`.
+
+| Route | Who | What it does |
+|-|-|-|
+| `POST /login` | anyone | `{name, password}` gives a bearer `token` |
+| `POST /logout`, `POST /password` | signed in | Ends the session, or takes `{password, new_password}` |
+| `GET /libraries` | signed in | What each has `given`, has `in_hand` and has `received`, and its `balance` |
+| `POST /libraries` | consortium | `{code, name}` |
+| `GET`, `POST /libraries/:library/staff` | consortium | Lists staff, or adds `{name, password, duties}` |
+| `DELETE /libraries/:library/staff/:id` | consortium | Removes an account |
+| `POST /libraries/:library/holdings` | consortium | Loads `{holdings: [{issn, title?, statement}]}`, and returns those `flagged` as unreadable |
+| `GET /me` | staff | Their library and duties |
+| `GET /journals/:issn/holders?volume=&issue=&year=` | staff | Who has it, and how surely |
+| `GET /holdings`, `GET /holdings/:issn` | staff | Their library's records |
+| `GET /requests?status=`, `GET /requests/:id` | staff | Their library's requests, newest first |
+| `GET /lending?status=` | staff | What's `offered` to them (the default), `claimed` or `filled`, oldest first |
+| `GET /corrections` | staff | Records that are `unreadable`, or have `gaps` and a `suggested_statement` |
+| `POST /requests` | borrowing | `{issn, citation, article: {title, author?, pages?}}` |
+| `POST /requests/:id/cancel` | borrowing | Withdraws it, unless it's filled |
+| `POST /requests/:id/retry` | borrowing | If it's `waiting`, asks again those who declined or didn't answer |
+| `POST /requests/:id/claim`, `…/decline` | lending | Takes it, or passes it on |
+| `POST /requests/:id/fill` | lending | `{note?}`, once it's claimed and sent |
+| `POST /requests/:id/missing` | lending | Records the gap, and passes it on. `{volume?, issue?, year?}` adds what the citation left out |
+| `POST /holdings/:issn/gaps` | lending | Records `{citation}` as missing, without a request |
+| `PUT /holdings/:issn` | cataloging | Saves `{statement, title?}`, such as the suggested one |
+| `DELETE /holdings/:issn/gaps/:id` | cataloging | Says that the issue has been found |
+
+A request is `waiting` (there's nobody to ask), `offered`, `claimed`, `filled` or `canceled`. Errors
+look like `{"error": code, "message": …}`. NOTES.md has the smaller rules and the limits.
+
+## The shorthand
+
+| To say | Write |
+|-|-|
+| Volumes | `v.3-19`, `v.3-6, 8-19`, `vols. 3 to 19`, or `v.3-` if it's still received |
+| Issues | `v.7:no.2-4, no.6`, `v.3:no.2-v.19:no.4`, or `no.1-250` if they're numbered straight through |
+| Years | `1990-2006`, `1994:no.2`, `v.3(1990)-v.19(2006)`, `v.3-19 (1990-2006)` |
+| What's missing | `v.3-19 lacks v.7, v.9:no.2; v.21-`, `volumes 3 to 19 with volume 7 missing` |
+| That one run is uncertain | `v.1-2?`, `v.1-2 incomplete`, `v.3-19 lacks v.7?` |
+| Nothing | `none` |
+
+`missing`, `lacking`, `wanting` and `except` mean `lacks`, whose list ends at a semicolon. Anything
+else is flagged with its place and a reason, as is whatever could be read in two ways, such as `3-19`,
+`v.7, no.2` or `v.3-1990`. A flagged statement is kept, but none of it is used.
+
+## What's proved, and what's tested
+
+**Proved,** for a journal's holdings once they've been read:
+- The step that routes a request offers it only to another library that lists at least part of what's
+  cited, and never one whose statement is unreadable, says that it lacks the cited issue, or has a
+  reported gap that covers the citation.
+- A definite holder lists every issue that the citation could mean, and lacks or doubts none of them.
+- Among the libraries that may be asked, an uncertain holder gets the request only if there's no
+  definite one, it waits only if there's no holder, and a new offer goes to the lowest balance of the
+  best holders.
+- Loading a statement leaves a record's gaps alone, and a cataloger's new statement closes only gaps
+  that the last one named as lacking.
+
+**Checked on every change,** which isn't saved if it fails: each unclaimed request is with a best
+holder (by the routing's own test), only the library that's offered a request claims and fills it, a
+closed request never changes, only its library or the consortium changes a record, and only its
+cataloger closes a gap.
+
+**Only tested:** reading the shorthand and deciding what to flag, gathering a journal's records,
+counting balances, when a library that passed on a request may have it again, suggestions, lapses,
+what the routes show to whom, and surviving crashes and races. Offers are also compared with a plain
+model, and test/run.stet runs the built server with 200 holders and 1,000 requests for one journal.
