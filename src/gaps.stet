@@ -8,7 +8,7 @@ import ./access
 import ./citation { Citation, Number, Year }
 import ./issn { Issn }
 import ./queue
-import ./record { Gap }
+import ./record { Gap, Record }
 import ./state { database, State }
 
 pub fn add_routes(edit router: http.Router<Text>) {
@@ -49,8 +49,8 @@ fn report_for_request(
     library = access.desk(state, tx.user_id).library
     missing = what_is_missing(found.cited, details)
     found.pass_on(:missing(missing), tx.now)
-    add_gap(edit state, edit tx, found.issn, library, missing)
-    queue.save_request(edit state, id, found, tx.now)
+    record = record_with_gap(state, edit tx, found.issn, library, missing)
+    queue.save_report(edit state, id, found, library, record, tx.now)
     http.empty(204)
   })
 }
@@ -66,13 +66,20 @@ fn report_from_shelf(
 ) -> Response {
   database.write(request, caller, (state, tx) => {
     library = access.desk_for(state, tx.user_id, :lending).library
-    add_gap(edit state, edit tx, issn, library, sent.citation)
+    record = record_with_gap(state, edit tx, issn, library, sent.citation)
+    queue.save_record(edit state, issn, library, record, tx.now)
     http.empty(204)
   })
 }
 
-fn add_gap(edit state: State, edit tx: Tx, issn: Str, library: Str, missing: Citation) {
+fn record_with_gap(
+  state: State,
+  edit tx: Tx,
+  issn: Str,
+  library: Str,
+  missing: Citation,
+) -> Record {
   var record = error.found(state.records.get((issn, library)))
   record.report(Gap { id: tx.new_id(), cited: missing, reported_at: tx.now })
-  queue.save_record(edit state, issn, library, record, tx.now)
+  record
 }

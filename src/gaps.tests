@@ -1,6 +1,6 @@
 import server/scenarios { kill, start }
 import ./scenes {
-  Partners, act, ask, correct, hire, journal, load, partners, place_of, with_server,
+  Partners, act, add_library, ask, correct, hire, journal, load, partners, place_of, with_server,
 }
 
 with scenarios
@@ -68,5 +68,16 @@ test "a lender reports a gap without a request" {
     expect ash.post("/holdings/{journal}/gaps", whole_volume).status() == 404
     expect elm.post("/holdings/{journal}/gaps", whole_volume).status() == 204
     expect place_of(ash, id) == "offered oak"
+  })
+}
+
+test "a report on an unclaimed request moves it once, to the lowest balance" {
+  with_server(() => {
+    Partners { admin, ash, elm, .. } = partners(dated, "v.7?")
+    add_library(admin, "fir")
+    _ = load(admin, "fir", "v.7?")
+    id = ask(ash, issue).text_at("id")
+    _ = act(elm, id, "missing")
+    expect place_of(ash, id) == "offered fir"
   })
 }

@@ -17,11 +17,31 @@ pub fn save_request(edit state: State, id: Str, take request: ArticleRequest, no
   state.requests.put(id, request)
 }
 
-// Saves a record, and moves the journal's unclaimed requests to suit it, oldest first.
+// Saves a record, and moves the journal's requests to suit it.
 pub fn save_record(edit state: State, issn: Str, library: Str, take record: Record, now: Moment) {
   if state.records.get((issn, library)) == record { return }
   state.records.put((issn, library), record)
+  route_journal(edit state, issn, now)
+}
 
+// Saves a failed shelf check: the request that the library passed on, and its record with the gap.
+// Saving them one after the other would route the request twice.
+pub fn save_report(
+  edit state: State,
+  id: Str,
+  take request: ArticleRequest,
+  library: Str,
+  take record: Record,
+  now: Moment,
+) {
+  issn = request.issn
+  state.requests.put(id, request)
+  state.records.put((issn, library), record)
+  route_journal(edit state, issn, now)
+}
+
+// Routes each of a journal's unclaimed requests, oldest first.
+fn route_journal(edit state: State, issn: Str, now: Moment) {
   unclaimed = state.requests.all_with_key(it => it.unclaimed, issn).to_list()
   if unclaimed.is_empty() { return }
   shelves = state.shelves(issn)

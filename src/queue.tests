@@ -122,7 +122,6 @@ fn Model.take_step(edit self, step: Step, admin: TestClient, staff: [TestClient]
       (index, lender) = @in_hand(choice) else return
       expect act(staff[lender], @requests[index].id, "missing").status() == 204
       @reported.add((lender, @requests[index].issue))
-      @settle_all_but(index)
       @release(index)
     }
     :find(partner) => {
@@ -138,12 +137,6 @@ fn Model.take_step(edit self, step: Step, admin: TestClient, staff: [TestClient]
 fn Model.release(edit self, index: Int) {
   @requests[index].lender = none
   @requests[index].stage = "waiting"
-}
-
-// The other offers of a missing issue move before the request that it was reported for.
-fn Model.settle_all_but(edit self, index: Int) {
-  @requests[index].stage = "claimed"
-  @settle()
 }
 
 fn random_step(edit rng: random.Rng) -> Step {
