@@ -113,6 +113,8 @@ test "each route keeps libraries apart" {
 
 // This fails if a generated request breaks a rule in state.stet, causes a panic or gets a 500.
 test "no sequence of requests breaks a rule" (seed: request_search.Seed) {
+  set_time_limit(5m)
+
   // A change of password needs the old one, which the search can't guess. staff.tests covers it.
   request_search.run(with_server, seed, set_up_customer, except: ["POST /password"])
 }
