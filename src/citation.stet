@@ -31,8 +31,16 @@ pub fn Citation.covers(self, other: Citation) -> Bool {
     result == (@volume == other.volume and (@issue is none or @issue == other.issue))
   }
 
-  claim if @volume is none and @year is not none and other.year is not none {
+  spec has_volumes = @volume is not none and other.volume is not none
+  spec has_years = @year is not none and other.year is not none
+  claim if has_years and not has_volumes {
     result == (@year == other.year and (@issue is none or @issue == other.issue))
+  }
+
+  // With no volume or year to compare, they're the same only as issues numbered straight through.
+  claim if not has_years and not has_volumes {
+    result
+      == (@volume is none and other.volume is none and @issue is not none and @issue == other.issue)
   }
 
   if @issue is not none and @issue != other.issue { return false }
@@ -44,9 +52,32 @@ pub fn Citation.covers(self, other: Citation) -> Bool {
 pub fn Citation.is_apart_from(self, other: Citation) -> Bool {
   claim if result { not @covers(other) and not other.covers(self) }
 
+  // Two true citations of one issue are never apart, however little each of them gives.
+  claim every volume: Number {
+    every issue: Number {
+      every year: Year {
+        if @is_true_of(volume, issue, year) and other.is_true_of(volume, issue, year) { not result }
+      }
+    }
+  }
+
+  // Any other difference sets them apart, except that one volume may be cited under two years.
+  claim result
+    == (differ(@issue, other.issue)
+      or differ(@volume, other.volume)
+      or (differ(@year, other.year) and (@volume is none or other.volume is none)))
+
   issues_differ = @issue is not none and other.issue is not none and @issue != other.issue
   issues_differ or @shares_unit_with(other) == false
 }
+
+spec fn Citation.is_true_of(self, volume: Number, issue: Number, year: Year) -> Bool {
+  (@volume is none or @volume == volume)
+    and (@issue is none or @issue == issue)
+    and (@year is none or @year == year)
+}
+
+spec fn differ(a: Int?, b: Int?) -> Bool { a is not none and b is not none and a != b }
 
 // It's written in the shorthand of holdings, as v.7:no.2(1994), 1994:no.2 or no.45.
 pub Citation is Shown {

@@ -5,8 +5,15 @@ test "a citation covers what is surely within it" {
   expect issue.covers(Citation { volume: 7, issue: 2, year: 1995 })
   expect Citation { volume: 7 }.covers(issue) and not issue.covers(Citation { volume: 7 })
   expect not issue.covers(Citation { issue: 2 })
-  expect Citation { year: 1994, issue: 45 }.covers(Citation { issue: 45 })
-  expect not Citation { year: 1994 }.covers(Citation { issue: 45 })
+}
+
+test "an issue that's numbered straight through is known by its number" {
+  (bare, dated) = (Citation { issue: 45 }, Citation { year: 1994, issue: 45 })
+  expect dated.covers(bare) and bare.covers(dated)
+  expect not bare.covers(Citation { issue: 46 }) and bare.is_apart_from(Citation { issue: 46 })
+  for other in [Citation { year: 1994 }, Citation { volume: 7, issue: 45 }] {
+    expect not bare.covers(other) and not other.covers(bare) and not bare.is_apart_from(other)
+  }
 }
 
 test "citations are apart only if their numbers show it" {
