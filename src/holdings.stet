@@ -33,6 +33,12 @@ fn Span.overlap(self, unit: Int, issue: Number?) -> Overlap {
 pub data Run { volumes: Span? = none, numbers: Span? = none, years: Span? = none }
 
 pub fn Run.overlap(self, cited: Citation) -> Overlap {
+  claim (result is :unknown) == not @is_comparable_with(cited)
+  claim (result is :part | :whole) == @lists_some_of(cited)
+  claim (result is :whole) == @lists_all_of(cited)
+
+  proof ends_decide(self, cited)
+
   if @volumes is some(span) and cited.volume is some(volume) {
     return span.overlap(volume, cited.issue)
   }
@@ -59,7 +65,7 @@ pub fn Run.meets(self, other: Run) -> Bool {
 // Whether a library that holds this run has at least some of what's cited. The year has to agree
 // too, since a journal may start a new series and use its volume numbers again.
 fn Run.reaches(self, cited: Citation) -> Bool {
-  claim if result { @lists_some_of(cited) }
+  claim result == (@lists_some_of(cited) and @fits_year_of(cited))
 
   if @years is some(span) and cited.year is some(year) {
     if year < span.first.unit or year > span.last.unit { return false }
@@ -76,6 +82,9 @@ pub type Coverage = absent | uncertain | definite
 pub Coverage is Json
 
 pub fn Holdings.coverage(self, cited: Citation) -> Coverage {
+  claim (result is not :absent) == @may_have(cited)
+  claim (result is :definite) == @surely_has(cited)
+
   // A holder lists at least one issue of what's cited, and doesn't say that it lacks a cited issue.
   claim if result is not :absent { @held.any(run => run.lists_some_of(cited)) }
 
@@ -113,6 +122,7 @@ pub fn Holdings.coverage(self, cited: Citation) -> Coverage {
 // which may only mean that the two can't be compared.
 pub fn Holdings.rules_out(self, cited: Citation) -> Bool {
   claim if result { @coverage(cited) is :absent }
+  claim result == (@says_it_lacks(cited) or @held.all(run => run.leaves_out(cited)))
 
   @lacks(cited) or @held.all(run => run.overlap(cited) is :apart)
 }
@@ -123,7 +133,29 @@ pub fn Holdings.is_numbered_straight_through(self) -> Bool {
 
 // Whether the statement names all of this as lacking.
 pub fn Holdings.lacks(self, cited: Citation) -> Bool {
+  claim result == @says_it_lacks(cited)
+
   @lacking.any(run => run.overlap(cited) is :whole)
+}
+
+// The rest is for claims. It says what holdings mean an issue at a time, and calls none of the code
+// above.
+
+// A run has some of what's cited in a year that fits, and no `lacks` takes all of it away.
+pub spec fn Holdings.may_have(self, cited: Citation) -> Bool {
+  @held.any(run => run.lists_some_of(cited) and run.fits_year_of(cited))
+    and not @says_it_lacks(cited)
+}
+
+// A run has all of what's cited in a year that fits, and nothing lacking or doubted could be in it.
+pub spec fn Holdings.surely_has(self, cited: Citation) -> Bool {
+  @held.any(run => run.lists_all_of(cited) and run.fits_year_of(cited))
+    and @lacking.all(run => run.leaves_out(cited))
+    and @doubted.all(run => run.leaves_out(cited))
+}
+
+pub spec fn Holdings.says_it_lacks(self, cited: Citation) -> Bool {
+  @lacking.any(run => run.lists_all_of(cited))
 }
 
 spec fn may_mean(cited: Citation, issue: Int) -> Bool {
@@ -140,10 +172,45 @@ spec fn Run.lists(self, cited: Citation, issue: Int) -> Bool {
   @years is some(span) and cited.year is some(year) and span.has(year, issue)
 }
 
-// If a run has any of a volume or a year, it has its first issue there, or else begins within it.
 spec fn Run.lists_some_of(self, cited: Citation) -> Bool {
-  if cited.issue is some(issue) { return @lists(cited, issue) }
-  @lists(cited, 1)
-    or (@volumes is some(volumes) and @lists(cited, volumes.first.issue))
-    or (@years is some(years) and @lists(cited, years.first.issue))
+  any issue: Int { may_mean(cited, issue) and @lists(cited, issue) }
+}
+
+spec fn Run.lists_all_of(self, cited: Citation) -> Bool {
+  every issue: Int {
+    if may_mean(cited, issue) { @lists(cited, issue) }
+  }
+}
+
+spec fn Run.leaves_out(self, cited: Citation) -> Bool {
+  @is_comparable_with(cited) and not @lists_some_of(cited)
+}
+
+// Both give a volume, a year or a straight-through number.
+pub spec fn Run.is_comparable_with(self, cited: Citation) -> Bool {
+  (@volumes is not none and cited.volume is not none)
+    or (@years is not none and cited.year is not none)
+    or (@numbers is not none and cited.volume is none and cited.issue is not none)
+}
+
+spec fn Run.fits_year_of(self, cited: Citation) -> Bool {
+  if @years is some(span) and cited.year is some(year) {
+    span.first.unit <= year <= span.last.unit
+  } else {
+    true
+  }
+}
+
+// A run is unbroken. So if it has any of a volume or a year, it has its first issue there, or else
+// begins within it. And if it has the first issue and the last, it has them all.
+proof fn ends_decide(run: Run, cited: Citation) {
+  spec first = cited.issue else 1
+  spec last = cited.issue else max_number
+  claim run.lists_all_of(cited) == (run.lists(cited, first) and run.lists(cited, last))
+  claim run.lists_some_of(cited)
+    == (run.lists(cited, first)
+      or (cited.issue is none
+        and run.volumes is some(volumes)
+        and run.lists(cited, volumes.first.issue))
+      or (cited.issue is none and run.years is some(years) and run.lists(cited, years.first.issue)))
 }
