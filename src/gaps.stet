@@ -25,6 +25,15 @@ data Details is Json { volume: Number? = none, issue: Number? = none, year: Year
 fn what_is_missing(cited: Citation, details: Details) -> Citation {
   claim if succeeds and (cited.issue is not none or details.issue is none) { result.covers(cited) }
 
+  // The gap has all that the request and the report gave, and a report that adds nothing is taken.
+  claim if succeeds {
+    result.volume == (cited.volume else details.volume)
+      and result.issue == (cited.issue else details.issue)
+      and result.year == (cited.year else details.year)
+  }
+
+  claim if details == Details {} { succeeds }
+
   missing = Citation {
     volume: details.volume else cited.volume,
     issue: details.issue else cited.issue,

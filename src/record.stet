@@ -38,6 +38,8 @@ pub fn Record.flag(self) -> Unreadable? {
 // Takes a statement from the consortium. Loading the same one again doesn't undo a correction.
 pub fn Record.load(edit self, statement: Statement) {
   claim @gaps == old @gaps
+  claim @last_loaded == statement
+  claim @statement == if old @last_loaded == statement { old @statement } else { statement }
 
   if @last_loaded == statement { return }
   @last_loaded = statement
@@ -47,8 +49,22 @@ pub fn Record.load(edit self, statement: Statement) {
 // Takes a statement from the library's own cataloger. If it puts back something that the last one
 // named as lacking, that closes its gap. No other edit does, so a slip can't erase a shelf check.
 pub fn Record.correct(edit self, statement: Statement) {
+  claim self == Record { ..old self, statement, gaps: @gaps }
+  claim every gap in @gaps { (old @gaps).has(gap) }
   claim every gap in old @gaps {
     @gaps.has(gap) or ((old self).holdings() is some(was) and was.lacks(gap.cited))
+  }
+
+  // An edit closes no gap if it can't be read, or still says that the issue is lacking.
+  claim every gap in old @gaps {
+    @gaps.has(gap) or (@holdings() is some(now) and not now.says_it_lacks(gap.cited))
+  }
+
+  // If both statements can be read, the gaps that close are just those that are put back.
+  claim if (old self).holdings() is some(was) and @holdings() is some(now) {
+    every gap in old @gaps {
+      @gaps.has(gap) != (was.says_it_lacks(gap.cited) and not now.rules_out(gap.cited))
+    }
   }
 
   earlier = @holdings()
@@ -61,8 +77,14 @@ pub fn Record.correct(edit self, statement: Statement) {
 pub fn Record.has_gap(self, cited: Citation) -> Bool { @gaps.any(gap => gap.cited == cited) }
 
 pub fn Record.report(edit self, take gap: Gap) {
-  claim if succeeds { @has_gap(old gap.cited) }
+  claim if succeeds {
+    any saved in @gaps { saved.cited == old gap.cited }
+  }
+
   claim every earlier in old @gaps { @gaps.has(earlier) }
+  claim every later in @gaps { (old @gaps).has(later) or later == old gap }
+  claim self == Record { ..old self, gaps: @gaps }
+  claim if old @gaps.size < 1_000 { succeeds }
 
   if @has_gap(gap.cited) { return }
   if @gaps.size >= max_gaps {

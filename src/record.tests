@@ -1,0 +1,25 @@
+const issue = Citation { volume: 7, issue: 2 }
+
+// Whether a gap is still open once a cataloger has replaced one statement with another.
+fn is_kept(cited: Citation, earlier: Statement, later: Statement) -> Bool {
+  var record = Record { statement: earlier }
+  record.report(Gap { id: "gap", cited, reported_at: Moment.epoch() })
+  record.correct(later)
+  record.has_gap(cited)
+}
+
+test "a gap closes when an edit puts its issue back, even with a doubt" {
+  later = Statement(each("v.3-19", "v.3-19 lacks v.7:no.3", "v.3-19 lacks v.7?"))
+  expect not is_kept(issue, "v.3-19 lacks v.7", later)
+}
+
+test "a gap stays if the edit still lacks it, doesn't hold it or can't be read" {
+  later =
+    Statement(each("v.3-20 lacks v.7", "v.3-19 lacks v.7:no.2", "v.8-19", "none", "v.3-19 and"))
+  expect is_kept(issue, "v.3-19 lacks v.7", later)
+}
+
+test "a gap stays if the last statement didn't name it as lacking" {
+  earlier = Statement(each("v.3-19", "v.8-19", "v.3-19 lacks v.7?", "v.3-19 lacks v.7 and"))
+  expect is_kept(issue, earlier, "v.3-20")
+}
