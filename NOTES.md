@@ -32,8 +32,10 @@
 - An offer lapses after 4 days, and a claim after 14. Like a decline, that records no gap.
 - A report with no issue number makes a gap of the whole volume or year.
 - A gap closes when the cataloger says that it's found, or saves a statement without the `lacks`
-  that covered it. Accepting a suggestion takes it off the list of corrections but keeps it, so it's
-  back on the list if a later load includes the issue.
+  that covered it. It stays if that statement can't be read, leaves the issue out, or has a new
+  `lacks` that may be the same one in other terms, as 1994 may be v.7.
+- Accepting a suggestion takes a gap off the list of corrections but keeps it, so it's back on the
+  list if a later load includes the issue.
 - A load replaces the statements that it names and leaves the rest. One that repeats the last loaded
   statement doesn't undo a cataloger's edit. A bad or repeated ISSN refuses the whole load.
 - An unreadable statement replaces a readable one, and the library gets no offers for that journal.

@@ -158,6 +158,15 @@ pub spec fn Holdings.says_it_lacks(self, cited: Citation) -> Bool {
   @lacking.any(run => run.lists_all_of(cited))
 }
 
+// An earlier statement named it as lacking. This one doesn't, has a run that it could be in, and
+// has no new `lacks` that can't be compared with it.
+pub spec fn Holdings.puts_back(self, cited: Citation, earlier: Holdings) -> Bool {
+  earlier.says_it_lacks(cited)
+    and not @says_it_lacks(cited)
+    and @held.any(run => not run.leaves_out(cited))
+    and @lacking.all(run => run.is_comparable_with(cited) or earlier.lacking.has(run))
+}
+
 spec fn may_mean(cited: Citation, issue: Int) -> Bool {
   1 <= issue <= max_number and (cited.issue is none or cited.issue == issue)
 }
@@ -187,7 +196,7 @@ spec fn Run.leaves_out(self, cited: Citation) -> Bool {
 }
 
 // Both give a volume, a year or a straight-through number.
-pub spec fn Run.is_comparable_with(self, cited: Citation) -> Bool {
+spec fn Run.is_comparable_with(self, cited: Citation) -> Bool {
   (@volumes is not none and cited.volume is not none)
     or (@years is not none and cited.year is not none)
     or (@numbers is not none and cited.volume is none and cited.issue is not none)

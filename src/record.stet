@@ -62,15 +62,18 @@ pub fn Record.correct(edit self, statement: Statement) {
 
   // If both statements can be read, the gaps that close are just those that are put back.
   claim if (old self).holdings() is some(was) and @holdings() is some(now) {
-    every gap in old @gaps {
-      @gaps.has(gap) != (was.says_it_lacks(gap.cited) and not now.rules_out(gap.cited))
-    }
+    every gap in old @gaps { @gaps.has(gap) != now.puts_back(gap.cited, was) }
   }
 
   earlier = @holdings()
   @statement = statement
   if earlier is some(was) and @holdings() is some(now) {
-    @gaps.retain(gap => not was.lacks(gap.cited) or now.rules_out(gap.cited))
+    // A new `lacks` that can't be compared with a gap may be the old one in other terms.
+    new_lacks = now.lacking.filter(run => not was.lacking.has(run))
+    @gaps.retain(gap => {
+      may_be_reworded = new_lacks.any(run => run.overlap(gap.cited) is :unknown)
+      not was.lacks(gap.cited) or now.rules_out(gap.cited) or may_be_reworded
+    })
   }
 }
 

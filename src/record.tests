@@ -23,3 +23,11 @@ test "a gap stays if the last statement didn't name it as lacking" {
   earlier = Statement(each("v.3-19", "v.8-19", "v.3-19 lacks v.7?", "v.3-19 lacks v.7 and"))
   expect is_kept(issue, earlier, "v.3-20")
 }
+
+test "a gap stays if its `lacks` is only put in other terms" {
+  expect is_kept(issue, "v.3-19 lacks v.7:no.2", "v.3-19 (1990-2006) lacks 1994:no.2")
+  expect is_kept(Citation { year: 1994 }, "1990-2006 lacks 1994", "v.3-19 (1990-2006) lacks v.7")
+
+  // One that was there all along is about something else.
+  expect not is_kept(issue, "v.3-19 lacks v.7:no.2; lacks 1999", "v.3-19 lacks 1999")
+}
