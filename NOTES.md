@@ -31,6 +31,8 @@
   waiting request is offered as soon as a holder appears. New holdings don't move a claimed one.
 - An offer lapses after 4 days, and a claim after 14. Like a decline, that records no gap.
 - A report with no issue number makes a gap of the whole volume or year.
+- A gap or a `lacks` goes by its volume or its straight-through number before its year. So one at
+  v.7(1994) or no.45(1994) also holds for a request that dates that volume or number to 1995.
 - A gap closes when the cataloger says that it's found, or saves a statement without the `lacks`
   that covered it. It stays if that statement can't be read, leaves the issue out, or has a new
   `lacks` that may be the same one in other terms, as 1994 may be v.7.

@@ -81,3 +81,23 @@ test "a report on an unclaimed request moves it once, to the lowest balance" {
     expect place_of(ash, id) == "offered fir"
   })
 }
+
+test "a gap in issues numbered straight through holds whatever year a request gives" {
+  statement = each("no.1-250", "no.1-250 (1990-2006)", "no.1-250; v.1-5")
+  with_server(() => {
+    Partners { ash, elm, .. } = partners(statement, "none")
+    id = ask(ash, `{"issue":45}`).text_at("id")
+    expect act(elm, id, "missing", `{"year":1994}`).status() == 204
+    expect ask(ash, `{"issue":45,"year":1995}`).text_at("status") == "waiting"
+    expect ask(ash, `{"issue":46,"year":1994}`).text_at("coverage") == "definite"
+  })
+}
+
+test "a gap in one year's issues leaves another year's alone" {
+  statement = each("1990-2006", "no.1-12; 1990-2006")
+  with_server(() => {
+    Partners { ash, elm, .. } = partners(statement, "none")
+    _ = act(elm, ask(ash, `{"issue":2,"year":1994}`).text_at("id"), "missing")
+    expect ask(ash, `{"issue":2,"year":1995}`).text_at("coverage") == "definite"
+  })
+}

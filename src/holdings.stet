@@ -131,6 +131,13 @@ pub fn Holdings.is_numbered_straight_through(self) -> Bool {
   @held.all(run => run.numbers is not none)
 }
 
+// Whether only runs that are numbered straight through have what's cited.
+pub fn Holdings.finds_by_number(self, cited: Citation) -> Bool {
+  claim result == @has_only_by_number(cited)
+
+  @held.all(run => run.numbers is not none or not run.reaches(cited))
+}
+
 // Whether the statement names all of this as lacking.
 pub fn Holdings.lacks(self, cited: Citation) -> Bool {
   claim result == @says_it_lacks(cited)
@@ -156,6 +163,12 @@ pub spec fn Holdings.surely_has(self, cited: Citation) -> Bool {
 
 pub spec fn Holdings.says_it_lacks(self, cited: Citation) -> Bool {
   @lacking.any(run => run.lists_all_of(cited))
+}
+
+pub spec fn Holdings.has_only_by_number(self, cited: Citation) -> Bool {
+  every run in @held {
+    if run.lists_some_of(cited) and run.fits_year_of(cited) { run.numbers is not none }
+  }
 }
 
 // An earlier statement named it as lacking. This one doesn't, has a run that it could be in, and

@@ -15,6 +15,8 @@ pub fn Shelf.new(library: Str, record: Record) -> Shelf {
 // The statement's answer, less the gaps. One that may or may not be what's cited makes it
 // uncertain.
 pub fn Shelf.coverage(self, cited: Citation) -> Coverage {
+  claim (result is not :absent) == @may_have(cited)
+  claim (result is :definite) == @surely_has(cited)
   claim if @holdings is none { result is :absent }
   claim if @gaps.any(gap => gap.covers(cited)) { result is :absent }
 
@@ -25,12 +27,45 @@ pub fn Shelf.coverage(self, cited: Citation) -> Coverage {
       or (result is :uncertain and stated.coverage(cited) is :definite)
   }
 
-  claim if @holdings is some(stated) and @gaps.all(gap => gap.is_apart_from(cited)) {
+  claim if @holdings is some(stated)
+      and @gaps.all(gap => gap.is_apart_from(cited))
+      and not @has_reported(cited) {
     result == stated.coverage(cited)
   }
 
   holdings = @holdings else return :absent
   coverage = holdings.coverage(cited)
   if coverage is :absent or @gaps.any(gap => gap.covers(cited)) { return :absent }
+
+  // Where issues are numbered straight through, no.45 is one issue whatever year it's cited under.
+  if cited.volume is none and cited.issue is some(issue) {
+    is_reported = @gaps.any(gap => gap.volume is none and gap.issue == issue)
+    if is_reported and holdings.finds_by_number(cited) { return :absent }
+  }
+
   if @gaps.all(gap => gap.is_apart_from(cited)) { coverage } else { :uncertain }
+}
+
+// The rest is for claims.
+
+pub spec fn Shelf.may_have(self, cited: Citation) -> Bool {
+  @holdings is some(stated) and stated.may_have(cited) and not @has_reported(cited)
+}
+
+pub spec fn Shelf.surely_has(self, cited: Citation) -> Bool {
+  @holdings is some(stated)
+    and stated.surely_has(cited)
+    and not @has_reported(cited)
+    and every gap in @gaps { gap.is_apart_from(cited) }
+}
+
+// A gap covers the citation, or covers its number alone where that's how the statement has it.
+spec fn Shelf.has_reported(self, cited: Citation) -> Bool {
+  is_known_by_number = cited.volume is none
+    and cited.issue is not none
+    and @holdings is some(stated)
+    and stated.has_only_by_number(cited)
+  any gap in @gaps {
+    gap.covers(cited) or (is_known_by_number and gap.covers(Citation { issue: cited.issue }))
+  }
 }
