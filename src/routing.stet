@@ -2,6 +2,7 @@
 // and of equally good holders, the one that has given least for what it has received.
 import ./article_request { ArticleRequest, Pass, Turn, time_to_claim }
 import ./holdings { Coverage }
+import ./promises { could_be_asked, is_rightly_placed, is_sure_choice }
 import ./shelf { Shelf }
 
 // Offers the request to the library that should have it, or leaves it waiting. An offer stands for
@@ -15,6 +16,14 @@ pub fn route(
   require request.is_unclaimed()
   claim request.is_unclaimed()
   claim request == ArticleRequest { ..old request, status: request.status }
+
+  claim is_rightly_placed(request, shelves)
+
+  // One that's already in a right place stays there, and a lender gets its full time to answer.
+  claim if is_rightly_placed(old request, shelves) { request == old request }
+  claim if request.status is :offered(turn) and request.status != old request.status {
+    turn.lapses_at == now + 96h
+  }
 
   // It goes to a holder, and to an uncertain one only if no definite one can be asked.
   claim if request.status is :offered(turn) {
@@ -62,6 +71,8 @@ pub fn route(
 
 // Whether an unclaimed request may stay where it is.
 pub fn is_well_placed(request: ArticleRequest, shelves: [Shelf]) -> Bool {
+  claim if request.is_unclaimed() { result == is_rightly_placed(request, shelves) }
+
   :offered(turn) = request.status else return best_standing(request, shelves) is :absent
   shelves.any(
     shelf => shelf.library == turn.lender and match standing(request, shelf) {
@@ -88,6 +99,8 @@ fn best_standing(request: ArticleRequest, shelves: [Shelf]) -> Coverage {
 // How good a holder a library is for this request. One that mustn't be asked counts as no holder.
 fn standing(request: ArticleRequest, shelf: Shelf) -> Coverage {
   claim result == if may_ask(request, shelf) { shelf.coverage(request.cited) } else { :absent }
+  claim (result is not :absent) == could_be_asked(request, shelf)
+  claim (result is :definite) == is_sure_choice(request, shelf)
 
   if may_ask(request, shelf) { shelf.coverage(request.cited) } else { :absent }
 }

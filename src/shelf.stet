@@ -7,6 +7,7 @@ import ./record { Record }
 pub data Shelf { library: Text, holdings: Holdings?, gaps: List<Citation> }
 
 pub fn Shelf.new(library: Str, record: Record) -> Shelf {
+  claim result == Shelf.of(library, record)
   claim every gap in record.gaps { result.gaps.has(gap.cited) }
 
   Shelf { library, holdings: record.holdings(), gaps: record.gaps.map(gap => gap.cited) }
@@ -47,6 +48,10 @@ pub fn Shelf.coverage(self, cited: Citation) -> Coverage {
 }
 
 // The rest is for claims.
+
+pub spec fn Shelf.of(library: Text, record: Record) -> Shelf {
+  Shelf { library, holdings: record.holdings(), gaps: record.gaps.map(gap => gap.cited) }
+}
 
 pub spec fn Shelf.may_have(self, cited: Citation) -> Bool {
   @holdings is some(stated) and stated.may_have(cited) and not @has_reported(cited)
