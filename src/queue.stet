@@ -1,6 +1,7 @@
 // Requests and records are saved through here, so that each request is always where it should be.
 import server/http
 import ./article_request { ArticleRequest }
+import ./promises { are_kept, is_rightly_saved, shelves_decide }
 import ./record { Record }
 import ./routing
 import ./state { State }
@@ -10,8 +11,14 @@ pub const slow = http.Options { cpu: 10s }
 
 // Saves a request, and offers it to a holder if it needs one.
 pub fn save_request(edit state: State, id: Str, take request: ArticleRequest, now: Moment) {
+  claim if are_kept(old state) { are_kept(state) }
+  claim state.requests.row(id) is some(saved)
+    and saved == ArticleRequest { ..old request, status: saved.status }
+
   if request.is_unclaimed() {
-    routing.route(edit request, state.shelves(request.issn), now, library => state.balance(library))
+    shelves = state.shelves(request.issn)
+    routing.route(edit request, shelves, now, library => state.balance(library))
+    proof shelves_decide(request, shelves, state.records.contents())
   }
 
   state.requests.put(id, request)
@@ -19,6 +26,9 @@ pub fn save_request(edit state: State, id: Str, take request: ArticleRequest, no
 
 // Saves a record, and moves the journal's requests to suit it.
 pub fn save_record(edit state: State, issn: Str, library: Str, take record: Record, now: Moment) {
+  claim if are_kept(old state) { are_kept(state) }
+  claim state.records.row((issn, library)) == old record
+
   if state.records.get((issn, library)) == record { return }
   state.records.put((issn, library), record)
   route_journal(edit state, issn, now)
@@ -34,6 +44,9 @@ pub fn save_report(
   take record: Record,
   now: Moment,
 ) {
+  claim if are_kept(old state) { are_kept(state) }
+  claim state.records.row((old request.issn, library)) == old record
+
   issn = request.issn
   state.requests.put(id, request)
   state.records.put((issn, library), record)
@@ -42,13 +55,38 @@ pub fn save_report(
 
 // Routes each of a journal's unclaimed requests, oldest first.
 fn route_journal(edit state: State, issn: Str, now: Moment) {
+  claim every id: Text {
+    if state.requests.row(id) is some(request) {
+      if request.issn == issn {
+        is_rightly_saved(request, state.records.contents())
+      } else {
+        (old state).requests.row(id) == request
+      }
+    }
+  }
+
   unclaimed = state.requests.all_with_key(it => it.unclaimed, issn).to_list()
   if unclaimed.is_empty() { return }
   shelves = state.shelves(issn)
 
   // Counting every holder's requests again for each move would take most of the time.
   var balances = Map.of(shelves, shelf => (shelf.library, state.balance(shelf.library)))
-  for (id, stored) in unclaimed {
+  for done, (id, stored) in unclaimed {
+    invariant every key: Text {
+      if state.requests.row(key) is some(saved) {
+        if saved.issn == issn {
+          is_rightly_saved(saved, state.records.contents())
+            or any i in done..unclaimed.size { unclaimed[i].0 == key }
+        } else {
+          (old state).requests.row(key) == saved
+        }
+      }
+    }
+
+    invariant every i in done..unclaimed.size {
+      state.requests.row(unclaimed[i].0) == unclaimed[i].1
+    }
+
     var request = stored
     routing.route(
       edit request,
@@ -56,6 +94,7 @@ fn route_journal(edit state: State, issn: Str, now: Moment) {
       now,
       holder => balances.get(holder) else panic("each shelf has a balance"),
     )
+    proof shelves_decide(request, shelves, state.records.contents())
     if request.status == stored.status { continue }
     state.requests.put(id, request)
     for lender in [stored.lender(), request.lender()] {

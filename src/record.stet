@@ -23,8 +23,11 @@ pub data Record {
   gaps: List<Gap> = [],
 }
 
-// It's none if the statement can't be read.
+// It's none if the statement can't be read. No statement can crash the reader or make it hang.
 pub fn Record.holdings(self) -> Holdings? {
+  claim never panics
+  claim terminates
+
   some(shorthand.read(@statement)) catch _ { none }
 }
 

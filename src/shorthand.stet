@@ -6,13 +6,19 @@ import ./holdings { Holdings, Place, Run, Span }
 import ./tokens { Kind, Problem, Token, Unreadable }
 
 pub fn read(statement: Str) -> Holdings fails Unreadable {
+  require statement.size < Size.max_items()
+
   var reader = Reader { tokens: tokens.split(statement) }
   if not reader.skip(:nothing) {
     reader.read_clause()
-    while reader.skip(:semicolon) { reader.read_clause() }
+    while reader.skip(:semicolon) {
+      decreases reader.tokens.size - reader.position
+
+      reader.read_clause()
+    }
   }
 
-  reader.need(:end)
+  if reader.peek() is not :end { fail reader.trouble(:unexpected) }
   reader.holdings
 }
 
@@ -22,6 +28,11 @@ type Reader {
   holdings: Holdings = Holdings {},
   has_read_lacking: Bool = false,
 }
+  // It only moves forward, and never past the :end.
+  claim 0 <= @position < @tokens.size and @tokens[@tokens.size - 1].kind is :end
+  claim every method { @tokens == old @tokens and @position >= old @position }
+  // Each run takes a token, so its lists can't fill up.
+  claim max(@holdings.held.size, max(@holdings.lacking.size, @holdings.doubted.size)) <= @position
 
 // What a run is counted in.
 type Scale = volumes | years | numbers
@@ -38,7 +49,7 @@ type Dates = single(Year) | between(Year, Year) | since(Year)
 // The unit at which a run that's still being received ends.
 const open_end = max_number
 
-fn Reader.peek(self, ahead: Int = 0) -> Kind { @tokens.get(@position + ahead)?.kind else :end }
+fn Reader.peek(self, ahead: u8 = 0) -> Kind { @tokens.get(@position + ahead)?.kind else :end }
 
 fn Reader.offset(self) -> Int { @tokens[@position].offset }
 
@@ -47,12 +58,16 @@ fn Reader.trouble(self, problem: Problem) -> Unreadable {
 }
 
 fn Reader.skip(edit self, kind: Kind) -> Bool {
+  proved require kind is not :end
+
   if @peek() != kind { return false }
   @position += 1
   true
 }
 
 fn Reader.need(edit self, kind: Kind) {
+  proved require kind is not :end
+
   if not @skip(kind) { fail @trouble(:unexpected) }
 }
 
@@ -79,6 +94,8 @@ fn Reader.read_clause(edit self) {
 fn Reader.read_runs(edit self, are_lacking: Bool) {
   var previous: Range? = none
   loop {
+    decreases @tokens.size - @position
+
     offset = @offset()
     (range, run) = @read_run(previous)
     is_doubted = @skip(:doubt)
@@ -108,6 +125,9 @@ fn Reader.read_runs(edit self, are_lacking: Bool) {
 }
 
 fn Reader.read_run(edit self, previous: Range?) -> (Range, Run) {
+  claim @holdings == old @holdings
+  claim if succeeds { @position > old @position }
+
   offset = @offset()
   (scale, first) = @read_first_end(previous)
   var range = Range { scale, first, last: first }, dates = @read_dates(scale)

@@ -3,6 +3,7 @@
 import server/saved_state { Tx }
 import server/store
 import ./article_request { ArticleRequest, Stage }
+import ./promises
 import ./record { Record }
 import ./routing
 import ./shelf { Shelf }
@@ -81,8 +82,23 @@ pub fn State.acts_for(self, user_id: Str, library: Str, duty: Duty) -> Bool {
 
 // A shelf for each library that has a record of the journal, in the order of their codes.
 pub fn State.shelves(self, issn: Str) -> List<Shelf> {
+  claim promises.are_shelves_of(result, @records.contents(), issn)
+
   var shelves = List<Shelf>()
-  for row in @records.all().under(issn) { shelves.push(Shelf(row.key().1, row.value())) }
+  for row in @records.all().under(issn) {
+    invariant every shelf in shelves {
+      promises.shelf_at(@records.contents(), issn, shelf.library) == shelf
+    }
+
+    invariant every library: Text {
+      if @records.row((issn, library)) is not none {
+        shelves.any(shelf => shelf.library == library) or _rest.rows_left().has((issn, library))
+      }
+    }
+
+    shelves.push(Shelf(row.key().1, row.value()))
+  }
+
   shelves
 }
 
@@ -141,6 +157,11 @@ pub State is saved_state.Stored {
   fn rules(before: State, after: State, edit tx: Tx) {
     // A new table won't compile until it's listed here.
     State { libraries, staff, records, requests } = after
+
+    // This never runs. It's proved for every route and job, apart from the tests that break rules.
+    if not tx.skips_proof {
+      proved require if promises.are_kept(before) { promises.are_kept(after) }
+    }
 
     is_consortium = tx.role >= consortium_role
     by_consortium = libraries.all_changes(before.libraries, (_, _, _) => is_consortium)

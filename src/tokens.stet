@@ -54,10 +54,14 @@ const blanks = ascii_set(" \t\r\n")
 const digits = ascii_set_where(byte => byte.is_digit())
 const letters = ascii_set_where(byte => byte.is_letter())
 
-// The last token is always :end.
 pub fn split(statement: Str) -> List<Token> {
+  require statement.size < Size.max_items()  // so that there's room for every token
+  claim if succeeds { result.last()?.kind is some(:end) }
+
   var tokens = List<Token>(), offset = statement.skip(0, blanks)
   while offset < statement.size {
+    invariant tokens.size <= offset
+
     (kind, size) = first_token(statement[offset..]) catch problem {
       fail Unreadable { offset, problem }
     }
@@ -72,6 +76,9 @@ pub fn split(statement: Str) -> List<Token> {
 
 // Returns the token that `text` begins with, and its size.
 fn first_token(text: Str) -> (Kind, Int) {
+  require not text.is_empty()
+  claim if succeeds { 1 <= result.1 <= text.size }
+
   if text[0].is_digit() {
     size = text.skip(0, digits)
     value = text[..size].to_int() else fail Problem.bad_number
