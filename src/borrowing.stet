@@ -33,6 +33,7 @@ fn create(caller: SignedIn<Text>, request: Request, new: NewRequest) -> Response
     }
 
     id = tx.new_id()
+    if state.requests.has(id) { panic("a new id isn't in use") }
     made = ArticleRequest {
       borrower,
       issn: new.issn,

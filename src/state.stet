@@ -77,6 +77,12 @@ pub const database = saved_state.Database<State>.new()
 pub const consortium_role = 1
 
 pub fn State.acts_for(self, user_id: Str, library: Str, duty: Duty) -> Bool {
+  // The rules and the routes both call this, so only this claim would notice a slip in it.
+  claim result
+    == (@staff.row(user_id) is some(staffer)
+      and staffer.library == library
+      and any held in staffer.duties { held == duty })
+
   @staff.get(user_id) is some(staffer) and staffer.library == library and staffer.duties.has(duty)
 }
 
@@ -166,7 +172,9 @@ pub State is saved_state.Stored {
     is_consortium = tx.role >= consortium_role
     by_consortium = libraries.all_changes(before.libraries, (_, _, _) => is_consortium)
       and staff.all_changes(before.staff, (_, _, _) => is_consortium)
-    tx.guard_rule("only the consortium manages libraries and staff", by_consortium)
+    kept_by_consortium =
+      tx.keeps_rule("only the consortium manages libraries and staff", by_consortium)
+    proved require kept_by_consortium
 
     by_owner = records.all_changes(before.records, ((_, library), old_row, new_row) => {
       is_consortium
@@ -175,7 +183,8 @@ pub State is saved_state.Stored {
           and old_row?.statement == new_row?.statement)
     })
 
-    tx.guard_rule("only its library or the consortium changes a record", by_owner)
+    kept_by_owner = tx.keeps_rule("only its library or the consortium changes a record", by_owner)
+    proved require kept_by_owner
 
     gaps_are_kept = records.all_changes(before.records, ((_, library), old_row, new_row) => {
       earlier = old_row else return true
@@ -183,10 +192,13 @@ pub State is saved_state.Stored {
         or (new_row is some(later) and earlier.gaps.all(gap => later.has_gap(gap.cited)))
     })
 
-    tx.guard_rule("only its library's cataloger closes a gap", gaps_are_kept)
+    kept_gaps_are_kept = tx.keeps_rule("only its library's cataloger closes a gap", gaps_are_kept)
+    proved require kept_gaps_are_kept
 
     closed_is_final = requests.all_old_rows(before.requests, request => not request.is_closed())
-    tx.guard_rule("a filled or canceled request never changes", closed_is_final)
+    kept_closed_is_final =
+      tx.keeps_rule("a filled or canceled request never changes", closed_is_final)
+    proved require kept_closed_is_final
 
     by_lender = requests.all_changes(before.requests, (_, old_row, new_row) => {
       match (old_row?.status, new_row?.status) {
@@ -199,10 +211,11 @@ pub State is saved_state.Stored {
       }
     })
 
-    tx.guard_rule(
+    kept_by_lender = tx.keeps_rule(
       "only the library that it's offered to claims a request, and then fills it",
       by_lender,
     )
+    proved require kept_by_lender
 
     is_well_routed = after.is_well_routed_since(before)
     tx.guard_rule("an unclaimed request is with a best holder, if there is one", is_well_routed)
