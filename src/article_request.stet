@@ -81,6 +81,11 @@ pub fn ArticleRequest.pass_on(edit self, reason: Reason, now: Moment) {
 
 // Lets those who declined it or didn't answer be asked again.
 pub fn ArticleRequest.retry(edit self) {
+  claim succeeds == (old @status is :waiting)
+  claim if succeeds {
+    every pass in old @passes { @passes.has(pass) == (pass.reason is :missing(_)) }
+  }
+
   if @status is not :waiting { fail @wrong_status() }
   @passes.retain(pass => pass.reason is :missing(_))
 }

@@ -66,6 +66,9 @@ fn decline(caller: SignedIn<Text>, request: Request, id: Str) -> Response {
 
 fn lapse(edit state: State, edit tx: Tx, id: Str) {
   var found = state.requests.get(id) else panic("a request that's due is there")
+
+  // The clock may have been set back since it fell due.
+  if found.status is :offered(turn) | :claimed(turn) and tx.now < turn.lapses_at { return }
   found.pass_on(:lapsed, tx.now)
   queue.save_request(edit state, id, found, tx.now)
 }

@@ -2,7 +2,7 @@
 // synced to a log on disk before its response is sent.
 import server/saved_state { Tx }
 import server/store
-import ./article_request { ArticleRequest, Stage }
+import ./article_request { ArticleRequest, Pass, Stage }
 import ./promises
 import ./record { Record }
 import ./routing
@@ -155,6 +155,11 @@ fn State.is_journal_well_routed(self, issn: Str) -> Bool {
   unclaimed.all(request => routing.is_well_placed(request, shelves))
 }
 
+// Most changes leave a request's passes alone, so that's tried first.
+fn has_all(passes: [Pass], wanted: [Pass]) -> Bool {
+  passes == wanted or wanted.all(pass => passes.has(pass))
+}
+
 pub State is saved_state.Stored {
   keeps_members = true
 
@@ -216,6 +221,58 @@ pub State is saved_state.Stored {
       by_lender,
     )
     proved require kept_by_lender
+
+    is_same_request = requests.all_changes(before.requests, (_, old_row, new_row) => {
+      was = old_row else return true
+      new_row is some(now)
+        and now == ArticleRequest { ..was, status: now.status, passes: now.passes }
+    })
+
+    kept_is_same_request =
+      tx.keeps_rule("a request is never lost, or turned into another", is_same_request)
+    proved require kept_is_same_request
+
+    by_borrower = requests.all_changes(before.requests, (_, old_row, new_row) => {
+      now = new_row else return true
+      before.acts_for(tx.user_id, now.borrower, :borrowing)
+        or (old_row is some(was)
+          and now.status is not :canceled
+          and has_all(now.passes, was.passes))
+    })
+
+    kept_by_borrower =
+      tx.keeps_rule("only its borrower makes, cancels or retries a request", by_borrower)
+    proved require kept_by_borrower
+
+    is_own_pass = requests.all_changes(before.requests, (_, old_row, new_row) => {
+      (some(was), some(now)) = (old_row, new_row) else return true
+      is_taken_back = was.status is :claimed(_) and now.is_unclaimed()
+      if has_all(was.passes, now.passes) and not is_taken_back { return true }
+      :offered(turn) | :claimed(turn) = was.status else return false
+      pass = now.passes.last() else return false
+      now.passes[..now.passes.size - 1] == was.passes
+        and pass.lender == turn.lender
+        and if pass.reason is :lapsed {
+          turn.lapses_at <= tx.now
+        } else {
+          before.acts_for(tx.user_id, turn.lender, :lending)
+        }
+    })
+
+    kept_is_own_pass =
+      tx.keeps_rule("only its lender passes a request on, until its time is up", is_own_pass)
+    proved require kept_is_own_pass
+
+    is_recorded = requests.all_changes(before.requests, (_, old_row, new_row) => {
+      (some(was), some(now)) = (old_row, new_row) else return true
+      if now.passes.size <= was.passes.size { return true }
+      pass = now.passes[now.passes.size - 1]
+      :missing(missing) = pass.reason else return true
+      records.get((now.issn, pass.lender)) is some(record) and record.has_gap(missing)
+    })
+
+    kept_is_recorded = tx.keeps_rule("a report of a missing issue records its gap", is_recorded)
+    proved require kept_is_recorded
 
     is_well_routed = after.is_well_routed_since(before)
     tx.guard_rule("an unclaimed request is with a best holder, if there is one", is_well_routed)

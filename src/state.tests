@@ -1,12 +1,12 @@
 // These tests break each rule in `State.rules` on purpose. The routes never do, so nothing else
 // would notice if a rule were weakened or removed.
-import ./article_request { Article, Delivery, Status, Turn }
+import ./article_request { Article, Delivery, Reason, Status, Turn }
 import ./citation { Citation }
 import ./record { Gap, Statement }
 
 const issn = "0028-0836"
 
-fn turn(lender: Str) -> Turn { Turn { lender, lapses_at: Moment.epoch() } }
+fn turn(lender: Str) -> Turn { Turn { lender, lapses_at: Moment.epoch() + 96h } }
 
 fn request(volume: citation.Number, take status: Status) -> ArticleRequest {
   ArticleRequest {
@@ -20,7 +20,7 @@ fn request(volume: citation.Number, take status: Status) -> ArticleRequest {
 }
 
 // Elm is a definite holder that has lost v.9, and Oak an uncertain one. Each has a "lending" and a
-// "cataloging" staffer, as in "elm lending".
+// "cataloging" staffer, as in "elm lending", and Ash has "ash borrowing".
 fn sample() -> State {
   var state = State {}
   for library in ["elm", "oak"] {
@@ -29,22 +29,41 @@ fn sample() -> State {
     }
   }
 
+  state.staff.put("ash borrowing", Staffer { name: "", library: "ash", duties: [:borrowing] })
   lost = Gap { id: "gap", cited: Citation { volume: 9 }, reported_at: Moment.epoch() }
   state.records.put((issn, "elm"), Record { statement: "v.3-19", gaps: [lost] })
   state.records.put((issn, "oak"), Record { statement: "v.3-19?" })
   state.requests.put("offered", request(7, :offered(turn("elm"))))
   state.requests.put("claimed", request(7, :claimed(turn("elm"))))
   state.requests.put("canceled", request(7, :canceled))
+  pass = Pass { lender: "elm", at: Moment.epoch(), reason: :declined }
+  state.requests.put("declined", ArticleRequest { ..request(2, :waiting), passes: [pass] })
   state
 }
 
-fn is_allowed(user_id: Str, make_edit: fn(edit State)) -> Bool {
+fn broken_rule(user_id: Str, make_edit: fn(edit State), now: Moment = Moment.epoch()) -> Text? {
   before = sample()
   role = if user_id == "admin" { consortium_role } else { 0 }
-  var after = copy before, tx = saved_state.fake_tx(user_id, Moment.epoch(), role)
+  var after = copy before, tx = saved_state.fake_tx(user_id, now, role)
   make_edit(edit after)
   saved_state.run_rules(before, after, edit tx)
-  tx.broken_rule is none
+  tx.broken_rule.map(name => "{name}")
+}
+
+fn is_allowed(user_id: Str, make_edit: fn(edit State)) -> Bool {
+  broken_rule(user_id, make_edit) is none
+}
+
+fn change(edit state: State, id: Str, make_edit: fn(edit ArticleRequest)) {
+  expect state.requests.update(id, make_edit)
+}
+
+// Elm's turn ends, and the request goes to Oak.
+fn pass_to_oak(edit state: State, id: Str, reason: Reason) {
+  change(edit state, id, found => {
+    found.passes.push(Pass { lender: "elm", at: Moment.epoch(), reason })
+    found.status = :offered(turn("oak"))
+  })
 }
 
 fn may_set(user_id: Str, id: Str, status: Status) -> Bool {
@@ -89,19 +108,67 @@ test "a request is claimed and then filled, by the library that it's with" {
   expect not may_set("elm lending", "canceled", :offered(turn("elm")))
 }
 
+test "a request is never lost, or turned into another" {
+  rule = "a request is never lost, or turned into another"
+  expect broken_rule("ash borrowing", state => state.requests.remove("claimed")) == rule
+  expect broken_rule(
+    "ash borrowing",
+    state => change(edit state, "offered", found => found.cited = Citation { volume: 8 }),
+  ) == rule
+}
+
+test "only its borrower makes, cancels or retries a request" {
+  user_id = each("ash borrowing", "elm lending", "admin", "")
+  is_borrower = user_id == "ash borrowing"
+  expect may_set(user_id, "new", :offered(turn("elm"))) == is_borrower
+  expect may_set(user_id, "offered", :canceled) == is_borrower
+  expect is_allowed(user_id, state => state.requests.put("declined", request(2, :waiting)))
+    == is_borrower
+}
+
+test "only its lender passes a request on, until its time is up" {
+  (user_id, id) =
+    (each("elm lending", "oak lending", "ash borrowing", ""), each("offered", "claimed"))
+  expect is_allowed(user_id, state => pass_to_oak(edit state, id, :declined))
+    == (user_id == "elm lending")
+
+  due = turn("elm").lapses_at
+  expect broken_rule(user_id, state => pass_to_oak(edit state, id, :lapsed), due) is none
+  expect broken_rule(user_id, state => pass_to_oak(edit state, id, :lapsed), due - 1s) is not none
+  expect not may_set(user_id, "claimed", :offered(turn("elm")))
+}
+
+test "a report of a missing issue records its gap" {
+  is_recorded = each(true, false)
+  gap = Gap { id: "new", cited: Citation { volume: 7, issue: 2 }, reported_at: Moment.epoch() }
+  broken = broken_rule("elm lending", state => {
+    pass_to_oak(edit state, "claimed", :missing(gap.cited))
+    if is_recorded {
+      _ = state.records.update((issn, "elm"), record => record.gaps.push(gap))
+    }
+  })
+
+  expect broken == if is_recorded { none } else { "a report of a missing issue records its gap" }
+}
+
 test "an unclaimed request is with a best holder" {
-  expect may_set("", "new", :offered(turn("elm")))
+  expect may_set("ash borrowing", "new", :offered(turn("elm")))
   for wrong in [Status.waiting, :offered(turn("oak")), :offered(turn("fir"))] {
-    expect not may_set("", "new", wrong)
+    expect not may_set("ash borrowing", "new", wrong)
   }
 
-  expect not is_allowed("", state => state.requests.put("new", request(9, :offered(turn("elm")))))
+  expect not is_allowed(
+    "ash borrowing",
+    state => state.requests.put("new", request(9, :offered(turn("elm")))),
+  )
   expect not may_restate("admin", "elm", "v.8-19") and not may_restate("admin", "elm", "3-19")
 }
 
 test "a library can't add to 1,000 unclaimed requests" {
-  count = each(999, 1_000)  // It has one already.
-  are_added =
-    is_allowed("", state => for i in 0..count { state.requests.put("{i}", request(1, :waiting)) })
-  expect are_added == (count == 999)
+  count = each(998, 999)  // It has two already.
+  are_added = is_allowed(
+    "ash borrowing",
+    state => for i in 0..count { state.requests.put("{i}", request(1, :waiting)) },
+  )
+  expect are_added == (count == 998)
 }
