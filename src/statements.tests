@@ -1,0 +1,228 @@
+// Draws what a library holds, writes it in shorthand, and checks every citation of a small journal
+// against what was drawn. The model counts issues one by one, and uses nothing from holdings.stet.
+import ./citation { Citation, Number, Year }
+import ./holdings { Coverage }
+import ./shorthand
+import ./tokens { Problem, Unreadable }
+
+// Volume 1 came out in 1991, and so on. An issue is known by its volume and number together, so
+// v.2:no.3 is 23, which is also its number if they run straight through.
+type Volume = Int where 1 <= it <= 4
+type Issue = Int where 1 <= it <= 3
+
+// No statement names volume 5 or issue 4, which stand for all the later ones.
+const volumes: List<Int> = [1, 2, 3, 4, 5]
+const issues: List<Int> = [1, 2, 3, 4]
+
+type Terms = volumes | years | both | numbers
+type Role = held | doubted | lacking | maybe_lacking
+type Length = between | single | open
+data Edge { volume: Volume, issue: Issue? }
+
+// `style` chooses among the ways of writing it.
+data Stretch { role: Role, terms: Terms, length: Length, first: Edge, last: Edge, style: u8 }
+
+type Stretches = List<Stretch> where 1 <= it.size <= 6
+
+fn Stretch.from(self) -> Int { @first.volume * 10 + (@first.issue else 1) }
+
+fn Stretch.through(self) -> Int {
+  if @length is :open { 99 } else { @last.volume * 10 + (@last.issue else 4) }
+}
+
+fn Stretch.has(self, issue: Int) -> Bool { @from() <= issue <= @through() }
+
+fn Stretch.is_held(self) -> Bool { @role is :held | :doubted }
+
+// A statement begins with what's held, and runs forward. Its issues are all numbered straight
+// through, or else none are.
+fn tidied(drawn: [Stretch]) -> List<Stretch> {
+  var stretches = copy drawn
+  if not stretches[0].is_held() { stretches[0].role = :held }
+  for edit stretch in stretches {
+    if drawn[0].terms is :numbers {
+      stretch.terms = :numbers
+    } else if stretch.terms is :numbers {
+      stretch.terms = drawn[0].terms
+    }
+
+    if stretch.length is not :between { stretch.last = stretch.first }
+    if stretch.through() < stretch.from() {
+      (stretch.first, stretch.last) = (stretch.last, stretch.first)
+    }
+  }
+
+  stretches
+}
+
+// ## Writing it
+
+fn Stretch.pick(self, choices: [Str]) -> Text { "{choices[@style % choices.size]}" }
+
+fn Stretch.edge_text(self, edge: Edge, has_caption: Bool = true) -> Text {
+  caption = if has_caption { @pick(["v.", "vol. ", "V", "volumes ", "v. "]) } else { "" }
+  unit = if @terms is :years { "{1990 + edge.volume}" } else { "{caption}{edge.volume}" }
+  if edge.issue is some(issue) { "{unit}{@pick([":no.", " no. ", ":"])}{issue}" } else { unit }
+}
+
+// The last end leaves out as much as it can in every other style.
+fn Stretch.last_text(self) -> Text {
+  is_terse = @style % 2 == 0
+  if @terms is :numbers {
+    return if is_terse { "{@through()}" } else { "no.{@through()}" }
+  }
+
+  if is_terse
+      and @first.issue is not none
+      and @last.volume == @first.volume
+      and @last.issue is some(issue) {
+    return "{issue}"
+  }
+
+  @edge_text(@last, not is_terse or (@first.issue is not none and @last.issue is none))
+}
+
+fn Stretch.run_text(self) -> Text {
+  first = if @terms is :numbers { "no.{@from()}" } else { @edge_text(@first) }
+  (from, to) = (1990 + @first.volume, 1990 + @last.volume)
+  dash = @pick(["-", "–", " - ", " to ", "-", "-", "-"])
+  dates_each_end = @style % 11 < 5
+  match (@length, @terms) {
+    (:open, :both) => if dates_each_end { "{first}({from})-" } else { "{first}- ({from}-)" }
+    (:open, _) => "{first}-"
+    (:single, :both) => "{first}({from})"
+    (:single, :numbers) if @from() != @through() => "{first}{dash}{@last_text()}"
+    (:single, _) => first
+    (:between, :both) if dates_each_end => "{first}({from}){dash}{@last_text()}({to})"
+    (:between, :both) => "{first}{dash}{@last_text()} ({from}-{to})"
+    (:between, _) => "{first}{dash}{@last_text()}"
+  }
+}
+
+// Whether it goes on the same list as the one before, after a comma.
+fn Stretch.follows(self, previous: Stretch) -> Bool {
+  @is_held() == previous.is_held() and @terms == previous.terms and @style % 13 < 8
+}
+
+fn write(stretches: [Stretch], run_text: fn(Int) -> Text) -> Text {
+  var statement = ""
+  for index, stretch in stretches {
+    if index > 0 {
+      previous = stretches[index - 1]
+      statement.add(
+        if stretch.follows(previous) {
+          ", "
+        } else if stretch.is_held() {
+          "; "
+        } else if previous.is_held() {
+          stretch.pick([" lacks ", ", missing ", "; wanting ", " except "])
+        } else {
+          "; lacks "
+        }
+      )
+    }
+
+    statement.add(run_text(index))
+    if stretch.role is :doubted | :maybe_lacking {
+      statement.add(stretch.pick(["?", " incomplete"]))
+    }
+  }
+
+  statement
+}
+
+// ## What it means
+
+fn can_compare(a: Terms, b: Terms) -> Bool { a == b or a is :both or b is :both }
+
+// Whether some run could be taken for either held or lacking: a later one on a list of what's
+// lacking that touches nothing held, or a held one after such a list that does.
+fn is_unclear(stretches: [Stretch]) -> Bool {
+  for index, stretch in stretches {
+    earlier = stretches[..index]
+    touches = earlier.any(
+      other => other.is_held()
+        and can_compare(other.terms, stretch.terms)
+        and other.from() <= stretch.through()
+        and stretch.from() <= other.through()
+    )
+    if stretch.role is :held and touches and earlier.any(other => not other.is_held()) {
+      return true
+    }
+
+    if not stretch.is_held() and stretch.follows(stretches[index - 1]) and not touches {
+      return true
+    }
+  }
+
+  false
+}
+
+// `wanted` has each issue that a citation in these terms could mean.
+fn expected(stretches: [Stretch], terms: Terms, wanted: [Int]) -> Coverage {
+  is_comparable = stretches.map(
+    stretch => can_compare(stretch.terms, terms)
+      and (stretch.terms is :numbers) == (terms is :numbers)
+  )
+  var has_some = false, has_all = false, is_in_doubt = false
+  for index, stretch in stretches {
+    count = if is_comparable[index] { wanted.count(issue => stretch.has(issue)) } else { 0 }
+    if stretch.role is :lacking and count == wanted.size { return :absent }
+    if stretch.is_held() and count > 0 { has_some = true }
+    if stretch.is_held() and count == wanted.size { has_all = true }
+    if stretch.role is not :held and (count > 0 or not is_comparable[index]) { is_in_doubt = true }
+  }
+
+  if not has_some { :absent } else if has_all and not is_in_doubt { :definite } else { :uncertain }
+}
+
+fn cite(terms: Terms, volume: Int, issue: Int?) -> Citation? {
+  (number, year) = (issue.map(n => Number(n)), Year(1990 + volume))
+  match terms {
+    :volumes => Citation { volume: Number(volume), issue: number }
+    :years => Citation { year, issue: number }
+    :both => Citation { volume: Number(volume), year, issue: number }
+    :numbers => Citation { issue: Number(volume * 10 + try issue) }
+  }
+}
+
+test "a statement means just what was drawn, or is flagged if that's unclear" (drawn: Stretches) {
+  stretches = tidied(drawn)
+  statement = write(stretches, index => stretches[index].run_text())
+  if is_unclear(stretches) {
+    expect shorthand.read(statement) fails Unreadable { problem: :unclear_gap, .. }
+    return
+  }
+
+  holdings = shorthand.read(statement)
+  for terms in Terms.all {
+    for volume in volumes {
+      for issue in issues.map(number => some(number)) + [none] {
+        cited = cite(terms, volume, issue) else continue
+        wanted = issues
+          .filter(number => issue is none or issue == number)
+          .map(number => volume * 10 + number)
+        expect (statement, cited, holdings.coverage(cited))
+          == (statement, cited, expected(stretches, terms, wanted))
+      }
+    }
+  }
+}
+
+const bad_runs = [
+  "v.4-2", "v.2:no.3-1", "v.2-1994", "v.1-3(1993)", "v.1(1991)-v.3", "1991-93", "v.2 or so",
+  "v.2(1992/93)", "v.",
+]
+
+test "one bad run anywhere makes the whole statement unreadable" (drawn: Stretches, place: u8) {
+  stretches = tidied(drawn)
+  for bad in bad_runs {
+    statement = write(stretches, index => if index == place % stretches.size {
+      "{bad}"
+    } else {
+      stretches[index].run_text()
+    })
+
+    expect shorthand.read(statement) fails Unreadable { .. }
+  }
+}
