@@ -71,6 +71,11 @@ fn Reader.need(edit self, kind: Kind) {
   if not @skip(kind) { fail @trouble(:unexpected) }
 }
 
+// Only a dash can leave a run open. "v.3 to" has been cut off.
+fn Reader.skip_dash(edit self) -> Bool {
+  @skip(:dash) or (@peek(1) is :number(_) | :volume | :issue and @skip(:to))
+}
+
 // Reads what's held, what's lacking or both, up to a semicolon.
 fn Reader.read_clause(edit self) {
   if @holdings.held.is_empty() or @peek() is not :lacks {
@@ -132,7 +137,7 @@ fn Reader.read_run(edit self, previous: Range?) -> (Range, Run) {
   (scale, first) = @read_first_end(previous)
   var range = Range { scale, first, last: first }, dates = @read_dates(scale)
   var do_dates_fit = true
-  if @skip(:dash) {
+  if @skip_dash() {
     range.last = @read_last_end(scale, first)
     match (dates, @read_dates(scale)) {
       (some(:single(from)), some(:single(to))) => dates = :between(from, to)
@@ -211,7 +216,7 @@ fn Reader.read_dates(edit self, scale: Scale) -> Dates? {
   if scale is :years or @peek(1) is not :number(_) or not @skip(:open) { return none }
   first = @read_year()
   var dates = Dates.single(first)
-  if @skip(:dash) {
+  if @skip_dash() {
     dates = if @peek() is :close { :since(first) } else { :between(first, @read_year()) }
   }
 

@@ -43,6 +43,7 @@ test "each form of a run" {
     ("v.7:no.2-4, no.6-no.8, v.9", "v7:2-7:4 v7:6-7:8 v9-9"),
     ("v.3(1990)-v.19(2006)", "v3-19y1990-2006"),
     ("v.3-19 (1990-2006)", "v3-19y1990-2006"),
+    ("v.3 to v.19 (1990 to 2006)", "v3-19y1990-2006"),
     ("v.3(1990)-", "v3-y1990-"),
     ("v.3- (1990-)", "v3-y1990-"),
     ("v.7(1994-1995)", "v7-7y1994-1995"),
@@ -70,6 +71,9 @@ test "what is broken or could be taken in two ways is flagged where it shows" {
     ("none; v.3", 4, :unexpected),
     ("v.3-19, v.7 missing", 19, :unexpected),
     ("v.3-19 with v.7", 15, :unexpected),
+    ("volumes 3 to", 10, :unexpected),
+    ("v.3 to; v.9", 4, :unexpected),
+    ("v.3- (1990 to)", 11, :unexpected),
     ("v.3-19 lacks some", 13, :unknown_word),
     ("v.3(1990/91)", 8, :unknown_word),
     ("v.19-3", 0, :backwards),

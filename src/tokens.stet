@@ -20,6 +20,7 @@ pub type Kind =
   | volume
   | issue
   | dash
+  | to
   | colon
   | comma
   | semicolon
@@ -38,7 +39,8 @@ table kind_of(word: Str) -> Kind? {
   "v" or "vol" or "vols" or "volume" or "volumes" => :volume
   "no" or "nos" or "issue" or "issues" => :issue
   "lacks" or "lacking" or "missing" or "wanting" or "except" => :lacks
-  "-" or "–" or "to"                   => :dash
+  "-" or "–"                           => :dash
+  "to"                                 => :to
   "?" or "incomplete"                  => :doubt
   ":"                                  => :colon
   ","                                  => :comma
