@@ -1,58 +1,47 @@
 // Runs generated days at a small consortium, and checks every offer against a plain model. The
-// model is written from the spec, and knows each issue by name instead of reading any shorthand.
+// model is written from the spec, and plain_records.tests has its holdings.
 import json
 import random
 import time
 import server/scenarios { TestClient, kill, start, wait }
-import ./scenes { act, ask, join, journal, load, log_in, with_server }
+import ./citation { Citation }
+import ./plain_records {
+  PlainRecord, Stated, issns, random_citation, random_statement, with_details,
+}
+import ./scenes { act, join, log_in, with_server }
 
 with scenarios
 
 const codes: List<Text> = ["ash", "elm", "fir", "oak"]
 
-type Partner = Int where 0 <= it <= 3
-type Issue = Int where 1 <= it <= 2  // of v.7
-type Said = held | doubted | lacking
-
-type Step =
-  | state(Partner, Said, Said)
-  | garble(Partner)
-  | request(Partner, Issue)
-  | take_up(u8)
-  | decline(u8)
-  | report(u8)
-  | find(Partner)
-  | cancel(u8)
-  | retry(u8)
-  | wait_days
-  | crash
-
 // `lender` is a partner, and `stage` is as the server names it.
 data Asked {
   id: Text,
   borrower: Int,
-  issue: Int,
+  journal: Int,
+  cited: Citation,
   lender: Int? = none,
   stage: Text = "waiting",
-  declined: List<Int> = [],   // or let it lapse
+  declined: List<Int> = [],  // or let it lapse
+  missed: List<(Int, Citation)> = [],
   lapses_at: Moment? = none,  // as the server gave it, once this turn has been seen
 }
 
+type Key = (Int, Int)  // a partner and a journal
+
 type Model {
-  said: Map<(Int, Int), Said> = Map(),  // by partner and issue
-  reported: Set<(Int, Int)> = Set(),
+  admin: TestClient,
+  staff: List<TestClient>,
+  records: Map<Key, PlainRecord> = Map(),
   requests: List<Asked> = [],
 }
 
 // 2 for a definite holder, 1 for an uncertain one, and 0 for one that mustn't be asked.
 fn Model.rank(self, asked: Asked, partner: Int) -> Int {
+  record = @records.get((partner, asked.journal)) else return 0
   if partner == asked.borrower or asked.declined.has(partner) { return 0 }
-  if @reported.has((partner, asked.issue)) { return 0 }
-  match @said.get((partner, asked.issue)) else :lacking {
-    :held => 2
-    :doubted => 1
-    :lacking => 0
-  }
+  if asked.missed.any(((lender, gap)) => lender == partner and record.rank(gap) == 0) { return 0 }
+  record.rank(asked.cited)
 }
 
 fn Model.balance(self, partner: Int) -> Int {
@@ -109,94 +98,188 @@ fn Model.in_hand(self, choice: u8) -> (Int, Int)? {
   (index, try asked.lender)
 }
 
-fn statement_for(issues: [Said]) -> Text {
-  var statement = "v.3-19"
-  for index, said in issues {
-    if said is :doubted { statement.add("; v.7:no.{index + 1}?") }
-    if said is :lacking { statement.add("; lacks v.7:no.{index + 1}") }
-  }
-
-  statement
+// One of the records that fit.
+fn Model.pick_record(self, choice: u8, fits: fn(PlainRecord) -> Bool) -> Key? {
+  found = @records.keys().filter(key => fits(@records[key]))
+  if found.is_empty() { none } else { found[choice % found.size] }
 }
 
-// Takes the step in both the model and the server.
-fn Model.take_step(edit self, step: Step, admin: TestClient, staff: [TestClient]) {
-  match step {
-    :state(partner, first, second) => {
-      _ = load(admin, codes[partner], statement_for([first, second]))
-      @said[(partner, 1)] = first
-      @said[(partner, 2)] = second
+// ## Steps, which are taken in both the model and the server
+
+fn Model.load(edit self, key: Key, stated: Stated) {
+  row = json.object().put("issn", issns[key.1]).put("statement", stated.text()).finish()
+  expect @admin.post("/libraries/{codes[key.0]}/holdings", `{"holdings":[` + row + `]}`).status()
+    == 200
+  @records.get_or_insert(key, PlainRecord { stated }).load(stated)
+  @compare_record(key)
+}
+
+fn Model.correct(edit self, key: Key, stated: Stated) {
+  body = json.object().put("statement", stated.text()).finish()
+  expect @staff[key.0].put("/holdings/{issns[key.1]}", body).status() == 200
+  @records.get_or_insert(key, PlainRecord { stated }).correct(stated)
+  @compare_record(key)
+}
+
+fn Model.add_gap(edit self, key: Key, gap: Citation) {
+  _ = @records[key].gaps.push_unique(gap)
+  @compare_record(key)
+}
+
+fn Model.change_a_record(edit self, edit rng: random.Rng) {
+  choice = u8(rng.below(256))
+  any_key = (rng.below(4), random_journal(edit rng))
+  match rng.below(12) {
+    0..=2 => @load(any_key, random_statement(edit rng, any_key.1))
+    3 => {
+      key = @pick_record(choice, record => record.last_loaded != record.stated) else return
+      @load(key, copy @records[key].last_loaded else return)
     }
-    :garble(partner) => {
-      _ = load(admin, codes[partner], "v.3-19 lacks some")
-      for issue in 1..=2 { @said[(partner, issue)] = :lacking }
+    4..=5 => {
+      key = @pick_record(choice, record => record.gaps.size > 0) else any_key
+      @correct(key, random_statement(edit rng, key.1))
     }
-    :request(borrower, issue) => {
-      citation = json.object().put("volume", 7).put("issue", issue).finish()
-      @requests.push(Asked { id: ask(staff[borrower], citation).text_at("id"), borrower, issue })
+    6..=7 => {
+      key = @pick_record(choice, record => record.suggestion() is not none) else return
+      @correct(key, @records[key].suggestion() else panic("it was picked for its suggestion"))
     }
-    :take_up(choice) => {
-      (index, lender) = @in_hand(choice) else return
-      (action, stage) = if @requests[index].stage == "claimed" {
+    8..=9 => {
+      // The cataloger takes out a remark, and may put another in its place.
+      key = @pick_record(choice, record => record.gaps.size > 0 and record.stated.remarks.size > 0)
+        else return
+      var stated = copy @records[key].stated
+      _ = stated.remarks.pop()
+      if rng.below(2) == 0 {
+        stated.remarks.append(random_statement(edit rng, key.1).remarks)
+      }
+
+      @correct(key, stated)
+    }
+    10 => {
+      key = @pick_record(choice, _ => true) else return
+      gap = random_citation(edit rng, key.1)
+      body = json.object().put("citation", gap).finish()
+      expect @staff[key.0].post("/holdings/{issns[key.1]}/gaps", body).status() == 204
+      @add_gap(key, gap)
+    }
+    else => {
+      key = @pick_record(choice, record => record.gaps.size > 0) else return
+      (path, index) = ("/holdings/{issns[key.1]}", rng.below(@records[key].gaps.size))
+      id = @staff[key.0].get(path).text_at("gaps.{index}.id")
+      expect @staff[key.0].delete("{path}/gaps/{id}").status() == 200
+      _ = @records[key].gaps.remove(index)
+      @compare_record(key)
+    }
+  }
+}
+
+fn Model.act_as_borrower(edit self, edit rng: random.Rng) {
+  choice = u8(rng.below(256))
+  match rng.below(6) {
+    0 => {
+      (index, asked) = @pick(choice, _ => true) else return
+      is_closed = asked.stage is "filled" | "canceled"
+      expect act(@staff[asked.borrower], asked.id, "cancel").status()
+        == if is_closed { 409 } else { 200 }
+      if not is_closed { @move(index, "canceled") }
+    }
+    1 => {
+      (index, asked) =
+        @pick(choice, asked => asked.declined.size + asked.missed.size > 0) else return
+      is_waiting = asked.stage == "waiting"
+      expect act(@staff[asked.borrower], asked.id, "retry").status()
+        == if is_waiting { 200 } else { 409 }
+      if is_waiting { @requests[index].declined.clear() }
+    }
+    else => {
+      (borrower, journal) = (rng.below(4), random_journal(edit rng))
+      cited = random_citation(edit rng, journal)
+      body = json.object()
+        .put("issn", issns[journal])
+        .put("citation", cited)
+        .object("article", json.object().put("title", "On shelves"))
+      id = @staff[borrower].post("/requests", body.finish()).text_at("id")
+      @requests.push(Asked { id, borrower, journal, cited })
+    }
+  }
+}
+
+fn Model.act_as_lender(edit self, edit rng: random.Rng) {
+  (index, lender) = @in_hand(u8(rng.below(256))) else return
+  asked = copy @requests[index]
+  match rng.below(7) {
+    0 => {
+      expect act(@staff[lender], asked.id, "decline").status() == 204
+      @requests[index].declined.push(lender)
+      @move(index, "waiting")
+    }
+    1..=2 => {
+      gap = with_details(edit rng, asked.cited)
+      details = if gap == asked.cited { "\{}" } else { json.encode(gap) }
+      expect act(@staff[lender], asked.id, "missing", details).status() == 204
+      @requests[index].missed.push((lender, gap))
+      @move(index, "waiting")
+      @add_gap((lender, asked.journal), gap)
+    }
+    else => {
+      (action, stage) = if asked.stage == "claimed" {
         ("fill", "filled")
       } else {
         ("claim", "claimed")
       }
 
-      expect act(staff[lender], @requests[index].id, action).status() == 200
+      expect act(@staff[lender], asked.id, action).status() == 200
       @move(index, stage, lender)
     }
-    :decline(choice) => {
-      (index, lender) = @in_hand(choice) else return
-      expect act(staff[lender], @requests[index].id, "decline").status() == 204
-      @requests[index].declined.push(lender)
-      @move(index, "waiting")
-    }
-    :report(choice) => {
-      (index, lender) = @in_hand(choice) else return
-      expect act(staff[lender], @requests[index].id, "missing").status() == 204
-      @reported.add((lender, @requests[index].issue))
-      @move(index, "waiting")
-    }
-    :find(partner) => {
-      if not [1, 2].any(issue => @reported.has((partner, issue))) { return }
-      gaps = staff[partner].get("/holdings/{journal}")
-      expect staff[partner].delete("/holdings/{journal}/gaps/{gaps.text_at("gaps.0.id")}").status()
-        == 200
-      _ = @reported.swap_remove((partner, gaps.int_at("gaps.0.citation.issue")))
-    }
-    :cancel(choice) => {
-      (index, asked) = @pick(choice, _ => true) else return
-      is_closed = asked.stage is "filled" | "canceled"
-      expect act(staff[asked.borrower], asked.id, "cancel").status()
-        == if is_closed { 409 } else { 200 }
-      if not is_closed { @move(index, "canceled") }
-    }
-    :retry(choice) => {
-      (index, asked) = @pick(choice, asked => not asked.declined.is_empty()) else return
-      is_waiting = asked.stage == "waiting"
-      expect act(staff[asked.borrower], asked.id, "retry").status()
-        == if is_waiting { 200 } else { 409 }
-      if is_waiting { @requests[index].declined.clear() }
-    }
-    :wait_days => {
+  }
+}
+
+fn Model.take_step(edit self, edit rng: random.Rng) {
+  match rng.below(24) {
+    0..=8 => @change_a_record(edit rng)
+    9..=14 => @act_as_borrower(edit rng)
+    15..=20 => @act_as_lender(edit rng)
+    21..=22 => {
       wait(85h)  // too short for a request to lapse twice
       @lapse(Clock.now())
+
+      // Sessions end after 30 days.
+      (@admin, @staff) = (log_in("admin"), codes.map(code => log_in(code)))
     }
-    :crash => {
+    else => {
       kill()
       start([])
     }
   }
 }
 
+fn random_journal(edit rng: random.Rng) -> Int {
+  if rng.below(4) == 0 { 1 } else { 0 }
+}
+
+// ## Comparing the two
+
+fn Model.compare_record(self, key: Key) {
+  (record, issn) = (@records[key], issns[key.1])
+  shown = json.parse(@staff[key.0].get("/holdings/{issn}").body)
+  expect shown.at("statement").text() == record.stated.text()
+  expect shown.at("gaps").items().map(gap => gap.at("citation").decode<Citation>()) == record.gaps
+  expect shown.at("suggested_statement").opt_text() == record.suggestion()?.text()
+
+  is_listed = record.stated.base is :garbled or record.suggestion() is not none
+  expect @staff[key.0].get("/corrections").contains(issn) == is_listed
+}
+
 // Compares each request and balance with the server's, after a step that began at `began`.
-fn Model.compare(edit self, admin: TestClient, staff: [TestClient], began: Moment) {
+fn Model.compare(edit self, began: Moment) {
   for edit asked in @requests {
-    shown = json.parse(staff[asked.borrower].get("/requests/{asked.id}").body)
+    shown = json.parse(@staff[asked.borrower].get("/requests/{asked.id}").body)
     expect shown.at("status").text() == asked.stage
     expect shown.at("lender").opt_text() == asked.lender.map(partner => codes[partner])
-    if asked.stage is not "offered" | "claimed" { continue }
+    lender = asked.lender else continue
+    if asked.stage == "filled" { continue }
+    rank = @records.get((lender, asked.journal))?.rank(asked.cited) else 0
+    expect shown.at("coverage").text() == ["absent", "uncertain", "definite"][rank]
 
     // A new turn has its full time, and an old one keeps its deadline.
     lapses_at = time.parse(shown.at("lapses_at").text()) else panic("it isn't a time")
@@ -210,26 +293,9 @@ fn Model.compare(edit self, admin: TestClient, staff: [TestClient], began: Momen
     asked.lapses_at = lapses_at
   }
 
-  totals = admin.get("/libraries")
+  totals = @admin.get("/libraries")
   for partner in 0..codes.size {
     expect totals.int_at("libraries.{partner}.balance") == @balance(partner)
-  }
-}
-
-fn random_step(edit rng: random.Rng) -> Step {
-  (partner, choice) = (Partner(rng.below(4)), u8(rng.below(256)))
-  match rng.below(21) {
-    0..=3 => :state(partner, Said.all[rng.below(3)], Said.all[rng.below(3)])
-    4 => :garble(partner)
-    5..=7 => :request(partner, Issue(1 + rng.below(2)))
-    8..=11 => :take_up(choice)
-    12 => :decline(choice)
-    13 => :report(choice)
-    14..=15 => :find(partner)
-    16 => :cancel(choice)
-    17 => :retry(choice)
-    18..=19 => :wait_days
-    else => :crash
   }
 }
 
@@ -237,20 +303,13 @@ fn random_step(edit rng: random.Rng) -> Step {
 test "every request is where the model says" (seed: u64) {
   set_time_limit(5m)
   with_server(() => {
-    var admin = log_in("admin")
-    var staff = codes.map(code => join(admin, code))
-    var model = Model {}, rng = random.new(seed)
-    for _ in 0..100 {
-      (began, step) = (Clock.now(), random_step(edit rng))
-      model.take_step(step, admin, staff)
-
-      // Sessions end after 30 days.
-      if step is :wait_days {
-        (admin, staff) = (log_in("admin"), codes.map(code => log_in(code)))
-      }
-
+    admin = log_in("admin")
+    var model = Model { admin, staff: codes.map(code => join(admin, code)) }, rng = random.new(seed)
+    for _ in 0..120 {
+      began = Clock.now()
+      model.take_step(edit rng)
       model.settle()
-      model.compare(admin, staff, began)
+      model.compare(began)
     }
   })
 }

@@ -1,0 +1,170 @@
+// A plain model of one library's record, for queue.tests. It's written from NOTES.md, and knows
+// each issue by name instead of reading any shorthand. A Citation is only data here.
+import random
+import ./citation { Citation, Number, Year }
+
+// The first journal has volumes, and v.7 and v.8 came out in 1994 and 1995. The second numbers its
+// issues straight through, and people disagree about the years of no.45 and no.46.
+pub const issns: List<Text> = ["0028-0836", "0036-8075"]
+
+fn is_numbered(cited: Citation) -> Bool { cited.issue is some(issue) and issue >= 45 }
+
+// A statement is one long run with remarks after it. The last two kinds have no remarks.
+pub table Base | words: Str {
+  volumes      | "v.3-19"
+  years        | "1990-2006"
+  dated        | "v.3-19 (1990-2006)"
+  numbers      | "no.1-250"
+  nothing      | "none"
+  garbled      | "v.3-19 lacks some"
+}
+
+// It's lacking, or else held with a doubt.
+pub data Remark { cited: Citation, is_lacking: Bool }
+pub data Stated { base: Base, remarks: List<Remark> = [] }
+pub data PlainRecord { stated: Stated, last_loaded: Stated? = none, gaps: List<Citation> = [] }
+
+fn write(cited: Citation) -> Text {
+  dates = if cited.year is some(year) { "({year})" } else { "" }
+  issue = if cited.issue is some(number) { ":no.{number}" } else { "" }
+  if is_numbered(cited) { return "{issue[1..]}{dates}" }
+  if cited.volume is some(volume) {
+    "v.{volume}{issue}{dates}"
+  } else {
+    "{cited.year else 0}{issue}"
+  }
+}
+
+pub fn Stated.text(self) -> Text {
+  var statement = "{@base.words}"
+  for Remark { cited, is_lacking } in @remarks {
+    statement.add(if is_lacking { "; lacks {write(cited)}" } else { "; {write(cited)}?" })
+  }
+
+  statement
+}
+
+// How much of `wanted` is in `part`. Nobody works out a year from a volume.
+type Share = nothing | unknown | some_of_it | all_of_it
+
+fn share(part: Citation, wanted: Citation) -> Share {
+  if is_numbered(part) {
+    return if part.issue == wanted.issue { :all_of_it } else { :nothing }
+  }
+
+  if part.volume is not none and wanted.volume is not none {
+    if part.volume != wanted.volume { return :nothing }
+  } else if part.year is not none and wanted.year is not none {
+    if part.year != wanted.year { return :nothing }
+  } else {
+    return :unknown
+  }
+
+  if part.issue is none or part.issue == wanted.issue { return :all_of_it }
+  if wanted.issue is none { :some_of_it } else { :nothing }
+}
+
+fn Stated.lacks(self, wanted: Citation) -> Bool {
+  @remarks.any(remark => remark.is_lacking and share(remark.cited, wanted) is :all_of_it)
+}
+
+// 2 for a definite holder, 1 for an uncertain one, and 0 for neither.
+pub fn PlainRecord.rank(self, wanted: Citation) -> Int {
+  if @stated.lacks(wanted) or @gaps.any(gap => share(gap, wanted) is :all_of_it) { return 0 }
+  is_in_run = match @stated.base {
+    :volumes => wanted.volume is not none
+    :years => wanted.year is not none
+    :dated | :numbers => true
+    :nothing | :garbled => false
+  }
+
+  is_doubted = @stated.remarks.any(
+    remark => not remark.is_lacking and share(remark.cited, wanted) is :some_of_it | :all_of_it
+  )
+  if not is_in_run {
+    return if is_doubted { 1 } else { 0 }
+  }
+
+  // A gap in no.1 says nothing of a no.2, whatever their volumes.
+  is_clear = @stated.remarks.all(remark => share(remark.cited, wanted) is :nothing)
+    and @gaps.all(
+      gap => share(gap, wanted) is :nothing
+        or ((gap.issue, wanted.issue) is (some(a), some(b)) and a != b)
+    )
+  if is_clear { 2 } else { 1 }
+}
+
+pub fn PlainRecord.load(edit self, stated: Stated) {
+  if @last_loaded != stated { (@stated, @last_loaded) = (stated, stated) }
+}
+
+pub fn PlainRecord.correct(edit self, stated: Stated) {
+  earlier = copy @stated
+  @stated = stated
+  if stated.base is :nothing | :garbled { return }
+  new_lacks = stated.remarks.filter(remark => remark.is_lacking and not earlier.remarks.has(remark))
+  @gaps.retain(
+    gap => not earlier.lacks(gap)
+      or stated.lacks(gap)
+      or new_lacks.any(remark => share(remark.cited, gap) is :unknown)
+  )
+}
+
+pub fn PlainRecord.suggestion(self) -> Stated? {
+  to_add = @gaps.filter(gap => not @stated.lacks(gap))
+  if @stated.base is :nothing | :garbled or to_add.is_empty() { return none }
+  Stated {
+    ..@stated,
+    remarks: @stated.remarks + to_add.map(cited => Remark { cited, is_lacking: true }),
+  }
+}
+
+// Most are to v.7, so that requests, remarks and gaps often meet.
+pub fn random_citation(edit rng: random.Rng, journal: Int) -> Citation {
+  if journal == 1 {
+    years: List<Year?> = [none, 1994, 1995]
+    return Citation { issue: Number(45 + rng.below(2)), year: years[rng.below(3)] }
+  }
+
+  volume = if rng.below(5) == 0 { 8 } else { 7 }
+  cited = Citation {
+    volume: Number(volume),
+    issue: Number.of(rng.below(3)),
+    year: Year(1987 + volume),
+  }
+
+  match rng.below(4) {
+    0 => cited
+    1 => Citation { ..cited, volume: none }
+    else => Citation { ..cited, year: none }
+  }
+}
+
+// The citation, and perhaps what a lender could learn of it at the shelf.
+pub fn with_details(edit rng: random.Rng, cited: Citation) -> Citation {
+  var known = cited
+  if known.issue is none { known.issue = Number.of(rng.below(3)) }
+  if rng.below(2) == 0 { return known }
+  if is_numbered(cited) { return Citation { ..known, year: cited.year else 1994 } }
+  volume = cited.volume else Number((cited.year else 0) - 1987)
+  Citation { ..known, volume, year: Year(1987 + volume) }
+}
+
+pub fn random_statement(edit rng: random.Rng, journal: Int) -> Stated {
+  base: Base = match rng.below(12) {
+    0 => return Stated { base: :nothing }
+    1 => return Stated { base: :garbled }
+    _ if journal == 1 => :numbers
+    2..=3 => :years
+    4..=7 => :volumes
+    else => :dated
+  }
+
+  Stated {
+    base,
+    remarks: List.filled_by(rng.below(3), _ => Remark {
+      cited: random_citation(edit rng, journal),
+      is_lacking: rng.below(2) == 0,
+    }),
+  }
+}
