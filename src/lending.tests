@@ -1,6 +1,6 @@
 import tasks
 import server/scenarios { TestClient, kill, start, wait }
-import ./scenes { Partners, act, ask, hire, load, partners, place_of, with_server }
+import ./scenes { Partners, act, add_library, ask, hire, load, partners, place_of, with_server }
 
 with scenarios
 
@@ -52,6 +52,20 @@ test "a library that has received more is asked more, until they're even" {
 
     lenders = List.filled_by(8, _ => ask(ash, issue).text_at("lender"))
     expect lenders.join(" ") == "oak oak oak oak elm oak elm oak"
+  })
+}
+
+test "a library that loses one offer has its lower balance for the next, within one load" {
+  with_server(() => {
+    Partners { admin, ash, .. } = partners("v.8", "v.7-8?")
+    add_library(admin, "fir")
+    _ = load(admin, "fir", "v.7-8?")
+    (first, second) =
+      (ask(ash, `{"volume":7}`).text_at("id"), ask(ash, `{"volume":8}`).text_at("id"))
+    expect place_of(ash, first) == "offered fir" and place_of(ash, second) == "offered elm"
+
+    _ = load(admin, "elm", "v.7")
+    expect place_of(ash, first) == "offered elm" and place_of(ash, second) == "offered fir"
   })
 }
 
