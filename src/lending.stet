@@ -23,14 +23,21 @@ pub fn add_routes(edit router: http.Router<Text>) {
 
 data Filter is http.Query { status: Stage = :offered, from: Text = "", limit: PageSize = 50 }
 
-// The oldest come first.
 fn list(caller: SignedIn<Text>, request: Request, filter: Filter) -> RequestPage {
-  database.read(request, state => {
-    library = access.desk(state, caller.id).library
-    rows = state.requests.all_with_key(it => it.lender_stage, (library, filter.status.name))
-    page = rows.page(filter.from, filter.limit, (id, found) => view(state, id, found))
-    RequestPage { requests: page.items, next: page.next }
-  })
+  database.read(request, state => requests_to_lend(state, caller.id, filter))
+}
+
+// The oldest come first.
+fn requests_to_lend(state: State, user_id: Str, filter: Filter) -> RequestPage {
+  claim if succeeds {
+    state.staff.row(user_id) is some(staffer)
+      and every shown in result.requests { shown.lender == staffer.library }
+  }
+
+  library = access.desk(state, user_id).library
+  rows = state.requests.all_with_key(it => it.lender_stage, (library, filter.status.name))
+  page = rows.page(filter.from, filter.limit, (id, found) => (id, found))
+  RequestPage { requests: page.items.map(((id, found)) => view(state, id, found)), next: page.next }
 }
 
 fn claim_request(caller: SignedIn<Text>, request: Request, id: Str) -> Response {

@@ -3,7 +3,8 @@ import json
 import tasks
 import server/access_test { Customer }
 import server/request_search
-import server/scenarios { Reply, TestClient }
+import server/scenarios { Reply, TestClient, anonymous }
+import server/two_worlds
 import ./scenes {
   Partners, act, add_library, ask, hire, journal, log_in, partners, place_of, with_server,
 }
@@ -109,6 +110,45 @@ test "each route keeps libraries apart" {
     :shared_input("/holdings/*", "issn"),
     :shared_input("POST /requests", "issn"),
   ])
+}
+
+// That a request exists shows in its lender's balance, which every partner may see.
+test "nobody else can tell what a request is for" {
+  set_time_limit(5m)
+  two_worlds.run(with_server, worlds => {
+    Partners { admin, ash, oak, .. } = partners("v.3-19", "v.3-19?")
+    other =
+      `{"issn":"0028-0836","citation":{"volume":9},"article":{"title":"On dust","author":"Page"}}`
+    made = worlds.secretly_either(
+      owner: ash,
+      outsiders: [oak, admin, anonymous()],
+      () => ask(ash, issue),
+      () => ash.post("/requests", other),
+    )
+
+    // The test can't make up these two calls by itself.
+    for outsider in [oak, admin] {
+      _ = act(outsider, made.text_at("id"), "retry")
+      _ = outsider.post("/password", `{"password":"On shelves","new_password":"a new password"}`)
+    }
+  })
+}
+
+test "a library that passed on a request can't tell if it was filled with a note" {
+  set_time_limit(5m)
+  two_worlds.run(with_server, worlds => {
+    Partners { ash, elm, oak, .. } = partners("v.3-19", "v.3-19?")
+    id = ask(ash, issue).text_at("id")
+    expect act(elm, id, "decline").status() == 204 and act(oak, id, "claim").status() == 200
+    _ = worlds.secretly_either(
+      owner: ash,
+      outsiders: [elm],
+      () => act(oak, id, "fill", `{"note":"By email"}`),
+      () => act(oak, id, "fill"),
+    )
+
+    _ = act(elm, id, "retry")
+  })
 }
 
 // This fails if a generated request breaks a rule in state.stet, causes a panic or gets a 500.

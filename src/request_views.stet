@@ -28,6 +28,8 @@ pub data PassView is Json { lender: Text, at: Moment, reason: Text, missing: Cit
 pub data RequestPage is Json { requests: List<RequestView>, next: Text? }
 
 pub fn view(state: State, id: Str, request: ArticleRequest) -> RequestView {
+  claim result.borrower == request.borrower and result.lender == request.lender()
+
   var shown = RequestView {
     id,
     status: request.stage(),
