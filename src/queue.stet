@@ -28,6 +28,8 @@ pub fn save_request(edit state: State, id: Str, take request: ArticleRequest, no
 pub fn save_record(edit state: State, issn: Str, library: Str, take record: Record, now: Moment) {
   claim if are_kept(old state) { are_kept(state) }
   claim state.records.row((issn, library)) == old record
+  claim state.records.differs_only_at(old state.records, (issn, library))
+  claim only_moves(old state, state)
 
   if state.records.get((issn, library)) == record { return }
   state.records.put((issn, library), record)
@@ -46,6 +48,13 @@ pub fn save_report(
 ) {
   claim if are_kept(old state) { are_kept(state) }
   claim state.records.row((old request.issn, library)) == old record
+  claim state.records.differs_only_at(old state.records, (old request.issn, library))
+  claim every key: Text {
+    is_only_moved(
+      if key == id { old request } else { (old state).requests.row(key) },
+      state.requests.row(key),
+    )
+  }
 
   issn = request.issn
   state.requests.put(id, request)
@@ -55,6 +64,7 @@ pub fn save_report(
 
 // Routes each of a journal's unclaimed requests, oldest first.
 fn route_journal(edit state: State, issn: Str, now: Moment) {
+  claim only_moves(old state, state)
   claim every id: Text {
     if state.requests.row(id) is some(request) {
       if request.issn == issn {
@@ -72,6 +82,7 @@ fn route_journal(edit state: State, issn: Str, now: Moment) {
   // Counting every holder's requests again for each move would take most of the time.
   var balances = Map.of(shelves, shelf => (shelf.library, state.balance(shelf.library)))
   for done, (id, stored) in unclaimed {
+    invariant only_moves(old state, state)
     invariant every key: Text {
       if state.requests.row(key) is some(saved) {
         if saved.issn == issn {
@@ -101,4 +112,19 @@ fn route_journal(edit state: State, issn: Str, now: Moment) {
       if lender is some(code) { balances[code] = state.balance(code) }
     }
   }
+}
+
+pub spec fn only_moves(before: State, after: State) -> Bool {
+  every id: Text {
+    is_only_moved(before.requests.row(id), after.requests.row(id))
+  }
+}
+
+// A request is as it was, or else it was unclaimed and has gone to another library or back to wait.
+spec fn is_only_moved(before: ArticleRequest?, after: ArticleRequest?) -> Bool {
+  (some(was), some(now)) = (before, after) else return before == after
+  now == was
+    or (was.is_unclaimed()
+      and now.is_unclaimed()
+      and now == ArticleRequest { ..was, status: now.status })
 }
