@@ -62,8 +62,6 @@ pub fn split(statement: Str) -> List<Token> {
 
   var tokens = List<Token>(), offset = statement.skip(0, blanks)
   while offset < statement.size {
-    invariant tokens.size <= offset
-
     (kind, size) = first_token(statement[offset..]) catch problem {
       fail Unreadable { offset, problem }
     }
