@@ -53,6 +53,13 @@ pub fn ArticleRequest.is_unclaimed(self) -> Bool { @status is :waiting | :offere
 
 // The library whose turn it is, or that filled it.
 pub fn ArticleRequest.lender(self) -> Text? {
+  // The claims on who may see a request rest on this.
+  claim every library: Text {
+    (result == library)
+      == ((@status is :offered(turn) | :claimed(turn) and turn.lender == library)
+        or (@status is :filled(delivery) and delivery.lender == library))
+  }
+
   match @status {
     :offered(turn) | :claimed(turn) => turn.lender
     :filled(delivery) => delivery.lender

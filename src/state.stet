@@ -200,7 +200,10 @@ pub State is saved_state.Stored {
     kept_gaps_are_kept = tx.keeps_rule("only its library's cataloger closes a gap", gaps_are_kept)
     proved require kept_gaps_are_kept
 
-    closed_is_final = requests.all_old_rows(before.requests, request => not request.is_closed())
+    closed_is_final = requests.all_old_rows(
+      before.requests,
+      request => request.status is not :filled(_) | :canceled,
+    )
     kept_closed_is_final =
       tx.keeps_rule("a filled or canceled request never changes", closed_is_final)
     proved require kept_closed_is_final
