@@ -3,12 +3,15 @@
 ## Open questions about the spec
 - **Do holdings "include" a request that they may only partly cover?** Someone asks for v.7 and a
   library lacks just v.7:no.2, or asks for 1994 and it lacks a volume whose year it doesn't give.
-  Today that library counts as an uncertain holder, so it's asked only after the definite ones.
+  Today that library counts as an uncertain holder, so it's asked only after the definite ones. That
+  holds even if it has named each of its issues of v.7 as lacking or missing, one at a time.
 - **Does a consortium's load count as a library correcting its record?** Today it doesn't, since a
   load may be older than the shelf check. Only the library's own cataloger can close a gap.
 - **Is a differently cited request the same issue?** A gap at v.7:no.2 with no year can't be matched
   to a request for 1994:no.2 without guessing. Today that library is still asked, as an uncertain
   holder. A lender prevents that by giving both the volume and the year in the report.
+- **Do libraries write thousands with a comma?** Today `no.1-1,200` is a list, of no.1 and no.200.
+  Flagging it would also flag a terse `v.1-3,105`.
 
 ## Rules that must always hold
 1. My library is offered a request only if our holdings include it or are marked uncertain.
@@ -33,6 +36,8 @@
 - A report with no issue number makes a gap of the whole volume or year.
 - A gap or a `lacks` goes by its volume or its straight-through number before its year. So one at
   v.7(1994) or no.45(1994) also holds for a request that dates that volume or number to 1995.
+- A library that reported a request's issue missing may have that request again once the gap is
+  closed and its statement includes what it reported. A retry doesn't bring that about.
 - A gap closes when the cataloger says that it's found, or saves a statement without the `lacks`
   that covered it. It stays if that statement can't be read, leaves the issue out, or has a new
   `lacks` that may be the same one in other terms, as 1994 may be v.7.

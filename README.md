@@ -86,23 +86,47 @@ else is flagged with its place and a reason, as is whatever could be read in two
 
 ## What's proved, and what's tested
 
-**Proved,** for a journal's holdings once they've been read:
-- The step that routes a request offers it only to another library that lists at least part of what's
-  cited, and never one whose statement is unreadable, says that it lacks the cited issue, or has a
-  reported gap that covers the citation.
-- A definite holder lists every issue that the citation could mean, and lacks or doubts none of them.
-- Among the libraries that may be asked, an uncertain holder gets the request only if there's no
-  definite one, it waits only if there's no holder, and a new offer goes to the lowest balance of the
-  best holders.
-- Loading a statement leaves a record's gaps alone, and a cataloger's new statement closes only gaps
-  that the last one named as lacking.
+The rules are numbered as in NOTES.md. The proofs take the store's own code on trust, and the
+sign-in that says who a caller is.
 
-**Checked on every change,** which isn't saved if it fails: each unclaimed request is with a best
-holder (by the routing's own test), only the library that's offered a request claims and fills it, a
-closed request never changes, only its library or the consortium changes a record, and only its
-cataloger closes a gap.
+**Proved of the saved data,** for every route and job:
+- An offer is with another library whose statement can be read, lists at least part of what's cited
+  in a year that fits, and doesn't name it as lacking. That library has no reported gap that covers
+  it (rules 1 and 3).
+- An uncertain holder has an offer only if no definite one could be asked, and a request waits only
+  if nobody could be (2 and 6). A library that declined it or let it lapse can't be asked until the
+  borrower retries.
+- Passing a request on as missing records its gap, and only the library's cataloger closes a gap (3).
+- A request is never lost or turned into another, and never changes once it's filled or canceled (6).
+- Only its borrower makes, cancels or retries a request. Only the library that it's with claims it,
+  fills it or passes it on, unless its time is up. Only its library or the consortium changes a
+  record, and only the consortium manages libraries and staff (7).
 
-**Only tested:** reading the shorthand and deciding what to flag, gathering a journal's records,
-counting balances, when a library that passed on a request may have it again, suggestions, lapses,
-what the routes show to whom, and surviving crashes and races. Offers are also compared with a plain
-model, and test/run.stet runs the built server with 200 holders and 1,000 requests for one journal.
+The first two (src/promises.stet) hold of a new store and are kept by every change. They start from
+what the reader makes of each statement, and don't cover offers that an older version saved.
+
+**Proved of single functions.** That the routes call these, and with what, is only tested:
+- Once a statement has been read, just when its library is a definite holder, an uncertain one or
+  neither, given its gaps. A definite one lists every issue that the citation could mean, and lacks
+  or doubts none of them.
+- Every statement is either read or flagged, and none can crash the reader or make it hang (4).
+- A new offer goes to the lowest balance of the best holders, by the balances that the routing is
+  given (5). An offer that's in a right place stays there.
+- A load leaves a record's gaps alone. A cataloger's edit closes just the gaps that it puts back, and
+  none if it can't be read or still lacks the issue.
+- A library's two lists have only its own requests, or those that are with it. Reading any other
+  request by id gets the same answer as if it didn't exist.
+
+**Checked on every change,** which isn't saved if it fails: the last three rules on saved data again,
+that each unclaimed request is with a best holder (by the routing's own test), and the limit of 1,000
+unclaimed requests.
+
+**Only tested:**
+- What a statement means, and which are flagged (4). Drawn statements are compared with a model that
+  counts issues one by one. None has come from a real catalog.
+- Counting balances and breaking ties (5), suggestions, and that lapses happen on time. Generated
+  weeks at four libraries are compared with a plain model of their records, offers and balances.
+- That valid requests are accepted, and that no other reply gives away an article or a lender's note.
+  Balances do show every partner that a library has one more request in hand.
+- Surviving crashes and races. test/run.stet also runs the built server with 200 holders and 1,000
+  requests for one journal.
