@@ -64,3 +64,24 @@ const elms_turn = Turn { lender: "elm", lapses_at: Moment.epoch() + 100 * 365 * 
 test "an offer that was made on a guess at a statement moves on" {
   expect_place("volumes 3 to", "v.3-19?", :offered(elms_turn), "offered oak")
 }
+
+// From the worst holder of v.7 to the best.
+const ranked: List<(Statement, Int)> = [("3-19", 0), ("v.8-19", 0), ("v.3-19?", 1), ("v.3-19", 2)]
+
+test "wherever a request was saved, it's with a best holder once the server has started" {
+  set_time_limit(120s)
+  (elm_holds, elm_rank) = each(ranked)
+  (oak_holds, oak_rank) = each(ranked)
+  status: Status = each(:waiting, :offered(elms_turn), :claimed(elms_turn))
+  expected = if status is :claimed(_) {
+    "claimed elm"
+  } else if oak_rank > elm_rank {
+    "offered oak"
+  } else if elm_rank > 0 {
+    "offered elm"
+  } else {
+    "waiting"
+  }
+
+  expect_place(elm_holds, oak_holds, status, expected)
+}
