@@ -103,7 +103,8 @@ sign-in that says who a caller is.
   record, and only the consortium manages libraries and staff (7).
 
 The first two (src/promises.stet) hold of a new store and are kept by every change. They start from
-what the reader makes of each statement, and don't cover offers that an older version saved.
+what the reader makes of each statement. Requests that an older version saved are routed again as
+the server starts, and that's only tested.
 
 **Proved of single functions.** That the routes call these, and with what, is only tested:
 - Once a statement has been read, just when its library is a definite holder, an uncertain one or

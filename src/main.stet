@@ -16,6 +16,7 @@ import ./gaps
 import ./journals
 import ./lending
 import ./libraries
+import ./queue
 import ./staff
 import ./state { consortium_role, database }
 
@@ -46,6 +47,7 @@ pub fn main() {
   http_config.validate(host)
   with saved_state.Store = database.open() {
     members.add_admin_from_env("ADMIN_NAME", "ADMIN_PASSWORD", database, role: consortium_role)
+    queue.route_saved_requests()
     cores.each(config.core_count(port), _ => {
       http.serve(
         host,

@@ -1,10 +1,11 @@
 // Requests and records are saved through here, so that each request is always where it should be.
 import server/http
+import server/rules
 import ./article_request { ArticleRequest }
 import ./promises { are_kept, is_rightly_saved, shelves_decide }
 import ./record { Record }
 import ./routing
-import ./state { State }
+import ./state { State, database }
 
 // For the routes that save a record, which may move thousands of requests.
 pub const slow = http.Options { cpu: 10s }
@@ -60,6 +61,21 @@ pub fn save_report(
   state.requests.put(id, request)
   state.records.put((issn, library), record)
   route_journal(edit state, issn, now)
+}
+
+// For when the server starts, since an older version may have read a statement in another way.
+pub fn route_saved_requests() {
+  journals =
+    Set.of(database.state().requests.all_by(it => it.unclaimed).map(row => row.value().issn))
+  for issn in journals {
+    // A full disk mustn't keep the server from starting, since it can still answer reads.
+    database.change(
+      rules.no_caller(),
+      (state, tx) => route_journal(edit state, issn, tx.now),
+    ) catch e {
+      Log.line("couldn't route the saved requests for {issn}: {e}")
+    }
+  }
 }
 
 // Routes each of a journal's unclaimed requests, oldest first.
