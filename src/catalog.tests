@@ -1,5 +1,5 @@
 import server/scenarios
-import ./scenes { correct, hire, join, journal, load, log_in, with_server }
+import ./scenes { Partners, ask, correct, hire, join, journal, load, log_in, partners, with_server }
 
 with scenarios
 
@@ -58,4 +58,25 @@ test "a cataloger's correction lasts until the consortium loads something new" {
     _ = load(admin, "elm", "v.3-20")
     expect elm.get("/holdings/{journal}").text_at("statement") == "v.3-20"
   })
+}
+
+// Elm's statement has to be flagged, and Elm not asked for something that it may not have.
+fn expect_no_guess(statement: Str, citation: Str) {
+  with_server(() => {
+    Partners { ash, elm, .. } = partners(statement, "none")
+    expect ask(ash, citation).text_at("status") == "waiting"
+    expect elm.get("/corrections").contains("unreadable")
+  })
+}
+
+test "years after a list aren't taken for its last run's" {
+  expect_no_guess("v.3-6, 8-19 (1990-2006)", `{"year":1994}`)
+}
+
+test "a year after a colon isn't taken for an issue" {
+  expect_no_guess("v.3-19 lacks v.7:1994", `{"volume":7,"issue":2}`)
+}
+
+test "a number with a thousands comma isn't taken for two" {
+  expect_no_guess("no.1,200-", `{"issue":500}`)
 }
