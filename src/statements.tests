@@ -1,7 +1,7 @@
 // Draws what a library holds, writes it in shorthand, and checks every citation of a small journal
 // against what was drawn. The model counts issues one by one, and uses nothing from holdings.stet.
 import ./citation { Citation, Number, Year }
-import ./holdings { Coverage }
+import ./holdings { Coverage, Holdings }
 import ./shorthand
 import ./tokens { Problem, Unreadable }
 
@@ -176,13 +176,29 @@ fn expected(stretches: [Stretch], terms: Terms, wanted: [Int]) -> Coverage {
   if not has_some { :absent } else if has_all and not is_in_doubt { :definite } else { :uncertain }
 }
 
-fn cite(terms: Terms, volume: Int, issue: Int?) -> Citation? {
+// Straight-through numbers are `base` more than the model's.
+fn cite(terms: Terms, volume: Int, issue: Int?, base: Int) -> Citation? {
   (number, year) = (issue.map(n => Number(n)), Year(1990 + volume))
   match terms {
     :volumes => Citation { volume: Number(volume), issue: number }
     :years => Citation { year, issue: number }
     :both => Citation { volume: Number(volume), year, issue: number }
-    :numbers => Citation { issue: Number(volume * 10 + try issue) }
+    :numbers => Citation { issue: Number(base + volume * 10 + try issue) }
+  }
+}
+
+fn expect_meaning(statement: Str, holdings: Holdings, stretches: [Stretch], base: Int = 0) {
+  for terms in Terms.all {
+    for volume in volumes {
+      for issue in issues.map(number => some(number)) + [none] {
+        cited = cite(terms, volume, issue, base) else continue
+        wanted = issues
+          .filter(number => issue is none or issue == number)
+          .map(number => volume * 10 + number)
+        expect (statement, cited, holdings.coverage(cited))
+          == (statement, cited, expected(stretches, terms, wanted))
+      }
+    }
   }
 }
 
@@ -194,19 +210,7 @@ test "a statement means just what was drawn, or is flagged if that's unclear" (d
     return
   }
 
-  holdings = shorthand.read(statement)
-  for terms in Terms.all {
-    for volume in volumes {
-      for issue in issues.map(number => some(number)) + [none] {
-        cited = cite(terms, volume, issue) else continue
-        wanted = issues
-          .filter(number => issue is none or issue == number)
-          .map(number => volume * 10 + number)
-        expect (statement, cited, holdings.coverage(cited))
-          == (statement, cited, expected(stretches, terms, wanted))
-      }
-    }
-  }
+  expect_meaning(statement, shorthand.read(statement), stretches)
 }
 
 const bad_runs = [
@@ -225,4 +229,59 @@ test "one bad run anywhere makes the whole statement unreadable" (drawn: Stretch
 
     expect shorthand.read(statement) fails Unreadable { .. }
   }
+}
+
+// ## Other ways of writing it
+
+// Catalogs have habits that the shorthand doesn't, and which look like something that it does have.
+type Habit = years_after_list | year_after_colon | thousands_comma
+
+const thousands = 1_200
+
+fn Stretch.grouped_text(self) -> Text {
+  first = "no.{(thousands + @from()).with_commas()}"
+  if @length is :open { return "{first}-" }
+  if @from() == @through() { first } else { "{first}-{(thousands + @through()).with_commas()}" }
+}
+
+fn Stretch.colon_text(self) -> Text {
+  if @first.issue is not none or @last.issue is not none { return @run_text() }
+  first = "v.{@first.volume}:{1990 + @first.volume}"
+  match @length {
+    :single => first
+    :open => "{first}-"
+    :between => "{first}-v.{@last.volume}:{1990 + @last.volume}"
+  }
+}
+
+// A list that spans several years gives them once, after its last run.
+fn listed_text(stretches: [Stretch], index: Int) -> Text {
+  var start = index, end = index + 1
+  while start > 0 and stretches[start].follows(stretches[start - 1]) { start -= 1 }
+  while end < stretches.size and stretches[end].follows(stretches[end - 1]) { end += 1 }
+  list = stretches[start..end]
+  from = list.map(stretch => stretch.first.volume).min() else panic("a list has a run")
+  to = list.map(stretch => stretch.last.volume).max() else panic("a list has a run")
+  is_open = list.any(stretch => stretch.length is :open)
+  if from == to and not is_open { return stretches[index].run_text() }
+
+  undated = Stretch { ..stretches[index], terms: :volumes }.run_text()
+  if index + 1 < end { return undated }
+  if is_open { "{undated} ({1990 + from}-)" } else { "{undated} ({1990 + from}-{1990 + to})" }
+}
+
+test "a statement with a catalog's own habit is flagged, or means just what was drawn" (
+  drawn: Stretches,
+) {
+  habit = each(Habit.all)
+  terms: Terms = if habit is :thousands_comma { :numbers } else { :both }
+  stretches = tidied(drawn.map(stretch => Stretch { ..stretch, terms }))
+  statement = write(stretches, index => match habit {
+    :years_after_list => listed_text(stretches, index)
+    :year_after_colon => stretches[index].colon_text()
+    :thousands_comma => stretches[index].grouped_text()
+  })
+
+  holdings = shorthand.read(statement) catch _ { return }
+  expect_meaning(statement, holdings, stretches, base: thousands)
 }
