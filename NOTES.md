@@ -10,8 +10,6 @@
 - **Is a differently cited request the same issue?** A gap at v.7:no.2 with no year can't be matched
   to a request for 1994:no.2 without guessing. Today that library is still asked, as an uncertain
   holder. A lender prevents that by giving both the volume and the year in the report.
-- **Do libraries write thousands with a comma?** Today `no.1-1,200` is a list, of no.1 and no.200.
-  Flagging it would also flag a terse `v.1-3,105`.
 
 ## Rules that must always hold
 1. My library is offered a request only if our holdings include it or are marked uncertain.
@@ -27,6 +25,8 @@
 - A journal is known only by its ISSN, written as 0028-0836 with the right check digit.
 - A year is never worked out from a volume, or the reverse. So `v.3-19` doesn't include a request
   for 1994. If a run and a citation both give a volume and a year, both have to fit.
+- A comma between one or two digits and three more may mark thousands, so even a terse `v.1-3,105`
+  is flagged until it has a space. `v.1-98,100-120` can only be a list, and is read.
 - A request can't be for a year after next year. It's never offered to the library that made it.
 - A balance is requests filled, offered and claimed as a lender, less those received. A tie goes to
   the first library code.

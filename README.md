@@ -82,7 +82,8 @@ look like `{"error": code, "message": …}`. NOTES.md has the smaller rules and 
 
 `missing`, `lacking`, `wanting` and `except` mean `lacks`, whose list ends at a semicolon. Anything
 else is flagged with its place and a reason, as is whatever could be read in two ways, such as `3-19`,
-`v.7, no.2` or `v.3-1990`. A flagged statement is kept, but none of it is used.
+`v.7, no.2`, `v.3-1990`, `v.7:1994`, `no.1,200` or `v.3-6, 8-19 (1990-2006)`. A flagged statement is
+kept, but none of it is used.
 
 ## What's proved, and what's tested
 

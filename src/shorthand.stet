@@ -97,12 +97,12 @@ fn Reader.read_clause(edit self) {
 
 // Reads runs with commas between them.
 fn Reader.read_runs(edit self, are_lacking: Bool) {
-  var previous: Range? = none
+  var previous: Range? = none, follows_undated = false
   loop {
     decreases @tokens.size - @position
 
     offset = @offset()
-    (range, run) = @read_run(previous)
+    (range, run) = @read_run(previous, follows_undated)
     is_doubted = @skip(:doubt)
 
     // Nothing marks where a list of what's lacking ends, so the writer may have meant the 21 in
@@ -122,20 +122,21 @@ fn Reader.read_runs(edit self, are_lacking: Bool) {
       @holdings.lacking.push(run)
     }
 
-    previous = range
+    (previous, follows_undated) = (range, run.years is none)
     if @peek(1) is :lacks | :with_word or not @skip(:comma) { break }
   }
 
   if are_lacking { @has_read_lacking = true }
 }
 
-fn Reader.read_run(edit self, previous: Range?) -> (Range, Run) {
+fn Reader.read_run(edit self, previous: Range?, follows_undated: Bool) -> (Range, Run) {
   claim @holdings == old @holdings
   claim if succeeds { @position > old @position }
 
   offset = @offset()
   (scale, first) = @read_first_end(previous)
   var range = Range { scale, first, last: first }, dates = @read_dates(scale)
+  is_each_end_dated = dates is some(:single(_))
   var do_dates_fit = true
   if @skip_dash() {
     range.last = @read_last_end(scale, first)
@@ -149,6 +150,14 @@ fn Reader.read_run(edit self, previous: Range?) -> (Range, Run) {
 
   run = to_run(range, dates) catch problem { fail Unreadable { offset, problem } }
   if not do_dates_fit { fail Unreadable { offset, problem: :unclear_years } }
+
+  // The years in "v.3-6, 8-19 (1990-2006)" may begin with v.3. A single year is this run's either
+  // way.
+  has_several_years = run.years is some(span) and span.first.unit != span.last.unit
+  if follows_undated and dates is not none and has_several_years and not is_each_end_dated {
+    fail Unreadable { offset, problem: :unclear_list }
+  }
+
   (range, run)
 }
 
@@ -209,6 +218,12 @@ fn Reader.read_end(edit self, scale: Scale) -> End {
   unit: Int = if scale is :years { @read_year() } else { @read_number() }
   has_colon = @skip(:colon)
   has_caption = @skip(:issue)
+
+  // In "v.7:1994" it may be the volume's date.
+  if has_colon and not has_caption and @peek() is :number(number) and is_year(number) {
+    fail @trouble(:unclear_number)
+  }
+
   End { unit, issue: if has_colon or has_caption { @read_number() } else { none } }
 }
 

@@ -53,6 +53,11 @@ test "each form of a run" {
     ("1990-2006 lacks 1994:no.2-3, 1999", "y1990-2006 !y1994:2-1994:3 !y1999-1999"),
     ("no.5-250, 300- lacks no.45", "n0:5-0:250 n0:300- !n0:45-0:45"),
     ("no.5(1990)-no.2000(2006)", "n0:5-0:2000y1990:5-2006:2000"),
+    ("v.3-6, 8(1995)-19(2006), 21- (2008-)", "v3-6 v8-19y1995-2006 v21-y2008-"),
+    ("v.7:no.2, no.4 (1994)", "v7:2-7:2 v7:4-7:4y1994:4-1994:4"),
+    ("v.7:no.1994, v.8:6505", "v7:1994-7:1994 v8:6505-8:6505"),
+    ("v.1-98,100-120,122", "v1-98 v100-120 v122-122"),
+    ("no.1, 200-", "n0-0:1 n0:200-"),
     ("v.1-2?, v.3 incomplete, v.4", "v1-2 v3-3 v4-4 ?v1-2 ?v3-3"),
     ("v.3-19 lacks v.7?, v.9; v.21", "v3-19 v21-21 !v9-9 ?v7-7"),
   ] {
@@ -96,6 +101,13 @@ test "what is broken or could be taken in two ways is flagged where it shows" {
     ("v.3-19(1990-)", 0, :unclear_years),
     ("v.3(1990-1991)-v.19(2006)", 0, :unclear_years),
     ("v.3:no.2-19(1990-2006)", 0, :unclear_years),
+    ("v.3-6, 8-19 (1990-2006)", 7, :unclear_list),
+    ("v.3-6, 8- (1990-)", 7, :unclear_list),
+    ("v.3-19 lacks v.7, v.9 (1994-1996)", 18, :unclear_list),
+    ("v.7:1994", 4, :unclear_number),
+    ("1990-2006 lacks 1994:1995", 21, :unclear_number),
+    ("no.1-1,200", 5, :unclear_comma),
+    ("no.10,050-", 3, :unclear_comma),
     ("v.3-19 lacks v.7, v.21", 18, :unclear_gap),
     ("v.3-19; lacks v.7; v.9", 19, :unclear_gap),
   ]

@@ -8,6 +8,8 @@ pub table Problem | advice: Str {
   bad_year        | "A year has to be written in full, from 1600 to 2199."
   backwards       | "This run ends before it begins."
   unclear_number  | "This could be read in two ways. Write it out, as in v.7:no.2."
+  unclear_comma   | "This could be one number or two. Leave out the comma, or put a space after it."
+  unclear_list    | "These years could be for the whole list or its last run. Give each run its own."
   unclear_years   | "These years don't match the two ends of the run."
   unclear_gap     | "This could be held or lacking. List all that's held first, and then what's lacking."
 }
@@ -66,12 +68,27 @@ pub fn split(statement: Str) -> List<Token> {
       fail Unreadable { offset, problem }
     }
 
+    ends_run = tokens.last()?.kind is some(:dash)
+    if may_have_thousands_comma(statement[offset..], ends_run) {
+      fail Unreadable { offset, problem: :unclear_comma }
+    }
+
     tokens.push(Token { kind, offset })
     offset = statement.skip(offset + size, blanks)
   }
 
   tokens.push(Token { kind: :end, offset })
   tokens
+}
+
+// Whether `text` begins as "1,200" or "10,400" does. Terse lists do too, but a run has only one
+// dash, so "v.1-98,100-120" can only be two runs.
+fn may_have_thousands_comma(text: Str, ends_run: Bool) -> Bool {
+  comma = text.skip(0, digits)
+  if comma is not 1..=2 or text.get(comma) != ',' { return false }
+  end = text.skip(comma + 1, digits)
+  begins_run = text[end..].starts_with("-") or text[end..].starts_with("–")
+  end == comma + 4 and not (ends_run and begins_run)
 }
 
 // Returns the token that `text` begins with, and its size.
