@@ -101,3 +101,12 @@ test "a gap in one year's issues leaves another year's alone" {
     expect ask(ash, `{"issue":2,"year":1995}`).text_at("coverage") == "definite"
   })
 }
+
+test "a report that adds a volume to a straight-through number still makes a gap at that number" {
+  with_server(() => {
+    Partners { ash, elm, .. } = partners("no.1-250", "none")
+    id = ask(ash, `{"issue":45,"year":1994}`).text_at("id")
+    expect act(elm, id, "missing", `{"volume":7}`).status() == 204
+    expect ask(ash, `{"issue":45}`).text_at("status") == "waiting"
+  })
+}
