@@ -110,3 +110,30 @@ test "a report that adds a volume to a straight-through number still makes a gap
     expect ask(ash, `{"issue":45}`).text_at("status") == "waiting"
   })
 }
+
+// Statements, each with the ways to cite one issue that it has.
+const ways_to_cite: List<(Text, List<Text>)> = [
+  ("no.1-250", [`{"issue":45}`, `{"issue":45,"year":1994}`, `{"issue":45,"year":1995}`]),
+  ("no.1-250 (1990-2006)", [`{"issue":45}`, `{"issue":45,"year":1994}`]),
+  ("1990-2006", [`{"issue":45,"year":1994}`]),
+  ("v.3-19", [`{"volume":7,"issue":45}`, `{"volume":7,"issue":45,"year":1994}`]),
+  (dated, [`{"volume":7,"issue":45,"year":1994}`]),
+]
+
+test "whatever a report adds, its library isn't asked for the issue until it's put back" {
+  set_time_limit(120s)
+  (statement, citations) = each(ways_to_cite)
+  first = each(citations.first_items(2))
+  details = each(`{}`, `{"volume":7}`, `{"year":1994}`, `{"volume":7,"issue":45,"year":1994}`)
+  with_server(() => {
+    Partners { ash, elm, .. } = partners(statement, "none")
+    id = ask(ash, first).text_at("id")
+    expect act(elm, id, "missing", details).status() == 204
+    ids = [id] + citations.map(citation => ask(ash, citation).text_at("id"))
+    for asked in ids { expect place_of(ash, asked) == "waiting" }
+
+    _ = correct(elm, elm.get("/corrections").text_at("holdings.0.suggested_statement"))
+    expect correct(elm, statement).int_at("gaps.size") == 0
+    for asked in ids { expect place_of(ash, asked) == "offered elm" }
+  })
+}
