@@ -34,6 +34,8 @@
   waiting request is offered as soon as a holder appears. New holdings don't move a claimed one.
 - An offer lapses after 4 days, and a claim after 14. Like a decline, that records no gap.
 - A report with no issue number makes a gap of the whole volume or year.
+- If a request is for a straight-through number, its gap is at that number, and leaves out a volume
+  that the report adds.
 - A gap or a `lacks` goes by its volume or its straight-through number before its year. So one at
   v.7(1994) or no.45(1994) also holds for a request that dates that volume or number to 1995.
 - A library that reported a request's issue missing may have that request again once the gap is

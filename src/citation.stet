@@ -77,7 +77,7 @@ spec fn Citation.is_true_of(self, volume: Number, issue: Number, year: Year) -> 
     and (@year is none or @year == year)
 }
 
-spec fn differ(a: Int?, b: Int?) -> Bool { a is not none and b is not none and a != b }
+pub spec fn differ(a: Int?, b: Int?) -> Bool { a is not none and b is not none and a != b }
 
 // It's written in the shorthand of holdings, as v.7:no.2(1994), 1994:no.2 or no.45.
 pub Citation is Shown {

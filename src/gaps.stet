@@ -5,11 +5,11 @@ import server/http { Request, Response, SignedIn }
 import server/saved_state { Tx }
 import server/verbs { Verbs }
 import ./access
-import ./citation { Citation, Number, Year }
+import ./citation { Citation, Number, Year, differ }
 import ./issn { Issn }
 import ./queue
 import ./record { Gap, Record }
-import ./state { database, State }
+import ./state { database }
 
 pub fn add_routes(edit router: http.Router<Text>) {
   router.with(queue.slow, group => {
@@ -21,18 +21,24 @@ pub fn add_routes(edit router: http.Router<Text>) {
 // What the lender learned at the shelf, such as which issue of the cited volume the article is in.
 data Details is Json { volume: Number? = none, issue: Number? = none, year: Year? = none }
 
-// A report may add to the request's citation, but has to stay about the same issue.
-fn what_is_missing(cited: Citation, details: Details) -> Citation {
+// A report may add to the request's citation, but has to stay about the same issue. A
+// straight-through number stays one, since with a volume it would be counted within that volume.
+fn what_is_missing(cited: Citation, details: Details, is_held_by_number: Bool) -> Citation {
   claim if succeeds and (cited.issue is not none or details.issue is none) { result.covers(cited) }
 
-  // The gap has all that the request and the report gave, and a report that adds nothing is taken.
+  // The gap has all that the request and the report gave, but for such a number's volume.
+  spec keeps_number = cited.issue is not none and (cited.year is none or is_held_by_number)
   claim if succeeds {
-    result.volume == (cited.volume else details.volume)
+    result.volume == (if keeps_number { cited.volume } else { cited.volume else details.volume })
       and result.issue == (cited.issue else details.issue)
       and result.year == (cited.year else details.year)
   }
 
-  claim if details == Details {} { succeeds }
+  // Only a report that contradicts the request is refused.
+  claim fails
+    == (differ(cited.volume, details.volume)
+      or differ(cited.issue, details.issue)
+      or differ(cited.year, details.year))
 
   missing = Citation {
     volume: details.volume else cited.volume,
@@ -42,9 +48,17 @@ fn what_is_missing(cited: Citation, details: Details) -> Citation {
 
   agrees = (cited.volume is none or cited.volume == missing.volume)
     and (cited.year is none or cited.year == missing.year)
-    and (cited.issue is none or missing.covers(cited))
+    and (cited.issue is none or cited.issue == missing.issue)
   error.check(agrees, "That isn't the issue that was requested.", code: "other_issue")
-  missing
+
+  is_number = cited.issue is not none and (cited.year is none or is_held_by_number)
+  if is_number { Citation { ..missing, volume: cited.volume } } else { missing }
+}
+
+// Whether the statement has what's cited, and only in runs that are numbered straight through.
+fn holds_by_number(record: Record, cited: Citation) -> Bool {
+  holdings = record.holdings() else return false
+  holdings.coverage(cited) is not :absent and holdings.finds_by_number(cited)
 }
 
 fn report_for_request(
@@ -56,9 +70,10 @@ fn report_for_request(
   database.write(request, caller, (state, tx) => {
     var found = access.request_to_lend(state, tx.user_id, id)
     library = access.desk(state, tx.user_id).library
-    missing = what_is_missing(found.cited, details)
+    var record = state.records.get((found.issn, library)) else panic("a lender has a record")
+    missing = what_is_missing(found.cited, details, holds_by_number(record, found.cited))
     found.pass_on(:missing(missing), tx.now)
-    record = record_with_gap(state, edit tx, found.issn, library, missing)
+    record.report(new_gap(edit tx, missing))
     queue.save_report(edit state, id, found, library, record, tx.now)
     http.empty(204)
   })
@@ -75,20 +90,13 @@ fn report_from_shelf(
 ) -> Response {
   database.write(request, caller, (state, tx) => {
     library = access.desk_for(state, tx.user_id, :lending).library
-    record = record_with_gap(state, edit tx, issn, library, sent.citation)
+    var record = error.found(state.records.get((issn, library)))
+    record.report(new_gap(edit tx, sent.citation))
     queue.save_record(edit state, issn, library, record, tx.now)
     http.empty(204)
   })
 }
 
-fn record_with_gap(
-  state: State,
-  edit tx: Tx,
-  issn: Str,
-  library: Str,
-  missing: Citation,
-) -> Record {
-  var record = error.found(state.records.get((issn, library)))
-  record.report(Gap { id: tx.new_id(), cited: missing, reported_at: tx.now })
-  record
+fn new_gap(edit tx: Tx, missing: Citation) -> Gap {
+  Gap { id: tx.new_id(), cited: missing, reported_at: tx.now }
 }
