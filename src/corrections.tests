@@ -67,3 +67,15 @@ test "an unreadable statement is on the list until it's rewritten" {
     expect elm.get("/corrections").int_at("holdings.size") == 0
   })
 }
+
+test "a gap outlasts a statement that leaves its issue out in other terms" {
+  rewritten = each("1990-1993, 1995-2006", "v.3-6, 8-19; 2010-")
+  with_server(() => {
+    Partners { admin, ash, elm, .. } = partners("v.3-19", "none")
+    id = ask(ash, issue).text_at("id")
+    _ = act(elm, id, "missing")
+    for statement in ["v.3-19 lacks v.7", rewritten] { _ = correct(elm, statement) }
+    _ = load(admin, "elm", "v.3-20")
+    expect place_of(ash, id) == "waiting"
+  })
+}
