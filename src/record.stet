@@ -58,9 +58,9 @@ pub fn Record.correct(edit self, statement: Statement) {
     @gaps.has(gap) or ((old self).holdings() is some(was) and was.lacks(gap.cited))
   }
 
-  // An edit closes no gap if it can't be read, or still says that the issue is lacking.
+  // An edit closes a gap only if it can be read, and would make the library a holder of the issue.
   claim every gap in old @gaps {
-    @gaps.has(gap) or (@holdings() is some(now) and not now.says_it_lacks(gap.cited))
+    @gaps.has(gap) or (@holdings() is some(now) and now.may_have(gap.cited))
   }
 
   // If both statements can be read, the gaps that close are just those that are put back.
