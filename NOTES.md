@@ -41,8 +41,8 @@
 - A library that reported a request's issue missing may have that request again once the gap is
   closed and its statement includes what it reported. A retry doesn't bring that about.
 - A gap closes when the cataloger says that it's found, or saves a statement without the `lacks`
-  that covered it. It stays if that statement can't be read, leaves the issue out, or has a new
-  `lacks` that may be the same one in other terms, as 1994 may be v.7.
+  that covered it. It stays if that statement can't be read, doesn't include the issue as it was
+  reported, or has a new `lacks` that may be the same one in other terms, as 1994 may be v.7.
 - Accepting a suggestion takes a gap off the list of corrections but keeps it, so it's back on the
   list if a later load includes the issue.
 - A load replaces the statements that it names and leaves the rest. One that repeats the last loaded

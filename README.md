@@ -115,7 +115,7 @@ the server starts, and that's only tested.
 - A new offer goes to the lowest balance of the best holders, by the balances that the routing is
   given (5). An offer that's in a right place stays there.
 - A load leaves a record's gaps alone. A cataloger's edit closes just the gaps that it puts back, and
-  none if it can't be read or still lacks the issue.
+  none unless the new statement includes the issue.
 - A library's two lists have only its own requests, or those that are with it. Reading any other
   request by id gets the same answer as if it didn't exist.
 

@@ -171,12 +171,11 @@ pub spec fn Holdings.has_only_by_number(self, cited: Citation) -> Bool {
   }
 }
 
-// An earlier statement named it as lacking. This one doesn't, has a run that it could be in, and
-// has no new `lacks` that can't be compared with it.
+// An earlier statement named it as lacking. This one includes it, and has no new `lacks` that
+// can't be compared with it.
 pub spec fn Holdings.puts_back(self, cited: Citation, earlier: Holdings) -> Bool {
   earlier.says_it_lacks(cited)
-    and not @says_it_lacks(cited)
-    and @held.any(run => not run.leaves_out(cited))
+    and @may_have(cited)
     and @lacking.all(run => run.is_comparable_with(cited) or earlier.lacking.has(run))
 }
 

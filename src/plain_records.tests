@@ -101,11 +101,10 @@ pub fn PlainRecord.load(edit self, stated: Stated) {
 pub fn PlainRecord.correct(edit self, stated: Stated) {
   earlier = copy @stated
   @stated = stated
-  if stated.base is :nothing | :garbled { return }
   new_lacks = stated.remarks.filter(remark => remark.is_lacking and not earlier.remarks.has(remark))
   @gaps.retain(
     gap => not earlier.lacks(gap)
-      or stated.lacks(gap)
+      or PlainRecord { stated }.rank(gap) == 0
       or new_lacks.any(remark => share(remark.cited, gap) is :unknown)
   )
 }

@@ -75,7 +75,7 @@ pub fn Record.correct(edit self, statement: Statement) {
     new_lacks = now.lacking.filter(run => not was.lacking.has(run))
     @gaps.retain(gap => {
       may_be_reworded = new_lacks.any(run => run.overlap(gap.cited) is :unknown)
-      not was.lacks(gap.cited) or now.rules_out(gap.cited) or may_be_reworded
+      not was.lacks(gap.cited) or now.coverage(gap.cited) is :absent or may_be_reworded
     })
   }
 }
