@@ -41,3 +41,8 @@ test "any gap in a run of volumes gets a suggestion that no longer includes it" 
   holdings = Record { statement: Statement(statement) }.holdings() else panic("it's unreadable")
   expect holdings.coverage(cited) == :absent
 }
+
+test "a gap that can't be written doesn't take away the suggestion for the others" {
+  missing = [Citation { issue: 45 }, Citation { volume: 3, issue: 1 }]
+  expect suggested("no.1-250; v.1-5", missing) == "no.1-250; v.1-5; lacks v.3:no.1"
+}
