@@ -46,3 +46,19 @@ test "a gap that can't be written doesn't take away the suggestion for the other
   missing = [Citation { issue: 45 }, Citation { volume: 3, issue: 1 }]
   expect suggested("no.1-250; v.1-5", missing) == "no.1-250; v.1-5; lacks v.3:no.1"
 }
+
+test "a suggestion takes out each gap that it could by itself, until the statement is full" (
+  missing: List<Citation>,
+) {
+  nearly_full = "v.1-" + ",v.1".repeat(990)
+  statement = Statement(each("v.1-", "1600-", "no.1-", "no.1-250; v.1(1600)-", nearly_full))
+  correctable = missing.filter(cited => suggested(statement, [cited]) is not none)
+  suggestion = suggested(statement, missing)
+  expect (suggestion is none) == correctable.is_empty()
+
+  corrected = Statement(suggestion else return)
+  holdings = Record { statement: corrected }.holdings() else panic("it's unreadable")
+  left = correctable.filter(cited => not holdings.rules_out(cited))
+  expect left.size < correctable.size
+  expect left.is_empty() or corrected.size + "; lacks v.999999:no.999999(2199)".size > 4_000
+}
