@@ -43,6 +43,8 @@
 - A gap closes when the cataloger says that it's found, or saves a statement without the `lacks`
   that covered it. It stays if that statement can't be read, doesn't include the issue as it was
   reported, or has a new `lacks` that may be the same one in other terms, as 1994 may be v.7.
+- A suggestion leaves out gaps that don't fit in a statement, and one that's only a number unless
+  every run is numbered straight through. Those stay on the list of corrections.
 - Accepting a suggestion takes a gap off the list of corrections but keeps it, so it's back on the
   list if a later load includes the issue.
 - A load replaces the statements that it names and leaves the rest. One that repeats the last loaded

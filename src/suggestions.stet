@@ -1,7 +1,7 @@
 // Suggests how a statement could own up to the gaps that have been reported.
 import ./citation { Citation }
 import ./holdings { Holdings }
-import ./record { Record, Statement }
+import ./record { Record, Statement, max_statement_bytes }
 
 // Whether a cataloger should look at the record.
 pub fn needs_correction(record: Record) -> Bool {
@@ -9,23 +9,28 @@ pub fn needs_correction(record: Record) -> Bool {
   not record.gaps.all(gap => holdings.rules_out(gap.cited))
 }
 
-// The statement with its gaps added. It's none if there are none to add, if the statement can't be
-// read, or if the result wouldn't fit or read back.
+// The statement with as many of its gaps added as can be written and will fit. It's none if that's
+// none of them, or if the statement can't be read.
 pub fn corrected_statement(record: Record) -> Statement? {
   holdings = try record.holdings()
-  to_add = record.gaps.filter(gap => not holdings.rules_out(gap.cited))
-  if to_add.is_empty() { return none }
+  stated = record.statement.trim_end()
+  var added = ""
+  for gap in record.gaps {
+    if holdings.rules_out(gap.cited) { continue }
+    clause = "; lacks {write(gap.cited, holdings) else continue}"
+    if stated.size + added.size + clause.size <= max_statement_bytes { added.add(clause) }
+  }
 
-  clauses = to_add.map(gap => "; lacks {write(gap.cited, holdings)}")
-  statement = try Statement.of(record.statement.trim_end() + clauses.join(""))
-  if needs_correction(Record { ..record, statement }) { none } else { statement }
+  if added.is_empty() { none } else { Statement(stated + added) }
 }
 
-// A journal that numbers its issues straight through has no.45(1994), and not 1994:no.45.
-fn write(cited: Citation, holdings: Holdings) -> Text {
+// A journal that numbers its issues straight through has no.45(1994), and not 1994:no.45. For any
+// other, "lacks no.45" wouldn't say which no.45.
+fn write(cited: Citation, holdings: Holdings) -> Text? {
+  is_numbered = holdings.is_numbered_straight_through()
   match (cited.volume, cited.issue, cited.year) {
-    (none, some(issue), some(year)) if holdings.is_numbered_straight_through() =>
-      "no.{issue}({year})"
+    (none, some(issue), some(year)) if is_numbered => "no.{issue}({year})"
+    (none, _, none) if not is_numbered => none
     else => "{cited}"
   }
 }
