@@ -9,7 +9,17 @@
   load may be older than the shelf check. Only the library's own cataloger can close a gap.
 - **Is a differently cited request the same issue?** A gap at v.7:no.2 with no year can't be matched
   to a request for 1994:no.2 without guessing. Today that library is still asked, as an uncertain
-  holder. A lender prevents that by giving both the volume and the year in the report.
+  holder. A lender prevents that by giving both the volume and the year in the report. Likewise, a
+  gap at v.7:no.45 doesn't stop a request for no.45, which may be counted in another way.
+- **Should a missing volume rule out its whole year, or its namesake in another series?** A year may
+  have several volumes, but today a gap or a `lacks` at v.11(1994) stops requests for just 1994. One
+  at v.7(1996) stops v.7(1986). Those may wait though the library has them. Asking it as an
+  uncertain holder would risk asking again for what it reported.
+- **How far back does a remark at the end reach?** Today `v.3-6, 8-19 incomplete` is definite for
+  v.3-6, and `v.3-6; v.8-19 (1990-2006)` for all of those years. Flagging them would be safer, but
+  would also flag libraries that did mean only the last run.
+- **May a borrower cancel a request that's been claimed?** Today it may, and the lender just finds it
+  gone. If the article was already sent, neither balance shows it.
 
 ## Rules that must always hold
 1. My library is offered a request only if our holdings include it or are marked uncertain.

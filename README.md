@@ -116,6 +116,7 @@ the server starts, and that's only tested.
   given (5). An offer that's in a right place stays there.
 - A load leaves a record's gaps alone. A cataloger's edit closes just the gaps that it puts back, and
   none unless the new statement includes the issue.
+- A report is refused as being about another issue only if it contradicts its request.
 - A library's two lists have only its own requests, or those that are with it. Reading any other
   request by id gets the same answer as if it didn't exist.
 
@@ -126,6 +127,8 @@ unclaimed requests.
 **Only tested:**
 - What a statement means, and which are flagged (4). Drawn statements are compared with a model that
   counts issues one by one. None has come from a real catalog.
+  A list's years, a year after a colon and a thousands comma are drawn too, and have to be flagged or
+  read rightly.
 - Counting balances and breaking ties (5), suggestions, and that lapses happen on time. Generated
   weeks at four libraries are compared with a plain model of their records, offers and balances.
 - That valid requests are accepted, and that no other reply gives away an article or a lender's note.
