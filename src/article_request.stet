@@ -75,6 +75,10 @@ pub fn ArticleRequest.accept_offer(edit self, now: Moment) {
 }
 
 pub fn ArticleRequest.fill(edit self, note: Words?, now: Moment) {
+  // A claim is all that it takes, and the credit goes to the library that made it.
+  claim succeeds == (old @status is :claimed(_))
+  claim if succeeds { @status is :filled(_) and @lender() == (old self).lender() }
+
   :claimed(turn) = @status else fail @wrong_status()
   @status = :filled(Delivery { lender: turn.lender, at: now, note })
 }

@@ -249,7 +249,7 @@ pub State is saved_state.Stored {
 
     is_own_pass = requests.all_changes(before.requests, (_, old_row, new_row) => {
       (some(was), some(now)) = (old_row, new_row) else return true
-      is_taken_back = was.status is :claimed(_) and now.is_unclaimed()
+      is_taken_back = was.status is :claimed(_) and now.status is not :claimed(_) | :filled(_)
       if has_all(was.passes, now.passes) and not is_taken_back { return true }
       :offered(turn) | :claimed(turn) = was.status else return false
       pass = now.passes.last() else return false

@@ -138,6 +138,12 @@ test "only its lender passes a request on, until its time is up" {
   expect not may_set(user_id, "claimed", :offered(turn("elm")))
 }
 
+test "its borrower can't end a lender's claim" {
+  for status in [Status.canceled, :waiting, :offered(turn("elm")), :claimed(turn("oak"))] {
+    expect not may_set("ash borrowing", "claimed", status)
+  }
+}
+
 test "a report of a missing issue records its gap" {
   is_recorded = each(true, false)
   gap = Gap { id: "new", cited: Citation { volume: 7, issue: 2 }, reported_at: Moment.epoch() }
