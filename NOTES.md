@@ -18,8 +18,6 @@
 - **How far back does a remark at the end reach?** Today `v.3-6, 8-19 incomplete` is definite for
   v.3-6, and `v.3-6; v.8-19 (1990-2006)` for all of those years. Flagging them would be safer, but
   would also flag libraries that did mean only the last run.
-- **May a borrower cancel a request that's been claimed?** Today it may, and the lender just finds it
-  gone. If the article was already sent, neither balance shows it.
 
 ## Rules that must always hold
 1. My library is offered a request only if our holdings include it or are marked uncertain.
@@ -30,6 +28,9 @@
 6. My request is with one lender at a time, is filled once at most, and never waits while a holder
    could be asked.
 7. No other library can change our holdings, or act on a request that isn't with them.
+8. Once we've claimed a request, nothing that its borrower does stops us from filling it and getting
+   the credit.
+9. A request that I've canceled is never offered to another library.
 
 ## Other rules
 - A journal is known only by its ISSN, written as 0028-0836 with the right check digit.
@@ -43,6 +44,7 @@
 - An offer moves only if its library stops being a best holder, passes it on or lets it lapse. A
   waiting request is offered as soon as a holder appears. New holdings don't move a claimed one.
 - An offer lapses after 4 days, and a claim after 14. Like a decline, that records no gap.
+- A cancel can't be taken back. Until its lender acts, a canceled claim still counts as in hand.
 - A report with no issue number makes a gap of the whole volume or year.
 - If a request is for a straight-through number, its gap is at that number, and leaves out a volume
   that the report adds.

@@ -57,7 +57,7 @@ and `year`. "Staff" is anyone who works at a library, and the three duties are `
 | `GET /lending?status=` | staff | What's `offered` to them (the default), `claimed` or `filled`, oldest first |
 | `GET /corrections` | staff | Records that are `unreadable`, or have `gaps` and a `suggested_statement` |
 | `POST /requests` | borrowing | `{issn, citation, article: {title, author?, pages?}}` |
-| `POST /requests/:id/cancel` | borrowing | Withdraws it, unless it's filled |
+| `POST /requests/:id/cancel` | borrowing | Withdraws it, or if it's `claimed`, asks its lender to stop |
 | `POST /requests/:id/retry` | borrowing | If it's `waiting`, asks again those who declined or didn't answer |
 | `POST /requests/:id/claim`, `…/decline` | lending | Takes it, or passes it on |
 | `POST /requests/:id/fill` | lending | `{note?}`, once it's claimed and sent |
@@ -68,6 +68,11 @@ and `year`. "Staff" is anyone who works at a library, and the three duties are `
 
 A request is `waiting` (there's nobody to ask), `offered`, `claimed`, `filled` or `canceled`. Errors
 look like `{"error": code, "message": …}`. NOTES.md has the smaller rules and the limits.
+
+A lender may already have sent what it has claimed. So after a cancel, a claimed request keeps its
+status and its deadline, and shows `"cancel_requested": true`. The lender can still fill it and get
+the credit. If it declines, reports the issue missing or lets the claim lapse, the request is
+`canceled`, and nobody else is asked.
 
 ## The shorthand
 
@@ -99,6 +104,8 @@ sign-in that says who a caller is.
   borrower retries.
 - Passing a request on as missing records its gap, and only the library's cataloger closes a gap (3).
 - A request is never lost or turned into another, and never changes once it's filled or canceled (6).
+- A claim keeps its lender and its deadline until that library fills it or passes it on, or its time
+  is up (8). Once it's marked `cancel_requested`, it can only become filled or canceled (9).
 - Only its borrower makes, cancels or retries a request. Only the library that it's with claims it,
   fills it or passes it on, unless its time is up. Only its library or the consortium changes a
   record, and only the consortium manages libraries and staff (7).
@@ -114,13 +121,15 @@ the server starts, and that's only tested.
 - Every statement is either read or flagged, and none can crash the reader or make it hang (4).
 - A new offer goes to the lowest balance of the best holders, by the balances that the routing is
   given (5). An offer that's in a right place stays there.
+- A cancel marks a claimed request, and closes a waiting or offered one. Any claimed request can be
+  filled, in its lender's name (8 and 9).
 - A load leaves a record's gaps alone. A cataloger's edit closes just the gaps that it puts back, and
   none unless the new statement includes the issue.
 - A report is refused as being about another issue only if it contradicts its request.
 - A library's two lists have only its own requests, or those that are with it. Reading any other
   request by id gets the same answer as if it didn't exist.
 
-**Checked on every change,** which isn't saved if it fails: the last three rules on saved data again,
+**Checked on every change,** which isn't saved if it fails: the last four rules on saved data again,
 that each unclaimed request is with a best holder (by the routing's own test), and the limit of 1,000
 unclaimed requests.
 

@@ -36,6 +36,7 @@ pub data ArticleRequest {
   made_at: Moment,
   status: Status = :waiting,
   passes: List<Pass> = [],
+  cancel_requested: Bool = false,  // while it was claimed
 }
 
 pub fn ArticleRequest.stage(self) -> Stage {
@@ -69,6 +70,11 @@ pub fn ArticleRequest.lender(self) -> Text? {
 
 pub fn ArticleRequest.is_closed(self) -> Bool { @status is :filled(_) | :canceled }
 
+// Whether its lender has been asked to stop, and hasn't yet.
+pub fn ArticleRequest.is_being_canceled(self) -> Bool {
+  @status is :claimed(_) and @cancel_requested
+}
+
 pub fn ArticleRequest.accept_offer(edit self, now: Moment) {
   :offered(turn) = @status else fail @wrong_status()
   @status = :claimed(Turn { lender: turn.lender, lapses_at: now + time_to_fill })
@@ -87,7 +93,7 @@ pub fn ArticleRequest.fill(edit self, note: Words?, now: Moment) {
 pub fn ArticleRequest.pass_on(edit self, reason: Reason, now: Moment) {
   :offered(turn) | :claimed(turn) = @status else fail @wrong_status()
   @passes.push(Pass { lender: turn.lender, at: now, reason })
-  @status = :waiting
+  @status = if @is_being_canceled() { :canceled } else { :waiting }
 }
 
 // Lets those who declined it or didn't answer be asked again.
@@ -101,9 +107,17 @@ pub fn ArticleRequest.retry(edit self) {
   @passes.retain(pass => pass.reason is :missing(_))
 }
 
+// A lender that has claimed it may already have sent the article, so it's only asked to stop.
 pub fn ArticleRequest.cancel(edit self) {
+  claim fails == (old @status is :filled(_) | :canceled)
+  claim if old @status is :claimed(_) {
+    self == ArticleRequest { ..old self, cancel_requested: true }
+  }
+
+  claim if old @status is :waiting | :offered(_) { @status is :canceled }
+
   if @is_closed() { fail @wrong_status() }
-  @status = :canceled
+  if @status is :claimed(_) { @cancel_requested = true } else { @status = :canceled }
 }
 
 fn ArticleRequest.wrong_status(self) -> error.Error {

@@ -1,4 +1,5 @@
 // What a cancel does, before and after a lender has claimed the request.
+import tasks
 import server/scenarios { TestClient, kill, start, wait }
 import ./scenes { Partners, act, ask, journal, partners, place_of, with_server }
 
@@ -49,6 +50,37 @@ test "a canceled claim that isn't filled ends there, and a report still records 
     record = elm.get("/holdings/{journal}")
     expect record.int_at("gaps.size") == if ending == "missing" { 1 } else { 0 }
     if ending == "missing" { expect record.json_at("gaps.0.citation") == issue }
+  })
+}
+
+test "a cancel that races with a claim either refuses the claim or leaves it to be filled" {
+  with_server(() => {
+    Partners { ash, elm, .. } = partners("v.3-19", "v.3-19")
+    id = ask(ash, `{"volume":9}`).text_at("id")
+    replies = simulate(only: [], () => tasks.map_index(2, i => if i == 0 {
+      act(ash, id, "cancel")
+    } else {
+      act(elm, id, "claim")
+    }))
+
+    outcome = (replies[0].text_at("status"), replies[1].status(), act(elm, id, "fill").status())
+    expect outcome is ("canceled", 404, 404) | ("claimed", 200, 200)
+  })
+}
+
+test "a cancel that races with a decline leaves the request with nobody" {
+  with_server(() => {
+    Partners { ash, elm, oak, .. } = partners("v.3-19", "v.3-19")
+    id = ask(ash, `{"volume":9}`).text_at("id")
+    _ = act(elm, id, "claim")
+    statuses = simulate(only: [], () => tasks.map_index(2, i => if i == 0 {
+      act(ash, id, "cancel").status()
+    } else {
+      act(elm, id, "decline").status()
+    }))
+
+    expect statuses == [200, 204] and place_of(ash, id) == "canceled"
+    expect oak.get("/lending").int_at("requests.size") == 0
   })
 }
 

@@ -69,7 +69,7 @@ test "a library that loses one offer has its lower balance for the next, within 
   })
 }
 
-test "of two lenders and a borrower who act at once, one claims and one closes" {
+test "of two lenders and a borrower who act at once, one claims and one fills" {
   with_server(() => {
     Partners { admin, ash, elm, .. } = partners("v.1-", "none")
     lenders = [elm, hire(admin, "elm", "clerk", ["lending"])]
@@ -87,11 +87,8 @@ test "of two lenders and a borrower who act at once, one claims and one closes" 
     )
 
     expect claims.sorted() == [200, 409]
-    if closes[2] == 200 {
-      expect closes == [404, 404, 200] and place_of(ash, id) == "canceled"
-    } else {
-      expect closes.sorted() == [200, 409, 409] and place_of(ash, id) == "filled elm"
-    }
+    expect closes[..2].sorted() == [200, 409] and place_of(ash, id) == "filled elm"
+    expect closes[2] is 200 | 409  // It came before the fill, or after it.
   })
 }
 

@@ -72,6 +72,7 @@ fn set_up_customer(name: Str) -> Customer {
     [],
     ["claim"],
     ["claim", "fill"],
+    ["claim", "cancel"],
     ["missing"],
     ["decline", "retry"],
     ["decline"],
@@ -87,7 +88,7 @@ fn set_up_customer(name: Str) -> Customer {
     if volume == 0 { _ = lender.post("/requests", body) }
     id = borrower.post("/requests", body).text_at("id")
     for step in steps {
-      _ = act(if step == "retry" { borrower } else { lender }, id, step)
+      _ = act(if step is "retry" | "cancel" { borrower } else { lender }, id, step)
     }
   }
 

@@ -24,6 +24,7 @@ data Asked {
   stage: Text = "waiting",
   declined: List<Int> = [],  // or let it lapse
   missed: List<(Int, Citation)> = [],
+  is_unwanted: Bool = false,  // canceled since it was claimed
   lapses_at: Moment? = none,  // as the server gave it, once this turn has been seen
 }
 
@@ -68,6 +69,10 @@ fn Model.move(edit self, index: Int, stage: Str, lender: Int? = none) {
   (asked.stage, asked.lender, asked.lapses_at) = (stage, lender, none)
 }
 
+fn Model.end_turn(edit self, index: Int) {
+  @move(index, if @requests[index].is_unwanted { "canceled" } else { "waiting" })
+}
+
 // Ends the turns whose time is up, earliest first.
 fn Model.lapse(edit self, now: Moment) {
   var due = List<(Moment, Int)>()
@@ -77,7 +82,7 @@ fn Model.lapse(edit self, now: Moment) {
 
   for (_, index) in due.sorted() {
     @requests[index].declined.push(@requests[index].lender else panic("a turn has a lender"))
-    @move(index, "waiting")
+    @end_turn(index)
     @settle()
   }
 }
@@ -177,11 +182,19 @@ fn Model.act_as_borrower(edit self, edit rng: random.Rng) {
   choice = u8(rng.below(256))
   match rng.below(6) {
     0 => {
-      (index, asked) = @pick(choice, _ => true) else return
+      // Few requests are claimed at any time, so half of the cancels look for one that is.
+      wants_claimed = rng.below(2) == 0
+      (index, asked) = @pick(choice, asked => wants_claimed and asked.stage == "claimed")
+        else @pick(choice, _ => true)
+        else return
       is_closed = asked.stage is "filled" | "canceled"
       expect act(@staff[asked.borrower], asked.id, "cancel").status()
         == if is_closed { 409 } else { 200 }
-      if not is_closed { @move(index, "canceled") }
+      if asked.stage == "claimed" {
+        @requests[index].is_unwanted = true
+      } else if not is_closed {
+        @move(index, "canceled")
+      }
     }
     1 => {
       (index, asked) =
@@ -211,14 +224,14 @@ fn Model.act_as_lender(edit self, edit rng: random.Rng) {
     0 => {
       expect act(@staff[lender], asked.id, "decline").status() == 204
       @requests[index].declined.push(lender)
-      @move(index, "waiting")
+      @end_turn(index)
     }
     1..=2 => {
       gap = with_details(edit rng, asked.cited)
       details = if gap == asked.cited { "\{}" } else { json.encode(gap) }
       expect act(@staff[lender], asked.id, "missing", details).status() == 204
       @requests[index].missed.push((lender, gap))
-      @move(index, "waiting")
+      @end_turn(index)
       @add_gap((lender, asked.journal), gap)
     }
     else => {
@@ -276,6 +289,8 @@ fn Model.compare(edit self, began: Moment) {
     shown = json.parse(@staff[asked.borrower].get("/requests/{asked.id}").body)
     expect shown.at("status").text() == asked.stage
     expect shown.at("lender").opt_text() == asked.lender.map(partner => codes[partner])
+    is_stopping = asked.is_unwanted and asked.stage == "claimed"
+    expect shown.at("cancel_requested").opt_bool() == if is_stopping { some(true) } else { none }
     lender = asked.lender else continue
     if asked.stage == "filled" { continue }
     rank = @records.get((lender, asked.journal))?.rank(asked.cited) else 0

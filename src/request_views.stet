@@ -18,6 +18,7 @@ pub data RequestView is Json {
   lender: Text?,
   coverage: Coverage? = none,
   lapses_at: Moment? = none,
+  cancel_requested: Bool? = none,
   filled_at: Moment? = none,
   note: Text? = none,
   passes: List<PassView>,
@@ -48,6 +49,7 @@ pub fn view(state: State, id: Str, request: ArticleRequest) -> RequestView {
     shown.lapses_at = turn.lapses_at
   }
 
+  if request.is_being_canceled() { shown.cancel_requested = true }
   if request.status is :filled(delivery) {
     shown.filled_at = delivery.at
     shown.note = delivery.note

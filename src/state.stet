@@ -212,6 +212,7 @@ pub State is saved_state.Stored {
       match (old_row?.status, new_row?.status) {
         (some(:offered(offer)), some(:claimed(turn))) =>
           offer.lender == turn.lender and before.acts_for(tx.user_id, turn.lender, :lending)
+        (some(:claimed(earlier)), some(:claimed(turn))) => turn == earlier
         (some(:claimed(turn)), some(:filled(delivery))) =>
           turn.lender == delivery.lender and before.acts_for(tx.user_id, turn.lender, :lending)
         (_, some(:claimed(_) | :filled(_))) => false
@@ -227,8 +228,8 @@ pub State is saved_state.Stored {
 
     is_same_request = requests.all_changes(before.requests, (_, old_row, new_row) => {
       was = old_row else return true
-      new_row is some(now)
-        and now == ArticleRequest { ..was, status: now.status, passes: now.passes }
+      ArticleRequest { status, passes, cancel_requested, .. } = new_row else return false
+      new_row == ArticleRequest { ..was, status, passes, cancel_requested }
     })
 
     kept_is_same_request =
@@ -239,13 +240,23 @@ pub State is saved_state.Stored {
       now = new_row else return true
       before.acts_for(tx.user_id, now.borrower, :borrowing)
         or (old_row is some(was)
-          and now.status is not :canceled
+          and (now.status is not :canceled or was.is_being_canceled())
+          and now.cancel_requested == was.cancel_requested
           and has_all(now.passes, was.passes))
     })
 
     kept_by_borrower =
       tx.keeps_rule("only its borrower makes, cancels or retries a request", by_borrower)
     proved require kept_by_borrower
+
+    stays_canceled = requests.all_changes(before.requests, (_, old_row, new_row) => {
+      (some(was), some(now)) = (old_row, new_row) else return true
+      not was.is_being_canceled() or now.is_being_canceled() or now.is_closed()
+    })
+
+    kept_stays_canceled =
+      tx.keeps_rule("a request that's being canceled is never offered again", stays_canceled)
+    proved require kept_stays_canceled
 
     is_own_pass = requests.all_changes(before.requests, (_, old_row, new_row) => {
       (some(was), some(now)) = (old_row, new_row) else return true

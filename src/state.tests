@@ -36,6 +36,11 @@ fn sample() -> State {
   state.requests.put("offered", request(7, :offered(turn("elm"))))
   state.requests.put("claimed", request(7, :claimed(turn("elm"))))
   state.requests.put("canceled", request(7, :canceled))
+  state.requests.put("stopping", ArticleRequest {
+    ..request(7, :claimed(turn("elm"))),
+    cancel_requested: true,
+  })
+
   pass = Pass { lender: "elm", at: Moment.epoch(), reason: :declined }
   state.requests.put("declined", ArticleRequest { ..request(2, :waiting), passes: [pass] })
   state
@@ -122,6 +127,10 @@ test "only its borrower makes, cancels or retries a request" {
   is_borrower = user_id == "ash borrowing"
   expect may_set(user_id, "new", :offered(turn("elm"))) == is_borrower
   expect may_set(user_id, "offered", :canceled) == is_borrower
+  expect is_allowed(
+    user_id,
+    state => change(edit state, "claimed", found => found.cancel_requested = true),
+  ) == is_borrower
   expect is_allowed(user_id, state => state.requests.put("declined", request(2, :waiting)))
     == is_borrower
 }
@@ -139,9 +148,35 @@ test "only its lender passes a request on, until its time is up" {
 }
 
 test "its borrower can't end a lender's claim" {
-  for status in [Status.canceled, :waiting, :offered(turn("elm")), :claimed(turn("oak"))] {
+  cut_short = Status.claimed(Turn { lender: "elm", lapses_at: Moment.epoch() })
+  for status in [
+    Status.canceled,
+    :waiting,
+    :offered(turn("elm")),
+    :claimed(turn("oak")),
+    cut_short,
+  ] {
     expect not may_set("ash borrowing", "claimed", status)
   }
+}
+
+test "a lender's pass cancels a request only if its borrower has asked for that" {
+  id = each("stopping", "claimed")
+  is_canceled = is_allowed("elm lending", state => change(edit state, id, found => {
+    found.passes.push(Pass { lender: "elm", at: Moment.epoch(), reason: :declined })
+    found.status = :canceled
+  }))
+
+  expect is_canceled == (id == "stopping")
+}
+
+test "a request that's being canceled is never offered again" {
+  rule = "a request that's being canceled is never offered again"
+  expect broken_rule("elm lending", state => pass_to_oak(edit state, "stopping", :declined)) == rule
+  expect broken_rule(
+    "ash borrowing",
+    state => change(edit state, "stopping", found => found.cancel_requested = false),
+  ) == rule
 }
 
 test "a report of a missing issue records its gap" {
