@@ -1,6 +1,11 @@
 // A journal may start a new series, and use its volumes or its numbers again.
 import json
 import server/scenarios { TestClient }
+import ./citation { Citation, Number, Year }
+import ./holdings { Coverage }
+import ./record { Gap, Record, Statement }
+import ./shelf { Shelf }
+import ./suggestions
 import ./scenes { Partners, act, ask, correct, journal, partners, place_of, with_server }
 
 with scenarios
@@ -70,4 +75,104 @@ test "a gap goes by its volume if it's a year off, or if the statement has no ye
     expect standing(ash, "elm", "volume=19&year=2006") == "absent"
     expect standing(ash, "oak", "volume=7&year=1986") == "absent"
   })
+}
+
+// ## Drawn journals
+// These know which series each loss is really in, and so need no rule for telling them apart.
+
+type Series = first | second
+type Unit = Int where 1 <= it <= 3  // a volume, or a straight-through number
+type Slip = Int where -1 <= it <= 1
+type Pause = Int where 1 <= it <= 20
+
+// Each series has three units, one a year. `pause` is how many years lie between the two, so that
+// a year off the end of one isn't in the other.
+data Journal { is_numbered: Bool, pause: Pause }
+
+// A library gives its year, or one that's a year off, or none.
+data Loss { series: Series, unit: Unit, slip: Slip?, way: Way }
+type Way = gap | lacks | may_lack
+type Losses = List<Loss> where it.size <= 6
+
+fn Journal.cite(self, series: Series, unit: Int, slip: Int? = 0) -> Citation {
+  year = slip.map(off => Year(1949 + unit + off + if series is :first { 0 } else { 3 + @pause }))
+  if @is_numbered {
+    Citation { issue: Number(unit), year }
+  } else {
+    Citation { volume: Number(unit), year }
+  }
+}
+
+fn Journal.write(self, cited: Citation) -> Text {
+  unit = if cited.issue is some(issue) {
+    "no.{issue}"
+  } else {
+    "v.{cited.volume else panic("it has a unit")}"
+  }
+
+  if cited.year is some(year) { "{unit}({year})" } else { unit }
+}
+
+fn Journal.record(self, held: [Series], losses: [Loss]) -> Record {
+  var statement =
+    held.map(series => "{@write(@cite(series, 1))}-{@write(@cite(series, 3))}").join("; ")
+  var gaps = List<Gap>()
+  for loss in losses {
+    cited = @cite(loss.series, loss.unit, loss.slip.map(off => Int(off)))
+    match loss.way {
+      :gap => gaps.push(Gap { id: "", cited, reported_at: Moment.epoch() })
+      :lacks => statement.add("; lacks {@write(cited)}")
+      :may_lack => statement.add("; lacks {@write(cited)}?")
+    }
+  }
+
+  Record { statement: Statement(statement), gaps }
+}
+
+test "a loss takes away its own volume, and another series' only if it gives no year" (
+  drawn: Journal,
+  losses: Losses,
+) {
+  shelf = Shelf("elm", drawn.record(Series.all, losses))
+  for series in Series.all {
+    for unit in 1..=3 {
+      own = losses.filter(
+        loss => loss.unit == unit and (loss.series == series or loss.slip is none)
+      )
+      expected: Coverage = if own.is_empty() {
+        :definite
+      } else if own.all(loss => loss.way is :may_lack) {
+        :uncertain
+      } else {
+        :absent
+      }
+
+      cited = drawn.cite(series, unit)
+      expect (cited, shelf.coverage(cited)) == (cited, expected)
+    }
+  }
+}
+
+test "only a `lacks` in its own series corrects a gap, or closes it on being removed" (
+  drawn: Journal,
+  unit: Unit,
+  gap_slip: Slip,
+  lacks_slip: Slip,
+) {
+  (gap_in, lacks_in) = (each(Series.all), each(Series.all))
+  gap = Loss { series: gap_in, unit, slip: gap_slip, way: :gap }
+  lacks = Loss { series: lacks_in, unit, slip: lacks_slip, way: :lacks }
+
+  // Both may be a year off, but not in opposite ways, which could be taken for two series.
+  if (gap_slip - lacks_slip).abs() > 1 { return }
+  both = drawn.record(Series.all, [gap, lacks])
+  expect suggestions.needs_correction(both) == (gap_in != lacks_in)
+
+  // The earlier statement may have left a series out, as after a mistake or an old load.
+  earlier: List<Series> = each([:first, :second], [:first], [:second])
+  keeps_lacks = each(false, true)
+  var record = drawn.record(earlier, [gap, lacks])
+  record.correct(drawn.record(Series.all, if keeps_lacks { [lacks] } else { [] }).statement)
+  is_in_run = 1 <= unit + gap_slip <= 3
+  expect record.gaps.is_empty() == (gap_in == lacks_in and not keeps_lacks and is_in_run)
 }
