@@ -11,9 +11,9 @@
   to a request for 1994:no.2 without guessing. Today that library is still asked, as an uncertain
   holder. A lender prevents that by giving both the volume and the year in the report. Likewise, a
   gap at v.7:no.45 doesn't stop a request for no.45, which may be counted in another way.
-- **Should a missing volume rule out its whole year, or its namesake in another series?** A year may
-  have several volumes, but today a gap or a `lacks` at v.11(1994) stops requests for just 1994. One
-  at v.7(1996) stops v.7(1986). Those may wait though the library has them. Asking it as an
+- **Should a missing volume rule out its whole year?** A year may
+  have several volumes, but today a gap or a `lacks` at v.11(1994) stops requests for just 1994.
+  Those may wait though the library has them. Asking it as an
   uncertain holder would risk asking again for what it reported.
 - **How far back does a remark at the end reach?** Today `v.3-6, 8-19 incomplete` is definite for
   v.3-6, and `v.3-6; v.8-19 (1990-2006)` for all of those years. Flagging them would be safer, but
@@ -22,7 +22,8 @@
 ## Rules that must always hold
 1. My library is offered a request only if our holdings include it or are marked uncertain.
 2. My request never goes to an uncertain holder while a definite one could be asked.
-3. Once we've reported an issue missing, we aren't asked for it again until we correct the record.
+3. Once we've reported an issue missing, we aren't asked for it again until we correct the record,
+   but we're still asked for the other series.
 4. Shorthand that can't be read is flagged, and nothing is offered on a guess at what it means.
 5. Of equally good holders, the one that has given least for what it has received is asked.
 6. My request is with one lender at a time, is filled once at most, and never waits while a holder
@@ -48,8 +49,14 @@
 - A report with no issue number makes a gap of the whole volume or year.
 - If a request is for a straight-through number, its gap is at that number, and leaves out a volume
   that the report adds.
-- A gap or a `lacks` goes by its volume or its straight-through number before its year. So one at
-  v.7(1994) or no.45(1994) also holds for a request that dates that volume or number to 1995.
+- A gap or a `lacks` with years, even a `lacks` with a `?`, is in another series and has no effect on
+  a request if both of these are true. A held run with years of its own includes some of the request
+  and its year, and has none of those years. And the request's year is more than one from each.
+- Otherwise it goes by its volume or its straight-through number before its year. So one at
+  v.7(1994) or no.45(1994) also holds for a request that dates it to 1995, or gives no year.
+- A `lacks` for one series doesn't take the other's gap off the list of corrections, and removing it
+  doesn't close that gap, whether the old statement or the new one tells them apart. For this, a gap
+  that's dated a year outside a run is in that run's series, and one with no year is in every series.
 - A library that reported a request's issue missing may have that request again once the gap is
   closed and its statement includes what it reported. A retry doesn't bring that about.
 - A gap closes when the cataloger says that it's found, or saves a statement without the `lacks`

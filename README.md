@@ -82,6 +82,7 @@ the credit. If it declines, reports the issue missing or lets the claim lapse, t
 | Issues | `v.7:no.2-4, no.6`, `v.3:no.2-v.19:no.4`, or `no.1-250` if they're numbered straight through |
 | Years | `1990-2006`, `1994:no.2`, `v.3(1990)-v.19(2006)`, `v.3-19 (1990-2006)` |
 | What's missing | `v.3-19 lacks v.7, v.9:no.2; v.21-`, `volumes 3 to 19 with volume 7 missing` |
+| Two series | `v.1(1950)-v.30(1979); v.1(1980)-v.20(1999) lacks v.5(1984)` |
 | That one run is uncertain | `v.1-2?`, `v.1-2 incomplete`, `v.3-19 lacks v.7?` |
 | Nothing | `none` |
 
@@ -89,6 +90,11 @@ the credit. If it declines, reports the issue missing or lets the claim lapse, t
 else is flagged with its place and a reason, as is whatever could be read in two ways, such as `3-19`,
 `v.7, no.2`, `v.3-1990`, `v.7:1994`, `no.1,200` or `v.3-6, 8-19 (1990-2006)`. A flagged statement is
 kept, but none of it is used.
+
+Where volumes or numbers start again, years tell the series apart. The library above is a definite
+holder of v.5(1954), but no holder of v.5 with no year, or of v.5(1985), which may be a year off. A
+reported gap works in the same way. So give each series its years, and cite the year in requests and
+reports.
 
 ## What's proved, and what's tested
 
@@ -98,7 +104,7 @@ sign-in that says who a caller is.
 **Proved of the saved data,** for every route and job:
 - An offer is with another library whose statement can be read, lists at least part of what's cited
   in a year that fits, and doesn't name it as lacking. That library has no reported gap that covers
-  it (rules 1 and 3).
+  it (rules 1 and 3). A gap or a `lacks` that the statement's years put in another series is left out.
 - An uncertain holder has an offer only if no definite one could be asked, and a request waits only
   if nobody could be (2 and 6). A library that declined it or let it lapse can't be asked until the
   borrower retries.
@@ -117,14 +123,15 @@ the server starts, and that's only tested.
 **Proved of single functions.** That the routes call these, and with what, is only tested:
 - Once a statement has been read, just when its library is a definite holder, an uncertain one or
   neither, given its gaps. A definite one lists every issue that the citation could mean, and lacks
-  or doubts none of them.
+  or doubts none of them in that series. A gap that covers a citation is set aside only if both give
+  a year, and those are more than one apart.
 - Every statement is either read or flagged, and none can crash the reader or make it hang (4).
 - A new offer goes to the lowest balance of the best holders, by the balances that the routing is
   given (5). An offer that's in a right place stays there.
 - A cancel marks a claimed request, and closes a waiting or offered one. Any claimed request can be
   filled, in its lender's name (8 and 9).
 - A load leaves a record's gaps alone. A cataloger's edit closes just the gaps that it puts back, and
-  none unless the new statement includes the issue.
+  none unless the new statement includes the issue, or for the removal of another series' `lacks`.
 - A report is refused as being about another issue only if it contradicts its request.
 - A library's two lists have only its own requests, or those that are with it. Reading any other
   request by id gets the same answer as if it didn't exist.
@@ -137,7 +144,7 @@ unclaimed requests.
 - What a statement means, and which are flagged (4). Drawn statements are compared with a model that
   counts issues one by one. None has come from a real catalog.
   A list's years, a year after a colon and a thousands comma are drawn too, and have to be flagged or
-  read rightly.
+  read rightly. So are journals with two series, where each gap and `lacks` is known to be in one.
 - Counting balances and breaking ties (5), suggestions, and that lapses happen on time. Generated
   weeks at four libraries are compared with a plain model of their records, offers and balances.
 - That valid requests are accepted, and that no other reply gives away an article or a lender's note.

@@ -74,9 +74,66 @@ fn Run.reaches(self, cited: Citation) -> Bool {
   @overlap(cited) is :part | :whole
 }
 
-// `lacking` and `doubted` take precedence over `held`. A run that's marked uncertain is both held
-// and doubted.
-pub data Holdings { held: List<Run> = [], lacking: List<Run> = [], doubted: List<Run> = [] }
+// The other lists take precedence over `held`. A held run that's marked uncertain is in `doubted`
+// too, and a `lacks` that's marked so is only in `maybe_lacking`.
+pub data Holdings {
+  held: List<Run> = [],
+  doubted: List<Run> = [],
+  lacking: List<Run> = [],
+  maybe_lacking: List<Run> = [],
+}
+
+// The years that may belong to a citation's series. A gap or a `lacks` that has years, and none of
+// these, is about a namesake in another series.
+pub data Series { first: Int = Int.min_value(), last: Int = Int.max_value() }
+
+pub fn Series.may_have_gap(self, gap: Citation) -> Bool {
+  year = gap.year else return true
+  @first <= year <= @last
+}
+
+fn Series.may_have_run(self, run: Run) -> Bool {
+  span = run.years else return true
+  @first <= span.last.unit and span.first.unit <= @last
+}
+
+// How many years a citation may lie outside a run, and still be in its series.
+pub type Leeway = Int where 0 <= it <= 1
+
+// Only a held run with years of its own shows where a series begins and ends. The years next to the
+// cited one always count, since a volume may be cited a year off.
+pub fn Holdings.series_of(self, cited: Citation, leeway: Leeway = 0) -> Series {
+  claim every from: Int {
+    every to: Int {
+      if Int.min_value() <= from <= to <= Int.max_value() {
+        (to < result.first or from > result.last) == @sets_apart(cited, from, to, leeway)
+      }
+    }
+  }
+
+  var series = Series {}
+  year = cited.year else return series
+  for done, run in @held {
+    invariant every from: Int {
+      every to: Int {
+        if Int.min_value() <= from <= to <= Int.max_value() {
+          (to < series.first or from > series.last)
+            == any i in 0..done { @held[i].sets_apart(cited, from, to, leeway) }
+        }
+      }
+    }
+
+    span = run.years else continue
+    if span.first.unit <= year + leeway
+        and year - leeway <= span.last.unit
+        and run.overlap(cited) is :part | :whole {
+      series.first = max(series.first, min(span.first.unit, year - 1))
+      series.last = min(series.last, max(span.last.unit, year + 1))
+    }
+  }
+
+  series
+}
 
 pub type Coverage = absent | uncertain | definite
 pub Coverage is Json
@@ -85,11 +142,12 @@ pub fn Holdings.coverage(self, cited: Citation) -> Coverage {
   claim (result is not :absent) == @may_have(cited)
   claim (result is :definite) == @surely_has(cited)
 
-  // A holder lists at least one issue of what's cited, and doesn't say that it lacks a cited issue.
+  // A holder lists at least one issue of what's cited, and doesn't say that it lacks a cited issue
+  // of that series.
   claim if result is not :absent { @held.any(run => run.lists_some_of(cited)) }
 
   claim if result is not :absent and cited.issue is some(issue) {
-    @lacking.all(run => not run.lists(cited, issue))
+    @lacking.all(run => not run.lists(cited, issue) or @is_other_series(run, cited, leeway: 0))
   }
 
   // A library that lists an issue by its number, and doesn't say that it lacks it, is a holder.
@@ -105,26 +163,34 @@ pub fn Holdings.coverage(self, cited: Citation) -> Coverage {
     every issue: Int {
       if may_mean(cited, issue) {
         @held.any(run => run.lists(cited, issue))
-          and @lacking.all(run => not run.lists(cited, issue))
+          and @lacking.all(
+            run => not run.lists(cited, issue) or @is_other_series(run, cited, leeway: 0)
+          )
+          and @maybe_lacking.all(
+            run => not run.lists(cited, issue) or @is_other_series(run, cited, leeway: 0)
+          )
           and @doubted.all(run => not run.lists(cited, issue))
       }
     }
   }
 
-  if not @held.any(run => run.reaches(cited)) or @lacks(cited) { return :absent }
+  if not @held.any(run => run.reaches(cited)) { return :absent }
+  series = @series_of(cited)
+  if @lacks_in(series, cited) { return :absent }
   is_definite = @held.any(run => run.reaches(cited) and run.overlap(cited) is :whole)
-    and @lacking.all(run => run.overlap(cited) is :apart)
+    and @lacking.all(run => run.overlap(cited) is :apart or not series.may_have_run(run))
+    and @maybe_lacking.all(run => run.overlap(cited) is :apart or not series.may_have_run(run))
     and @doubted.all(run => run.overlap(cited) is :apart)
   if is_definite { :definite } else { :uncertain }
 }
 
-// Whether the statement shows that none of this is held. It takes more than an absent coverage,
+// Whether the statement shows that none of a gap is held. It takes more than an absent coverage,
 // which may only mean that the two can't be compared.
 pub fn Holdings.rules_out(self, cited: Citation) -> Bool {
   claim if result { @coverage(cited) is :absent }
-  claim result == (@says_it_lacks(cited) or @held.all(run => run.leaves_out(cited)))
+  claim result == (@says_it_lacks(cited, leeway: 1) or @held.all(run => run.leaves_out(cited)))
 
-  @lacks(cited) or @held.all(run => run.overlap(cited) is :apart)
+  @names_gap(cited) or @held.all(run => run.overlap(cited) is :apart)
 }
 
 pub fn Holdings.is_numbered_straight_through(self) -> Bool {
@@ -138,11 +204,16 @@ pub fn Holdings.finds_by_number(self, cited: Citation) -> Bool {
   @held.all(run => run.numbers is not none or not run.reaches(cited))
 }
 
-// Whether the statement names all of this as lacking.
-pub fn Holdings.lacks(self, cited: Citation) -> Bool {
-  claim result == @says_it_lacks(cited)
+// Whether the statement names all of a gap as lacking. A gap that's dated a year outside a run
+// still hides that run's volume, so it counts as being in that series.
+pub fn Holdings.names_gap(self, cited: Citation) -> Bool {
+  claim result == @says_it_lacks(cited, leeway: 1)
 
-  @lacking.any(run => run.overlap(cited) is :whole)
+  @lacks_in(@series_of(cited, leeway: 1), cited)
+}
+
+fn Holdings.lacks_in(self, series: Series, cited: Citation) -> Bool {
+  @lacking.any(run => run.overlap(cited) is :whole and series.may_have_run(run))
 }
 
 // The rest is for claims. It says what holdings mean an issue at a time, and calls none of the code
@@ -151,18 +222,39 @@ pub fn Holdings.lacks(self, cited: Citation) -> Bool {
 // A run has some of what's cited in a year that fits, and no `lacks` takes all of it away.
 pub spec fn Holdings.may_have(self, cited: Citation) -> Bool {
   @held.any(run => run.lists_some_of(cited) and run.fits_year_of(cited))
-    and not @says_it_lacks(cited)
+    and not @says_it_lacks(cited, leeway: 0)
 }
 
 // A run has all of what's cited in a year that fits, and nothing lacking or doubted could be in it.
 pub spec fn Holdings.surely_has(self, cited: Citation) -> Bool {
   @held.any(run => run.lists_all_of(cited) and run.fits_year_of(cited))
-    and @lacking.all(run => run.leaves_out(cited))
+    and @lacking.all(run => run.leaves_out(cited) or @is_other_series(run, cited, leeway: 0))
+    and @maybe_lacking.all(run => run.leaves_out(cited) or @is_other_series(run, cited, leeway: 0))
     and @doubted.all(run => run.leaves_out(cited))
 }
 
-pub spec fn Holdings.says_it_lacks(self, cited: Citation) -> Bool {
-  @lacking.any(run => run.lists_all_of(cited))
+pub spec fn Holdings.says_it_lacks(self, cited: Citation, leeway: Int) -> Bool {
+  @lacking.any(run => run.lists_all_of(cited) and not @is_other_series(run, cited, leeway))
+}
+
+// Whether a gap or a `lacks` with these years is in another series than what's cited.
+pub spec fn Holdings.sets_apart(self, cited: Citation, from: Int, to: Int, leeway: Int) -> Bool {
+  @held.any(run => run.sets_apart(cited, from, to, leeway))
+}
+
+// The run has years of its own, includes what's cited and its year, and has none of these years.
+// The cited year is more than one from each of them.
+spec fn Run.sets_apart(self, cited: Citation, from: Int, to: Int, leeway: Int) -> Bool {
+  @years is some(span)
+    and cited.year is some(year)
+    and @lists_some_of(cited)
+    and span.first.unit - leeway <= year <= span.last.unit + leeway
+    and (span.last.unit < from or span.first.unit > to)
+    and (year < from - 1 or year > to + 1)
+}
+
+spec fn Holdings.is_other_series(self, lacks: Run, cited: Citation, leeway: Int) -> Bool {
+  lacks.years is some(span) and @sets_apart(cited, span.first.unit, span.last.unit, leeway)
 }
 
 pub spec fn Holdings.has_only_by_number(self, cited: Citation) -> Bool {
@@ -171,10 +263,14 @@ pub spec fn Holdings.has_only_by_number(self, cited: Citation) -> Bool {
   }
 }
 
-// An earlier statement named it as lacking. This one includes it, and has no new `lacks` that
-// can't be compared with it.
+// An earlier statement named it in a `lacks` that neither statement puts in another series. This
+// one includes it, and has no new `lacks` that can't be compared with it.
 pub spec fn Holdings.puts_back(self, cited: Citation, earlier: Holdings) -> Bool {
-  earlier.says_it_lacks(cited)
+  earlier.lacking.any(
+    run => run.lists_all_of(cited)
+      and not earlier.is_other_series(run, cited, leeway: 1)
+      and not @is_other_series(run, cited, leeway: 1)
+  )
     and @may_have(cited)
     and @lacking.all(run => run.is_comparable_with(cited) or earlier.lacking.has(run))
 }

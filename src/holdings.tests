@@ -1,3 +1,5 @@
+import ./shorthand
+
 fn whole(first: Int, last: Int) -> Span {
   Span { first: Place { unit: first, issue: 1 }, last: Place { unit: last, issue: max_number } }
 }
@@ -49,4 +51,31 @@ test "a doubt outweighs a run around it, and holds nothing by itself" {
   expect holdings.coverage(Citation { volume: 18 }) == :definite
   expect holdings.coverage(Citation { volume: 19 }) == :uncertain
   expect holdings.coverage(Citation { volume: 20 }) == :absent
+}
+
+test "a `lacks` is another series' only if a held run's years show it, and it's not a year off" {
+  // The statement, and its answer for v.5(1954).
+  cases: List<(Text, Coverage)> = [
+    ("v.1-30 (1950-1979) lacks v.4-6 (1983-1985)", :definite),
+    ("v.1-30 (1950-1979) lacks v.5:no.2(1984)", :definite),
+    ("v.1-30 (1950-1979) lacks v.5(1984)?", :definite),
+    ("v.1-30 (1950-1979) lacks v.5(1984)-", :definite),
+    ("1950-1979; v.1-20 (1980-1999) lacks v.5(1984)", :definite),
+    ("v.1(1950)-v.5:no.2(1954) lacks v.5(1984)", :uncertain),
+    ("v.1-30 (1950-1979)? lacks v.5(1984)", :uncertain),
+    ("v.1-30 (1950-1979); v.1-20 (1980-1999)?", :uncertain),
+    ("v.1-30 (1950-1979) lacks v.5", :absent),
+    ("v.1-30 (1950-1979) lacks v.5(1979)", :absent),
+    ("v.1-30 (1950-1979) lacks v.4-6 (1979-1981)", :absent),
+    ("v.1-5 (1950-1954) lacks v.5(1955)", :absent),
+    ("v.1-5 (1950-1954) lacks v.5(1956)", :definite),
+    ("v.1(1950)- lacks v.5(1984)", :absent),
+    ("v.1-30; v.1(1980)-v.20(1999) lacks v.5(1984)", :absent),
+    ("v.1-30; v.31(1950)-v.40(1959) lacks v.5(1984)", :absent),
+  ]
+
+  for (statement, expected) in cases {
+    expect (statement, shorthand.read(statement).coverage(Citation { volume: 5, year: 1954 }))
+      == (statement, expected)
+  }
 }

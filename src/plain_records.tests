@@ -4,17 +4,22 @@ import random
 import ./citation { Citation, Number, Year }
 
 // The first journal has volumes, and v.7 and v.8 came out in 1994 and 1995. The second numbers its
-// issues straight through, and people disagree about the years of no.45 and no.46.
+// issues straight through, and people disagree about the years of no.45 and no.46. Each also
+// had an older series, in which the same volumes and numbers came out 40 years earlier.
 pub const issns: List<Text> = ["0028-0836", "0036-8075"]
 
 fn is_numbered(cited: Citation) -> Bool { cited.issue is some(issue) and issue >= 45 }
 
-// A statement is one long run with remarks after it. The last two kinds have no remarks.
+fn is_old(cited: Citation) -> Bool { cited.year is some(year) and year < 1980 }
+
+// A statement is a long run or two, with remarks after them. The last two kinds have no remarks.
 pub table Base | words: Str {
   volumes      | "v.3-19"
   years        | "1990-2006"
   dated        | "v.3-19 (1990-2006)"
+  two_series   | "v.3-19 (1950-1966); v.3-19 (1990-2006)"
   numbers      | "no.1-250"
+  renumbered   | "no.1-250 (1950-1966); no.1-250 (1990-2006)"
   nothing      | "none"
   garbled      | "v.3-19 lacks some"
 }
@@ -64,31 +69,59 @@ fn share(part: Citation, wanted: Citation) -> Share {
   if wanted.issue is none { :some_of_it } else { :nothing }
 }
 
+// Whether a long run with years of its own has it.
+fn Base.dates(self, wanted: Citation) -> Bool {
+  wanted.year is not none
+    and (self is :two_series | :renumbered or (self is :years | :dated and not is_old(wanted)))
+}
+
+// Whether it's held with a doubt, in a year that fits.
+fn Remark.holds(self, wanted: Citation) -> Bool {
+  not @is_lacking
+    and share(@cited, wanted) is :some_of_it | :all_of_it
+    and (@cited.year is none or wanted.year is none or @cited.year == wanted.year)
+}
+
+// Whether a gap or a `lacks` is in one series, and the statement dates what's wanted to the other.
+fn Stated.tells_apart(self, lost: Citation, wanted: Citation) -> Bool {
+  lost.year is not none
+    and wanted.year is not none
+    and is_old(lost) != is_old(wanted)
+    and (@base.dates(wanted)
+      or @remarks.any(remark => remark.cited.year is not none and remark.holds(wanted)))
+}
+
+// How much of `wanted` a gap or a `lacks` takes away.
+fn Stated.loss(self, lost: Citation, wanted: Citation) -> Share {
+  if @tells_apart(lost, wanted) { :nothing } else { share(lost, wanted) }
+}
+
 fn Stated.lacks(self, wanted: Citation) -> Bool {
-  @remarks.any(remark => remark.is_lacking and share(remark.cited, wanted) is :all_of_it)
+  @remarks.any(remark => remark.is_lacking and @loss(remark.cited, wanted) is :all_of_it)
 }
 
 // 2 for a definite holder, 1 for an uncertain one, and 0 for neither.
 pub fn PlainRecord.rank(self, wanted: Citation) -> Int {
-  if @stated.lacks(wanted) or @gaps.any(gap => share(gap, wanted) is :all_of_it) { return 0 }
+  if @stated.lacks(wanted) or @gaps.any(gap => @stated.loss(gap, wanted) is :all_of_it) { return 0 }
   is_in_run = match @stated.base {
     :volumes => wanted.volume is not none
-    :years => wanted.year is not none
-    :dated | :numbers => true
+    :years => wanted.year is not none and not is_old(wanted)
+    :dated => not is_old(wanted)
+    :two_series | :numbers | :renumbered => true
     :nothing | :garbled => false
   }
 
-  is_doubted = @stated.remarks.any(
-    remark => not remark.is_lacking and share(remark.cited, wanted) is :some_of_it | :all_of_it
-  )
   if not is_in_run {
-    return if is_doubted { 1 } else { 0 }
+    return if @stated.remarks.any(remark => remark.holds(wanted)) { 1 } else { 0 }
   }
 
   // A gap in no.1 says nothing of a no.2, whatever their volumes.
-  is_clear = @stated.remarks.all(remark => share(remark.cited, wanted) is :nothing)
+  is_clear = @stated.remarks.all(
+    remark => share(remark.cited, wanted) is :nothing
+      or (remark.is_lacking and @stated.tells_apart(remark.cited, wanted))
+  )
     and @gaps.all(
-      gap => share(gap, wanted) is :nothing
+      gap => @stated.loss(gap, wanted) is :nothing
         or ((gap.issue, wanted.issue) is (some(a), some(b)) and a != b)
     )
   if is_clear { 2 } else { 1 }
@@ -103,14 +136,25 @@ pub fn PlainRecord.correct(edit self, stated: Stated) {
   @stated = stated
   new_lacks = stated.remarks.filter(remark => remark.is_lacking and not earlier.remarks.has(remark))
   @gaps.retain(
-    gap => not earlier.lacks(gap)
+    gap => not earlier.remarks.any(
+      remark => remark.is_lacking
+        and earlier.loss(remark.cited, gap) is :all_of_it
+        and not stated.tells_apart(remark.cited, gap)
+    )
       or PlainRecord { stated }.rank(gap) == 0
       or new_lacks.any(remark => share(remark.cited, gap) is :unknown)
   )
 }
 
+// Whether the gap can only be compared with the long run by year, and is in no run.
+fn Stated.leaves_out(self, gap: Citation) -> Bool {
+  is_old(gap)
+    and (@base is :years or (@base is :dated and gap.volume is none))
+    and @remarks.all(remark => remark.is_lacking or share(remark.cited, gap) is :nothing)
+}
+
 pub fn PlainRecord.suggestion(self) -> Stated? {
-  to_add = @gaps.filter(gap => not @stated.lacks(gap))
+  to_add = @gaps.filter(gap => not @stated.lacks(gap) and not @stated.leaves_out(gap))
   if @stated.base is :nothing | :garbled or to_add.is_empty() { return none }
   Stated {
     ..@stated,
@@ -120,8 +164,9 @@ pub fn PlainRecord.suggestion(self) -> Stated? {
 
 // Most are to v.7, so that requests, remarks and gaps often meet.
 pub fn random_citation(edit rng: random.Rng, journal: Int) -> Citation {
+  earlier = if rng.below(3) == 0 { 40 } else { 0 }
   if journal == 1 {
-    years: List<Year?> = [none, 1994, 1995]
+    years: List<Year?> = [none, Year(1994 - earlier), Year(1995 - earlier)]
     return Citation { issue: Number(45 + rng.below(2)), year: years[rng.below(3)] }
   }
 
@@ -129,7 +174,7 @@ pub fn random_citation(edit rng: random.Rng, journal: Int) -> Citation {
   cited = Citation {
     volume: Number(volume),
     issue: Number.of(rng.below(3)),
-    year: Year(1987 + volume),
+    year: Year(1987 + volume - earlier),
   }
 
   match rng.below(4) {
@@ -145,18 +190,20 @@ pub fn with_details(edit rng: random.Rng, cited: Citation) -> Citation {
   if known.issue is none { known.issue = Number.of(rng.below(3)) }
   if rng.below(2) == 0 { return known }
   if is_numbered(cited) { return Citation { ..known, year: cited.year else 1994 } }
-  volume = cited.volume else Number((cited.year else 0) - 1987)
-  Citation { ..known, volume, year: Year(1987 + volume) }
+  volume = cited.volume else Number(((cited.year else 0) - 1947) % 40)
+  Citation { ..known, volume, year: cited.year else Year(1987 + volume) }
 }
 
 pub fn random_statement(edit rng: random.Rng, journal: Int) -> Stated {
   base: Base = match rng.below(12) {
     0 => return Stated { base: :nothing }
     1 => return Stated { base: :garbled }
-    _ if journal == 1 => :numbers
+    2..=6 if journal == 1 => :numbers
+    _ if journal == 1 => :renumbered
     2..=3 => :years
-    4..=7 => :volumes
-    else => :dated
+    4..=6 => :volumes
+    7..=8 => :dated
+    else => :two_series
   }
 
   Stated {

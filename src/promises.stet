@@ -19,7 +19,7 @@ pub spec fn are_kept(state: State) -> Bool {
 pub proof fn new_state_keeps_them() { claim are_kept(State {}) }
 
 // No saved offer is to the borrower itself, rests on a statement that can't be read or doesn't
-// include it, or is for something that its lender has reported missing.
+// include it, or is for something that its lender has reported missing in the same series.
 pub proof fn no_offer_does_harm(state: State, id: Text) {
   require are_kept(state)
   claim if state.requests.row(id) is some(request) and request.status is :offered(turn) {
@@ -27,7 +27,11 @@ pub proof fn no_offer_does_harm(state: State, id: Text) {
       and state.records.row((request.issn, turn.lender)) is some(record)
       and record.holdings() is some(stated)
       and stated.may_have(request.cited)
-      and every gap in record.gaps { not gap.cited.covers(request.cited) }
+      and every gap in record.gaps {
+        if gap.cited.covers(request.cited) {
+          gap.cited.year is some(year) and stated.sets_apart(request.cited, year, year, leeway: 0)
+        }
+      }
   }
 }
 

@@ -55,7 +55,8 @@ pub fn Record.correct(edit self, statement: Statement) {
   claim self == Record { ..old self, statement, gaps: @gaps }
   claim every gap in @gaps { (old @gaps).has(gap) }
   claim every gap in old @gaps {
-    @gaps.has(gap) or ((old self).holdings() is some(was) and was.lacks(gap.cited))
+    @gaps.has(gap)
+      or ((old self).holdings() is some(was) and was.says_it_lacks(gap.cited, leeway: 0))
   }
 
   // An edit closes a gap only if it can be read, and would make the library a holder of the issue.
@@ -73,9 +74,12 @@ pub fn Record.correct(edit self, statement: Statement) {
   if earlier is some(was) and @holdings() is some(now) {
     // A new `lacks` that can't be compared with a gap may be the old one in other terms.
     new_lacks = now.lacking.filter(run => not was.lacking.has(run))
+
+    // Either statement's runs may show that an old `lacks` was for another series.
+    old_lacks = Holdings { held: was.held + now.held, lacking: was.lacking }
     @gaps.retain(gap => {
       may_be_reworded = new_lacks.any(run => run.overlap(gap.cited) is :unknown)
-      not was.lacks(gap.cited) or now.coverage(gap.cited) is :absent or may_be_reworded
+      not old_lacks.names_gap(gap.cited) or now.coverage(gap.cited) is :absent or may_be_reworded
     })
   }
 }

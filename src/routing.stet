@@ -42,9 +42,9 @@ pub fn route(
   // It doesn't go to a library on the strength of an unreadable statement, or against its report.
   claim if request.status is :offered(turn) {
     any shelf in shelves {
-      shelf.library == turn.lender
-        and shelf.holdings is not none
-        and every gap in shelf.gaps { not gap.covers(request.cited) }
+      shelf.library == turn.lender and shelf.holdings is not none and every gap in shelf.gaps {
+        not gap.covers(request.cited) or shelf.is_other_series(gap, request.cited)
+      }
     }
   }
 

@@ -13,13 +13,22 @@ pub fn Shelf.new(library: Str, record: Record) -> Shelf {
   Shelf { library, holdings: record.holdings(), gaps: record.gaps.map(gap => gap.cited) }
 }
 
-// The statement's answer, less the gaps. One that may or may not be what's cited makes it
-// uncertain.
+// The statement's answer, less the gaps in the same series. One that may or may not be what's cited
+// makes it uncertain.
 pub fn Shelf.coverage(self, cited: Citation) -> Coverage {
   claim (result is not :absent) == @may_have(cited)
   claim (result is :definite) == @surely_has(cited)
   claim if @holdings is none { result is :absent }
-  claim if @gaps.any(gap => gap.covers(cited)) { result is :absent }
+  claim if @gaps.any(gap => gap.covers(cited) and not @is_other_series(gap, cited)) {
+    result is :absent
+  }
+
+  // No statement can set a gap aside unless the two citations give years that are well apart.
+  claim every gap in @gaps {
+    if gap.covers(cited) and result is not :absent {
+      gap.year is some(reported) and cited.year is some(wanted) and (reported - wanted).abs() > 1
+    }
+  }
 
   // Gaps never make a library a better holder, and those that are elsewhere don't make it worse.
   claim if @holdings is some(stated) {
@@ -29,22 +38,26 @@ pub fn Shelf.coverage(self, cited: Citation) -> Coverage {
   }
 
   claim if @holdings is some(stated)
-      and @gaps.all(gap => gap.is_apart_from(cited))
+      and @gaps.all(gap => gap.is_apart_from(cited) or @is_other_series(gap, cited))
       and not @has_reported(cited) {
     result == stated.coverage(cited)
   }
 
   holdings = @holdings else return :absent
   coverage = holdings.coverage(cited)
-  if coverage is :absent or @gaps.any(gap => gap.covers(cited)) { return :absent }
+  if coverage is :absent or @gaps.is_empty() { return coverage }
+  series = holdings.series_of(cited)
+  if @gaps.any(gap => gap.covers(cited) and series.may_have_gap(gap)) { return :absent }
 
   // Where issues are numbered straight through, no.45 is one issue whatever year it's cited under.
   if cited.volume is none and cited.issue is some(issue) {
-    is_reported = @gaps.any(gap => gap.volume is none and gap.issue == issue)
+    is_reported =
+      @gaps.any(gap => gap.volume is none and gap.issue == issue and series.may_have_gap(gap))
     if is_reported and holdings.finds_by_number(cited) { return :absent }
   }
 
-  if @gaps.all(gap => gap.is_apart_from(cited)) { coverage } else { :uncertain }
+  is_clear = @gaps.all(gap => gap.is_apart_from(cited) or not series.may_have_gap(gap))
+  if is_clear { coverage } else { :uncertain }
 }
 
 // The rest is for claims.
@@ -61,16 +74,24 @@ pub spec fn Shelf.surely_has(self, cited: Citation) -> Bool {
   @holdings is some(stated)
     and stated.surely_has(cited)
     and not @has_reported(cited)
-    and every gap in @gaps { gap.is_apart_from(cited) }
+    and every gap in @gaps { gap.is_apart_from(cited) or @is_other_series(gap, cited) }
 }
 
-// A gap covers the citation, or covers its number alone where that's how the statement has it.
+pub spec fn Shelf.is_other_series(self, gap: Citation, cited: Citation) -> Bool {
+  @holdings is some(stated)
+    and gap.year is some(year)
+    and stated.sets_apart(cited, year, year, leeway: 0)
+}
+
+// A gap in the same series covers the citation, or covers its number alone where that's how the
+// statement has it.
 spec fn Shelf.has_reported(self, cited: Citation) -> Bool {
   is_known_by_number = cited.volume is none
     and cited.issue is not none
     and @holdings is some(stated)
     and stated.has_only_by_number(cited)
   any gap in @gaps {
-    gap.covers(cited) or (is_known_by_number and gap.covers(Citation { issue: cited.issue }))
+    (gap.covers(cited) or (is_known_by_number and gap.covers(Citation { issue: cited.issue })))
+      and not @is_other_series(gap, cited)
   }
 }

@@ -32,7 +32,8 @@ type Reader {
   claim 0 <= @position < @tokens.size and @tokens[@tokens.size - 1].kind is :end
   claim every method { @tokens == old @tokens and @position >= old @position }
   // Each run takes a token, so its lists can't fill up.
-  claim max(@holdings.held.size, max(@holdings.lacking.size, @holdings.doubted.size)) <= @position
+  claim max(@holdings.held.size, @holdings.doubted.size) <= @position
+  claim max(@holdings.lacking.size, @holdings.maybe_lacking.size) <= @position
 
 // What a run is counted in.
 type Scale = volumes | years | numbers
@@ -115,10 +116,12 @@ fn Reader.read_runs(edit self, are_lacking: Bool) {
 
     if is_unclear { fail Unreadable { offset, problem: :unclear_gap } }
 
-    if is_doubted { @holdings.doubted.push(run) }
     if not are_lacking {
       @holdings.held.push(run)
-    } else if not is_doubted {
+      if is_doubted { @holdings.doubted.push(run) }
+    } else if is_doubted {
+      @holdings.maybe_lacking.push(run)
+    } else {
       @holdings.lacking.push(run)
     }
 

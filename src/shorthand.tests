@@ -17,10 +17,16 @@ fn show_runs(sign: Str, runs: [Run]) -> List<Text> {
   })
 }
 
-// What's held, then what's lacking after a !, and what's doubted after a ?.
+// What's held, then what's lacking after a !, what's doubted after a ?, and what may be lacking
+// after both.
 fn meaning(statement: Str) -> Text {
-  Holdings { held, lacking, doubted } = read(statement)
-  (show_runs("", held) + show_runs("!", lacking) + show_runs("?", doubted)).join(" ")
+  Holdings { held, lacking, doubted, maybe_lacking } = read(statement)
+  (
+    show_runs("", held)
+      + show_runs("!", lacking)
+      + show_runs("?", doubted)
+      + show_runs("!?", maybe_lacking)
+  ).join(" ")
 }
 
 test "the ways of writing volumes 3 to 19 with volume 7 missing" {
@@ -59,7 +65,7 @@ test "each form of a run" {
     ("v.1-98,100-120,122", "v1-98 v100-120 v122-122"),
     ("no.1, 200-", "n0-0:1 n0:200-"),
     ("v.1-2?, v.3 incomplete, v.4", "v1-2 v3-3 v4-4 ?v1-2 ?v3-3"),
-    ("v.3-19 lacks v.7?, v.9; v.21", "v3-19 v21-21 !v9-9 ?v7-7"),
+    ("v.3-19 lacks v.7?, v.9; v.21", "v3-19 v21-21 !v9-9 !?v7-7"),
   ] {
     expect meaning(statement) == expected
   }
