@@ -109,6 +109,10 @@ test "what is broken or could be taken in two ways is flagged where it shows" {
     ("v.3:no.2-19(1990-2006)", 0, :unclear_years),
     ("v.3-6, 8-19 (1990-2006)", 7, :unclear_list),
     ("v.3-6, 8- (1990-)", 7, :unclear_list),
+    ("v.3-6; v.8-19 (1990-2006)", 7, :unclear_list),
+    ("v.3-6; v.8- (1990-)", 7, :unclear_list),
+    ("v.3-6 lacks v.4(1991); v.8-19 (1990-2006)", 23, :unclear_list),
+    ("no.1-60; no.70-80 (1950-1969)", 9, :unclear_list),
     ("v.3-19 lacks v.7, v.9 (1994-1996)", 18, :unclear_list),
     ("v.7:1994", 4, :unclear_number),
     ("1990-2006 lacks 1994:1995", 21, :unclear_number),
@@ -126,6 +130,24 @@ test "what is broken or could be taken in two ways is flagged where it shows" {
 
     panic("{statement} was read")
   }
+}
+
+test "years after a semicolon are read if they can only be that run's" {
+  statement = each(
+    "v.3-6 (1990-1993); v.8-19 (1995-2006)",
+    "v.3-6; v.8(1995)-v.19(2006)",
+    "v.3-19 (1990-2006) lacks v.7(1994); v.21-22 (2008-2009)",
+    "v.3-6 (1990-1993) lacks v.4(1991); v.8-19 (1995-2006)",
+  )
+  expect read(statement).coverage(Citation { year: 1996 }) == :definite
+  expect read(statement).coverage(Citation { year: 1994 }) == :absent
+}
+
+test "a `lacks` has no part in whose years they are" {
+  expect meaning("v.3-19; lacks v.7-8 (1994-1995)") == "v3-19 !v7-8y1994-1995"
+  expect meaning("v.3-19 lacks v.4; lacks v.7-8 (1994-1995)") == "v3-19 !v4-4 !v7-8y1994-1995"
+  expect meaning("v.3-6 (1990-1993) lacks v.4; v.8-9 (1995-1996)")
+    == "v3-6y1990-1993 v8-9y1995-1996 !v4-4"
 }
 
 type Small = Int where 1 <= it <= 8
