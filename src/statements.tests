@@ -234,7 +234,7 @@ test "one bad run anywhere makes the whole statement unreadable" (drawn: Stretch
 // ## Other ways of writing it
 
 // Catalogs have habits that the shorthand doesn't, and which look like something that it does have.
-type Habit = years_after_list | year_after_colon | thousands_comma
+type Habit = years_after_list | years_after_all_held | year_after_colon | thousands_comma
 
 const thousands = 1_200
 
@@ -259,14 +259,24 @@ fn listed_text(stretches: [Stretch], index: Int) -> Text {
   var start = index, end = index + 1
   while start > 0 and stretches[start].follows(stretches[start - 1]) { start -= 1 }
   while end < stretches.size and stretches[end].follows(stretches[end - 1]) { end += 1 }
-  list = stretches[start..end]
+  dated_once(stretches[index], stretches[start..end], is_last: index + 1 == end)
+}
+
+// All that's held is one such list, whatever marks and `lacks` come between its runs.
+fn all_held_text(stretches: [Stretch], index: Int) -> Text {
+  if not stretches[index].is_held() { return stretches[index].run_text() }
+  is_last = not stretches[index + 1..].any(stretch => stretch.is_held())
+  dated_once(stretches[index], stretches.filter(stretch => stretch.is_held()), is_last)
+}
+
+fn dated_once(run: Stretch, list: [Stretch], is_last: Bool) -> Text {
   from = list.map(stretch => stretch.first.volume).min() else panic("a list has a run")
   to = list.map(stretch => stretch.last.volume).max() else panic("a list has a run")
   is_open = list.any(stretch => stretch.length is :open)
-  if from == to and not is_open { return stretches[index].run_text() }
+  if from == to and not is_open { return run.run_text() }
 
-  undated = Stretch { ..stretches[index], terms: :volumes }.run_text()
-  if index + 1 < end { return undated }
+  undated = Stretch { ..run, terms: :volumes }.run_text()
+  if not is_last { return undated }
   if is_open { "{undated} ({1990 + from}-)" } else { "{undated} ({1990 + from}-{1990 + to})" }
 }
 
@@ -278,6 +288,7 @@ test "a statement with a catalog's own habit is flagged, or means just what was 
   stretches = tidied(drawn.map(stretch => Stretch { ..stretch, terms }))
   statement = write(stretches, index => match habit {
     :years_after_list => listed_text(stretches, index)
+    :years_after_all_held => all_held_text(stretches, index)
     :year_after_colon => stretches[index].colon_text()
     :thousands_comma => stretches[index].grouped_text()
   })
