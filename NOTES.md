@@ -16,8 +16,7 @@
   Those may wait though the library has them. Asking it as an
   uncertain holder would risk asking again for what it reported.
 - **How far back does a remark at the end reach?** Today `v.3-6, 8-19 incomplete` is definite for
-  v.3-6, and `v.3-6; v.8-19 (1990-2006)` for all of those years. Flagging them would be safer, but
-  would also flag libraries that did mean only the last run.
+  v.3-6. Flagging it would be safer, but would also flag libraries that did mean only the last run.
 
 ## Rules that must always hold
 1. My library is offered a request only if our holdings include it or are marked uncertain.
@@ -39,6 +38,9 @@
   for 1994. If a run and a citation both give a volume and a year, both have to fit.
 - A comma between one or two digits and three more may mark thousands, so even a terse `v.1-3,105`
   is flagged until it has a space. `v.1-98,100-120` can only be a list, and is read.
+- Several years at the end of a held run are flagged if the held run before it has none, whether a
+  comma, a semicolon or a `lacks` comes between. A year at each end, as in `v.8(1995)-v.19(2006)`,
+  is read. Years on a `lacks` are flagged only after an undated run in the same `lacks`.
 - A request can't be for a year after next year. It's never offered to the library that made it.
 - A balance is requests filled, offered and claimed as a lender, less those received. A tie goes to
   the first library code.

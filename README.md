@@ -88,8 +88,8 @@ the credit. If it declines, reports the issue missing or lets the claim lapse, t
 
 `missing`, `lacking`, `wanting` and `except` mean `lacks`, whose list ends at a semicolon. Anything
 else is flagged with its place and a reason, as is whatever could be read in two ways, such as `3-19`,
-`v.7, no.2`, `v.3-1990`, `v.7:1994`, `no.1,200` or `v.3-6, 8-19 (1990-2006)`. A flagged statement is
-kept, but none of it is used.
+`v.7, no.2`, `v.3-1990`, `v.7:1994`, `no.1,200`, `v.3-6, 8-19 (1990-2006)` or
+`v.3-6; v.8-19 (1990-2006)`. A flagged statement is kept, but none of it is used.
 
 Where volumes or numbers start again, years tell the series apart. The library above is a definite
 holder of v.5(1954), but no holder of v.5 with no year, or of v.5(1985), which may be a year off. A

@@ -98,7 +98,11 @@ fn Reader.read_clause(edit self) {
 
 // Reads runs with commas between them.
 fn Reader.read_runs(edit self, are_lacking: Bool) {
-  var previous: Range? = none, follows_undated = false
+  var previous: Range? = none
+
+  // For their years, all the held runs are one list, even with a semicolon between them.
+  var follows_undated =
+    not are_lacking and @holdings.held.last() is some(last) and last.years is none
   loop {
     decreases @tokens.size - @position
 

@@ -82,18 +82,19 @@ fn Stretch.last_text(self) -> Text {
   @edge_text(@last, not is_terse or (@first.issue is not none and @last.issue is none))
 }
 
+fn Stretch.dates_each_end(self) -> Bool { @style % 11 < 5 }
+
 fn Stretch.run_text(self) -> Text {
   first = if @terms is :numbers { "no.{@from()}" } else { @edge_text(@first) }
   (from, to) = (1990 + @first.volume, 1990 + @last.volume)
   dash = @pick(["-", "–", " - ", " to ", "-", "-", "-"])
-  dates_each_end = @style % 11 < 5
   match (@length, @terms) {
-    (:open, :both) => if dates_each_end { "{first}({from})-" } else { "{first}- ({from}-)" }
+    (:open, :both) => if @dates_each_end() { "{first}({from})-" } else { "{first}- ({from}-)" }
     (:open, _) => "{first}-"
     (:single, :both) => "{first}({from})"
     (:single, :numbers) if @from() != @through() => "{first}{dash}{@last_text()}"
     (:single, _) => first
-    (:between, :both) if dates_each_end => "{first}({from}){dash}{@last_text()}({to})"
+    (:between, :both) if @dates_each_end() => "{first}({from}){dash}{@last_text()}({to})"
     (:between, :both) => "{first}{dash}{@last_text()} ({from}-{to})"
     (:between, _) => "{first}{dash}{@last_text()}"
   }
@@ -135,11 +136,21 @@ fn write(stretches: [Stretch], run_text: fn(Int) -> Text) -> Text {
 
 fn can_compare(a: Terms, b: Terms) -> Bool { a == b or a is :both or b is :both }
 
-// Whether some run could be taken for either held or lacking: a later one on a list of what's
-// lacking that touches nothing held, or a held one after such a list that does.
-fn is_unclear(stretches: [Stretch]) -> Bool {
+fn Stretch.ends_with_several_years(self) -> Bool {
+  @terms is :both and not @dates_each_end() and (@length is :open or @first.volume != @last.volume)
+}
+
+// Why the first unclear run is so. Its years may also be for an undated held run before it. Or it
+// could be taken for either held or lacking: a later one on a list of what's lacking that touches
+// nothing held, or a held one after such a list that does.
+fn first_problem(stretches: [Stretch]) -> Problem? {
   for index, stretch in stretches {
     earlier = stretches[..index]
+    follows_undated = earlier.last_where(other => other.is_held())?.terms is some(:volumes)
+    if stretch.is_held() and follows_undated and stretch.ends_with_several_years() {
+      return :unclear_list
+    }
+
     touches = earlier.any(
       other => other.is_held()
         and can_compare(other.terms, stretch.terms)
@@ -147,15 +158,15 @@ fn is_unclear(stretches: [Stretch]) -> Bool {
         and stretch.from() <= other.through()
     )
     if stretch.role is :held and touches and earlier.any(other => not other.is_held()) {
-      return true
+      return :unclear_gap
     }
 
     if not stretch.is_held() and stretch.follows(stretches[index - 1]) and not touches {
-      return true
+      return :unclear_gap
     }
   }
 
-  false
+  none
 }
 
 // `wanted` has each issue that a citation in these terms could mean.
@@ -205,12 +216,13 @@ fn expect_meaning(statement: Str, holdings: Holdings, stretches: [Stretch], base
 test "a statement means just what was drawn, or is flagged if that's unclear" (drawn: Stretches) {
   stretches = tidied(drawn)
   statement = write(stretches, index => stretches[index].run_text())
-  if is_unclear(stretches) {
-    expect shorthand.read(statement) fails Unreadable { problem: :unclear_gap, .. }
+  holdings = shorthand.read(statement) catch found {
+    expect (statement, some(found.problem)) == (statement, first_problem(stretches))
     return
   }
 
-  expect_meaning(statement, shorthand.read(statement), stretches)
+  expect first_problem(stretches) is none
+  expect_meaning(statement, holdings, stretches)
 }
 
 const bad_runs = [
