@@ -1,22 +1,12 @@
 # Notes
 
 ## Open questions about the spec
-- **Do holdings "include" a request that they may only partly cover?** Someone asks for v.7 and a
-  library lacks just v.7:no.2, or asks for 1994 and it lacks a volume whose year it doesn't give.
-  Today that library counts as an uncertain holder, so it's asked only after the definite ones. That
-  holds even if it has named each of its issues of v.7 as lacking or missing, one at a time.
-- **Does a consortium's load count as a library correcting its record?** Today it doesn't, since a
-  load may be older than the shelf check. Only the library's own cataloger can close a gap.
-- **Is a differently cited request the same issue?** A gap at v.7:no.2 with no year can't be matched
-  to a request for 1994:no.2 without guessing. Today that library is still asked, as an uncertain
-  holder. A lender prevents that by giving both the volume and the year in the report. Likewise, a
-  gap at v.7:no.45 doesn't stop a request for no.45, which may be counted in another way.
-- **Should a missing volume rule out its whole year?** A year may
-  have several volumes, but today a gap or a `lacks` at v.11(1994) stops requests for just 1994.
-  Those may wait though the library has them. Asking it as an
-  uncertain holder would risk asking again for what it reported.
-- **How far back does a remark at the end reach?** Today `v.3-6, 8-19 incomplete` is definite for
-  v.3-6. Flagging it would be safer, but would also flag libraries that did mean only the last run.
+- **Should a `?` on one series' held run leave the other series definite?** Today
+  `v.1(1950)-v.30(1979); v.1(1980)-v.20(1999)?` is an uncertain holder of v.5(1954), since only a gap
+  or a `lacks` is told apart by its years. The library is still asked, after the definite holders.
+- **Should a gap with no year stay on the list of corrections if there are two series?** A gap at
+  v.5 hides both. Today `lacks v.5(1984)` takes it off the list, and v.5(1954) stays hidden until the
+  cataloger says that the gap is found.
 
 ## Rules that must always hold
 1. My library is offered a request only if our holdings include it or are marked uncertain.
@@ -36,6 +26,9 @@
 - A journal is known only by its ISSN, written as 0028-0836 with the right check digit.
 - A year is never worked out from a volume, or the reverse. So `v.3-19` doesn't include a request
   for 1994. If a run and a citation both give a volume and a year, both have to fit.
+- A library that may cover only part of a request is an uncertain holder, even if it has named each
+  issue of that volume as lacking or missing.
+- `?` and `incomplete` mark only the one run that they follow.
 - A comma between one or two digits and three more may mark thousands, so even a terse `v.1-3,105`
   is flagged until it has a space. `v.1-98,100-120` can only be a list, and is read.
 - Several years at the end of a held run are flagged if the held run before it has none, whether a
@@ -51,6 +44,9 @@
 - A report with no issue number makes a gap of the whole volume or year.
 - If a request is for a straight-through number, its gap is at that number, and leaves out a volume
   that the report adds.
+- A gap that can't be compared with a request makes its library an uncertain holder.
+- A gap or a `lacks` at v.11(1994) stops a request for just 1994, even if that year has several
+  volumes.
 - A gap or a `lacks` with years, even a `lacks` with a `?`, is in another series and has no effect on
   a request if both of these are true. A held run with years of its own includes some of the request
   and its year, and has none of those years. And the request's year is more than one from each.
@@ -68,6 +64,7 @@
   every run is numbered straight through. Those stay on the list of corrections.
 - Accepting a suggestion takes a gap off the list of corrections but keeps it, so it's back on the
   list if a later load includes the issue.
+- A consortium's load never closes a gap.
 - A load replaces the statements that it names and leaves the rest. One that repeats the last loaded
   statement doesn't undo a cataloger's edit. A bad or repeated ISSN refuses the whole load.
 - An unreadable statement replaces a readable one, and the library gets no offers for that journal.

@@ -67,7 +67,7 @@ and `year`. "Staff" is anyone who works at a library, and the three duties are `
 | `DELETE /holdings/:issn/gaps/:id` | cataloging | Says that the issue has been found |
 
 A request is `waiting` (there's nobody to ask), `offered`, `claimed`, `filled` or `canceled`. Errors
-look like `{"error": code, "message": …}`. NOTES.md has the smaller rules and the limits.
+look like `{"error": code, "message": …}`. NOTES.md has the smaller rules and the limits on size.
 
 A lender may already have sent what it has claimed. So after a cancel, a claimed request keeps its
 status and its deadline, and shows `"cancel_requested": true`. The lender can still fill it and get
@@ -95,6 +95,16 @@ Where volumes or numbers start again, years tell the series apart. The library a
 holder of v.5(1954), but no holder of v.5 with no year, or of v.5(1985), which may be a year off. A
 reported gap works in the same way. So give each series its years, and cite the year in requests and
 reports.
+
+## Limits
+
+- **A gap can't always be compared with a request.** One at v.7:no.2 may or may not be 1994:no.2, so
+  the library is still asked for that, as an uncertain holder. A lender can prevent it by giving both
+  the volume and the year in the report.
+- **A missing volume stops requests for just its year.** With a gap or a `lacks` at v.11(1994), a
+  library isn't asked for 1994, even if that year has other volumes. The borrower can cite the volume.
+- **`?` and `incomplete` mark only the one run that they follow.** `v.3-6, 8-19 incomplete` is
+  definite for v.3-6. The cataloger can mark each run, as in `v.3-6?, 8-19?`.
 
 ## What's proved, and what's tested
 

@@ -137,3 +137,21 @@ test "whatever a report adds, its library isn't asked for the issue until it's p
     for asked in ids { expect place_of(ash, asked) == "offered elm" }
   })
 }
+
+test "a gap may not be comparable with a request, until the lender gives its volume and its year" {
+  (details, expected) = each((`{}`, "offered elm"), (`{"year":1994}`, "waiting"))
+  with_server(() => {
+    Partners { ash, elm, .. } = partners(dated, "none")
+    _ = act(elm, ask(ash, `{"volume":7,"issue":2}`).text_at("id"), "missing", details)
+    expect place_of(ash, ask(ash, `{"year":1994,"issue":2}`).text_at("id")) == expected
+  })
+}
+
+test "a missing volume stops a request for just its year, but not for that year's other volume" {
+  with_server(() => {
+    Partners { ash, elm, .. } = partners("v.3-36 (1990-2006)", "none")
+    _ = act(elm, ask(ash, `{"volume":11,"year":1994}`).text_at("id"), "missing")
+    expect ask(ash, `{"year":1994}`).text_at("status") == "waiting"
+    expect ask(ash, `{"volume":12,"year":1994}`).text_at("coverage") == "definite"
+  })
+}
