@@ -114,7 +114,8 @@ sign-in that says who a caller is.
 **Proved of the saved data,** for every route and job:
 - An offer is with another library whose statement can be read, lists at least part of what's cited
   in a year that fits, and doesn't name it as lacking. That library has no reported gap that covers
-  it (rules 1 and 3). A gap or a `lacks` that the statement's years put in another series is left out.
+  it (rules 1 and 3). Neither counts a `lacks` or a gap that the statement's years put in another
+  series.
 - An uncertain holder has an offer only if no definite one could be asked, and a request waits only
   if nobody could be (2 and 6). A library that declined it or let it lapse can't be asked until the
   borrower retries.
@@ -141,7 +142,8 @@ the server starts, and that's only tested.
 - A cancel marks a claimed request, and closes a waiting or offered one. Any claimed request can be
   filled, in its lender's name (8 and 9).
 - A load leaves a record's gaps alone. A cataloger's edit closes just the gaps that it puts back, and
-  none unless the new statement includes the issue, or for the removal of another series' `lacks`.
+  none unless the new statement includes the issue. Removing a `lacks` that either statement puts in
+  another series closes nothing.
 - A report is refused as being about another issue only if it contradicts its request.
 - A library's two lists have only its own requests, or those that are with it. Reading any other
   request by id gets the same answer as if it didn't exist.
@@ -154,7 +156,9 @@ unclaimed requests.
 - What a statement means, and which are flagged (4). Drawn statements are compared with a model that
   counts issues one by one. None has come from a real catalog.
   A list's years, a year after a colon and a thousands comma are drawn too, and have to be flagged or
-  read rightly. So are journals with two series, where each gap and `lacks` is known to be in one.
+  read rightly.
+- That the rule on series tells real ones apart, and which records are on the list of corrections.
+  Journals with two series are drawn, with each gap and `lacks` known to be in one of them.
 - Counting balances and breaking ties (5), suggestions, and that lapses happen on time. Generated
   weeks at four libraries are compared with a plain model of their records, offers and balances.
 - That valid requests are accepted, and that no other reply gives away an article or a lender's note.
