@@ -1,12 +1,10 @@
 # Notes
 
 ## Open questions about the spec
-- **Should a `?` on one series' held run leave the other series definite?** Today
-  `v.1(1950)-v.30(1979); v.1(1980)-v.20(1999)?` is an uncertain holder of v.5(1954), since only a gap
-  or a `lacks` is told apart by its years. The library is still asked, after the definite holders.
-- **Should a gap with no year stay on the list of corrections if there are two series?** A gap at
-  v.5 hides both. Today `lacks v.5(1984)` takes it off the list, and v.5(1954) stays hidden until the
-  cataloger says that the gap is found.
+- **Should a suggestion name a series that its gap only takes from its year?** Today it doesn't. With
+  `v.1(1950)-v.30(1979); n.s. v.1(1980)-v.20(1999)`, a gap at v.5(1954) leaves series 2 alone. But the
+  suggested `lacks v.5(1954)` has no series, so once it's saved it stops a request for v.5 in series 2
+  that gives no year. The cataloger can write `lacks ser.1:v.5(1954)`.
 
 ## Rules that must always hold
 1. My library is offered a request only if our holdings include it or are marked uncertain.
@@ -21,6 +19,11 @@
 8. Once we've claimed a request, nothing that its borrower does stops us from filling it and getting
    the credit.
 9. A request that I've canceled is never offered to another library.
+10. We're never a definite holder of something that our statement gives only in part.
+11. We're never offered a request in one named series because we hold another, or passed over because
+    we lack it in another.
+12. A statement that was read before catalogs' own forms were gives the same answers as it did then, to
+    every request that names no series.
 
 ## Other rules
 - A journal is known only by its ISSN, written as 0028-0836 with the right check digit.
@@ -28,12 +31,28 @@
   for 1994. If a run and a citation both give a volume and a year, both have to fit.
 - A library that may cover only part of a request is an uncertain holder, even if it has named each
   issue of that volume as lacking or missing.
-- `?` and `incomplete` mark only the one run that they follow.
+- `?`, `incomplete` and brackets mark only one run. A list's `[8]` by itself is `v.8?`.
+- `present`, `current` and `date` each leave a run open, after a dash or `to`.
+- Only a period at the very end of a statement is ignored. A suggestion leaves it out.
+- A run's last year may have two digits in parentheses too, as in `v.1-45 (1950-94)`. After an issue
+  they're an issue, so `1950:no.2-94` is all in 1950.
+- An end is partial if its volume is in brackets, or its year has a month or a season and it has no
+  issue number. Both years of a split year are partial, even with an issue number, but not its volume.
+- Where a request is matched by a partial volume or year, a held run makes an uncertain holder, and a
+  `lacks` counts as if it had a `?`. Another run that has all of it still makes a definite holder.
 - A comma between one or two digits and three more may mark thousands, so even a terse `v.1-3,105`
   is flagged until it has a space. `v.1-98,100-120` can only be a list, and is read.
 - Several years at the end of a held run are flagged if the held run before it has none, whether a
   comma, a semicolon or a `lacks` comes between. A year at each end, as in `v.8(1995)-v.19(2006)`,
-  is read. Years on a `lacks` are flagged only after an undated run in the same `lacks`.
+  is read. Years on a `lacks` are flagged only after an undated run in the same `lacks`. A split
+  year counts as one year, and a series' name between the runs makes no difference.
+- A series' name begins a new list, so `v.1-30, n.s. 1-20` is flagged until it has its `v.`. In a list
+  of what's lacking, a name has to be that of a held series: `v.1-30 lacks v.9, n.s. v.1-20` is flagged.
+- A request or a gap with a year and no series takes the series of the library's held runs that have
+  years and include some of it and its year, if they all name the same one. A `lacks` never does.
+- If only one of a request and a held run has a series, that run makes an uncertain holder at best,
+  unless both give years.
+- A `?` on a held run holds for its volumes in every series, unless it and the request each have one.
 - A request can't be for a year after next year. It's never offered to the library that made it.
 - A balance is requests filled, offered and claimed as a lender, less those received. A tie goes to
   the first library code.
@@ -42,24 +61,31 @@
 - An offer lapses after 4 days, and a claim after 14. Like a decline, that records no gap.
 - A cancel can't be taken back. Until its lender acts, a canceled claim still counts as in hand.
 - A report with no issue number makes a gap of the whole volume or year.
+- A report may add a series, but not another than the one that its request takes at that library.
 - If a request is for a straight-through number, its gap is at that number, and leaves out a volume
   that the report adds.
 - A gap that can't be compared with a request makes its library an uncertain holder.
 - A gap or a `lacks` at v.11(1994) stops a request for just 1994, even if that year has several
   volumes.
-- A gap or a `lacks` with years, even a `lacks` with a `?`, is in another series and has no effect on
-  a request if both of these are true. A held run with years of its own includes some of the request
-  and its year, and has none of those years. And the request's year is more than one from each.
+- If a request and a gap or a `lacks` each have a series, that alone says whether it's the same one.
+- If either has none, a gap or a `lacks` with years, even a `lacks` with a `?`, is in another series and
+  has no effect on the request if both of these are true. A held run with years of its own includes
+  some of the request and its year, and has none of those years. And the request's year is more than
+  one from each.
 - Otherwise it goes by its volume or its straight-through number before its year. So one at
   v.7(1994) or no.45(1994) also holds for a request that dates it to 1995, or gives no year.
 - A `lacks` for one series doesn't take the other's gap off the list of corrections, and removing it
   doesn't close that gap, whether the old statement or the new one tells them apart. For this, a gap
-  that's dated a year outside a run is in that run's series, and one with no year is in every series.
+  that's dated a year outside a run is in that run's series. One with no year and no series is
+  corrected by any `lacks` of it that has no series.
+- If a gap has no series, and each `lacks` of it has one, every held series that may have the gap needs
+  its own `lacks`. A run with no series may be in any, so it needs a `lacks` that has none.
 - A library that reported a request's issue missing may have that request again once the gap is
   closed and its statement includes what it reported. A retry doesn't bring that about.
 - A gap closes when the cataloger says that it's found, or saves a statement without the `lacks`
   that covered it. It stays if that statement can't be read, doesn't include the issue as it was
-  reported, or has a new `lacks` that may be the same one in other terms, as 1994 may be v.7.
+  reported, or has a new `lacks` that may be the same one in other terms, as 1994 may be v.7, or
+  1994:spring may be 1994:no.2.
 - A suggestion leaves out gaps that don't fit in a statement, and one that's only a number unless
   every run is numbered straight through. Those stay on the list of corrections.
 - Accepting a suggestion takes a gap off the list of corrections but keeps it, so it's back on the
