@@ -1,8 +1,9 @@
 // Reads the shorthand in which libraries describe their holdings. README.md shows what it accepts.
 // Anything else is unreadable, and so is anything that a librarian could take in two ways. One bad
 // part makes the whole statement unreadable, since it may be the part that says what's lacking.
-import ./citation { Number, Year, max_number }
-import ./holdings { Holdings, Place, Run, Span }
+import ./citation { Number, Year }
+import ./holdings { Holdings, Run }
+import ./ranges { Dates, End, Range, Scale, to_run }
 import ./tokens { Kind, Problem, Token, Unreadable }
 
 pub fn read(statement: Str) -> Holdings fails Unreadable {
@@ -34,21 +35,6 @@ type Reader {
   // Each run takes a token, so its lists can't fill up.
   claim max(@holdings.held.size, @holdings.doubted.size) <= @position
   claim max(@holdings.lacking.size, @holdings.maybe_lacking.size) <= @position
-
-// What a run is counted in.
-type Scale = volumes | years | numbers
-
-// One end of a run, as it's written. Its unit is as in a Place.
-data End { unit: Int, issue: Number? }
-
-// A run as it's written. It has no `last` if it's still being received.
-data Range { scale: Scale, first: End, last: End? }
-
-// Years in parentheses.
-type Dates = single(Year) | between(Year, Year) | since(Year)
-
-// The unit at which a run that's still being received ends.
-const open_end = max_number
 
 fn Reader.peek(self, ahead: u8 = 0) -> Kind { @tokens.get(@position + ahead)?.kind else :end }
 
@@ -258,38 +244,3 @@ fn Reader.read_year(edit self) -> Year {
 }
 
 fn is_year(number: Int) -> Bool { Year.of(number) is not none }
-
-fn Range.is_in_one_unit(self) -> Bool { @scale is not :numbers and @last?.unit == @first.unit }
-
-fn Range.is_issues_of_one_unit(self) -> Bool { @is_in_one_unit() and @first.issue is not none }
-
-// The range's issues, from and through these units.
-fn Range.span(self, first_unit: Int, last_unit: Int) -> Span {
-  first = Place { unit: first_unit, issue: @first.issue else 1 }
-  last = Place { unit: last_unit, issue: @last?.issue else max_number }
-  if last.is_before(first) { fail Problem.backwards }
-  Span { first, last }
-}
-
-fn Range.years(self, dates: Dates) -> Span {
-  // "v.3-19(2006)" dates only one end, and "v.3:no.2-19(1990-2006)" may end at v.19.
-  (fit, first, last): (Bool, Int, Int) = match dates {
-    :single(year) => (@is_in_one_unit() or @last == @first, year, year)
-    :between(from, to) =>
-      (@last is not none and (from == to or not @is_issues_of_one_unit()), from, to)
-    :since(from) => (@last is none, from, open_end)
-  }
-
-  if not fit { fail Problem.unclear_years }
-  @span(first, last)
-}
-
-fn to_run(range: Range, dates: Dates?) -> Run {
-  span = range.span(range.first.unit, range.last?.unit else open_end)
-  years = if dates is some(given) { some(range.years(given)) } else { none }
-  match range.scale {
-    :volumes => Run { volumes: span, years }
-    :numbers => Run { numbers: span, years }
-    :years => Run { years: span }
-  }
-}

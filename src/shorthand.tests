@@ -1,4 +1,6 @@
-import ./citation { Citation }
+import ./citation { Citation, max_number }
+import ./holdings { Place, Span }
+import ./ranges { open_end }
 
 fn show_place(place: Place, usual_issue: Int) -> Text {
   if place.unit == open_end { return "" }
