@@ -9,7 +9,7 @@ import ./tokens { Kind, Problem, Token, Unreadable }
 pub fn read(statement: Str) -> Holdings fails Unreadable {
   require statement.size < Size.max_items()
 
-  var reader = Reader { tokens: tokens.split(statement) }
+  var reader = Reader { tokens: tokens.split(tokens.without_closing_period(statement)) }
   if not reader.skip(:nothing) {
     reader.read_clause()
     while reader.skip(:semicolon) {
@@ -60,7 +60,17 @@ fn Reader.need(edit self, kind: Kind) {
 
 // Only a dash can leave a run open. "v.3 to" has been cut off.
 fn Reader.skip_dash(edit self) -> Bool {
-  @skip(:dash) or (@peek(1) is :number(_) | :volume | :issue and @skip(:to))
+  @skip(:dash) or (@peek(1) is :number(_) | :volume | :issue | :present and @skip(:to))
+}
+
+fn Reader.skip_doubt(edit self) -> Bool {
+  if @peek(1) is :incomplete and @skip(:open) {
+    @need(:incomplete)
+    @need(:close)
+    return true
+  }
+
+  @skip(:doubt) or @skip(:incomplete)
 }
 
 // Reads what's held, what's lacking or both, up to a semicolon.
@@ -93,8 +103,10 @@ fn Reader.read_runs(edit self, are_lacking: Bool) {
     decreases @tokens.size - @position
 
     offset = @offset()
+    is_bracketed = @skip(:open_bracket)
     (range, run) = @read_run(previous, follows_undated)
-    is_doubted = @skip(:doubt)
+    if is_bracketed { @need(:close_bracket) }
+    is_doubted = is_bracketed or @skip_doubt()
 
     // Nothing marks where a list of what's lacking ends, so the writer may have meant the 21 in
     // "v.3-19 lacks v.7, v.21" as held, and the 9 in "v.3-19; lacks v.7; v.9" as lacking.
@@ -185,6 +197,7 @@ fn Reader.read_first_end(edit self, previous: Range?) -> (Scale, End) {
 
 fn Reader.read_last_end(edit self, scale: Scale, first: End) -> End? {
   unclear = @trouble(:unclear_number)
+  if @skip(:present) { return none }
   if @skip(:volume) {
     if scale is not :volumes { fail unclear }
     return @read_end(scale)
@@ -225,7 +238,8 @@ fn Reader.read_dates(edit self, scale: Scale) -> Dates? {
   first = @read_year()
   var dates = Dates.single(first)
   if @skip_dash() {
-    dates = if @peek() is :close { :since(first) } else { :between(first, @read_year()) }
+    is_open = @skip(:present) or @peek() is :close
+    dates = if is_open { :since(first) } else { :between(first, @read_year()) }
   }
 
   @need(:close)

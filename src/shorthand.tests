@@ -73,6 +73,28 @@ test "each form of a run" {
   }
 }
 
+test "a catalog's form means what its plain one does" {
+  for (statement, plain) in [
+    ("v.3-present", "v.3-"),
+    ("v.3-Current lacks v.7", "v.3- lacks v.7"),
+    ("v.3 to date.", "v.3-"),
+    ("v.3(1990)-present", "v.3(1990)-"),
+    ("v.3-present (1990 to date)", "v.3(1990)-"),
+    ("no.1-present; 1990-present", "no.1-; 1990-"),
+    ("v.3-19. ", "v.3-19"),
+    ("v.3-19 (1990-2006)?.", "v.3-19 (1990-2006)?"),
+    ("v.3-.", "v.3-"),
+    ("[v.3-5], v.6-9", "v.3-5?, v.6-9"),
+    ("v.1, [3-5], [8]", "v.1, 3-5?, 8?"),
+    ("[1990]; [v.3(1992)-]", "1990?; v.3(1992)-?"),
+    ("v.3-5 (incomplete), v.6-9", "v.3-5?, v.6-9"),
+    ("v.3-5 (1990-1992) (incomplete) (lacks v.4)", "v.3-5 (1990-1992)? lacks v.4"),
+    ("v.3-19 lacks [v.7], v.9 (incomplete)", "v.3-19 lacks v.7?, v.9?"),
+  ] {
+    expect (statement, read(statement)) == (statement, read(plain))
+  }
+}
+
 test "what is broken or could be taken in two ways is flagged where it shows" {
   cases: List<(Text, Int, Problem)> = [
     ("", 0, :unexpected),
@@ -89,6 +111,17 @@ test "what is broken or could be taken in two ways is flagged where it shows" {
     ("v.3- (1990 to)", 11, :unexpected),
     ("v.3-19 lacks some", 13, :unknown_word),
     ("v.3(1990/91)", 8, :unknown_word),
+    (".", 0, :unexpected),
+    ("v.3-19..", 6, :unknown_word),
+    ("v.3-19.; v.21", 6, :unknown_word),
+    ("v.1-45 + suppl.", 7, :unknown_word),
+    ("v.3 present", 4, :unexpected),
+    ("v.3-19-present", 6, :unexpected),
+    ("[v.3-5", 6, :unexpected),
+    ("[v.3-5, v.7]", 6, :unexpected),
+    ("[v.3-5] (1990-1992)", 8, :unexpected),
+    ("v.3-5 (incomplete", 17, :unexpected),
+    ("v.3-present (2006)", 0, :unclear_years),
     ("v.19-3", 0, :backwards),
     ("v.7:no.4-2", 0, :backwards),
     ("v.3(2006)-v.19(1990)", 0, :backwards),
@@ -169,7 +202,7 @@ test "a list of ranges holds just the volumes that it names" (
 
 const pieces = [
   "v.", "no.", "3", "19", "1990", "2006", "-", ":", ",", ";", "(", ")", "?", " lacks ", " with ",
-  "none", "é",
+  "none", "é", "present", "[", "]", "incomplete", ".",
 ]
 
 test "any jumble is read or flagged, and never causes a panic" (choices: List<u8>, start: u8) {

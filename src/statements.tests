@@ -88,9 +88,11 @@ fn Stretch.run_text(self) -> Text {
   first = if @terms is :numbers { "no.{@from()}" } else { @edge_text(@first) }
   (from, to) = (1990 + @first.volume, 1990 + @last.volume)
   dash = @pick(["-", "–", " - ", " to ", "-", "-", "-"])
+  onward = @pick(["-", "-present", "-", " to date", "-current", "-"])
   match (@length, @terms) {
-    (:open, :both) => if @dates_each_end() { "{first}({from})-" } else { "{first}- ({from}-)" }
-    (:open, _) => "{first}-"
+    (:open, :both) if @dates_each_end() => "{first}({from}){onward}"
+    (:open, :both) => "{first}{onward} ({from}{onward})"
+    (:open, _) => "{first}{onward}"
     (:single, :both) => "{first}({from})"
     (:single, :numbers) if @from() != @through() => "{first}{dash}{@last_text()}"
     (:single, _) => first
@@ -123,13 +125,17 @@ fn write(stretches: [Stretch], run_text: fn(Int) -> Text) -> Text {
       )
     }
 
-    statement.add(run_text(index))
-    if stretch.role is :doubted | :maybe_lacking {
-      statement.add(stretch.pick(["?", " incomplete"]))
+    is_doubted = stretch.role is :doubted | :maybe_lacking
+    form = if is_doubted {
+      stretch.pick(["_?", "_ incomplete", "[_]", "_ (incomplete)"])
+    } else {
+      "_"
     }
+
+    statement.add(form.replace("_", run_text(index)))
   }
 
-  statement
+  statement + stretches[0].pick(["", "", "."])
 }
 
 // ## What it means

@@ -2,6 +2,7 @@
 import ./citation { Citation }
 import ./holdings { Holdings }
 import ./record { Record, Statement, max_statement_bytes }
+import ./tokens { without_closing_period }
 
 // Whether a cataloger should look at the record.
 pub fn needs_correction(record: Record) -> Bool {
@@ -13,7 +14,7 @@ pub fn needs_correction(record: Record) -> Bool {
 // none of them, or if the statement can't be read.
 pub fn corrected_statement(record: Record) -> Statement? {
   holdings = try record.holdings()
-  stated = record.statement.trim_end()
+  stated = without_closing_period(record.statement).trim_end()
   var added = ""
   for gap in record.gaps {
     if holdings.rules_out(gap.cited) { continue }

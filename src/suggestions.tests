@@ -23,6 +23,12 @@ test "a suggestion adds just the gaps that the statement doesn't have" {
     and not needs_correction(with_gaps("v.10-19", missing))
 }
 
+test "a suggestion leaves out a closing period, but not a word's own" {
+  missing = [Citation { volume: 4 }]
+  expect suggested("v.3-19 . ", missing) == "v.3-19; lacks v.4"
+  expect suggested("v.3-19 incomplete.", missing) == "v.3-19 incomplete.; lacks v.4"
+}
+
 test "a suggestion numbers issues as the statement does" {
   missing = [Citation { year: 1994, issue: 45 }]
   expect suggested("1990-", missing) == "1990-; lacks 1994:no.45"

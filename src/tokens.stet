@@ -28,7 +28,11 @@ pub type Kind =
   | semicolon
   | open
   | close
+  | open_bracket
+  | close_bracket
   | doubt
+  | incomplete
+  | present
   | lacks
   | with_word
   | nothing
@@ -43,12 +47,16 @@ table kind_of(word: Str) -> Kind? {
   "lacks" or "lacking" or "missing" or "wanting" or "except" => :lacks
   "-" or "–"                           => :dash
   "to"                                 => :to
-  "?" or "incomplete"                  => :doubt
+  "present" or "current" or "date"     => :present
+  "?"                                  => :doubt
+  "incomplete"                         => :incomplete
   ":"                                  => :colon
   ","                                  => :comma
   ";"                                  => :semicolon
   "("                                  => :open
   ")"                                  => :close
+  "["                                  => :open_bracket
+  "]"                                  => :close_bracket
   "with"                               => :with_word
   "none"                               => :nothing
   else                                 => none
@@ -57,6 +65,14 @@ table kind_of(word: Str) -> Kind? {
 const blanks = ascii_set(" \t\r\n")
 const digits = ascii_set_where(byte => byte.is_digit())
 const letters = ascii_set_where(byte => byte.is_letter())
+
+// A period straight after a word is that word's own, and stays.
+pub fn without_closing_period(statement: Str) -> Str {
+  claim result.size <= statement.size
+
+  rest = statement.trim_end().strip_suffix(".") else return statement
+  if rest.bytes.last() is some(byte) and byte.is_letter() { statement } else { rest }
+}
 
 pub fn split(statement: Str) -> List<Token> {
   require statement.size < Size.max_items()  // so that there's room for every token
