@@ -7,7 +7,10 @@ import ./tokens { Problem }
 pub type Scale = volumes | years | numbers
 
 // One end of a run, as it's written. Its unit is as in a Place.
-pub data End { unit: Int, issue: Number? }
+pub data End { unit: Int, issues: Issues? = none }
+
+// One issue, or two that came out as one, as no.3/4 did.
+pub data Issues { first: Number, last: Number }
 
 // A run as it's written. It has no `last` if it's still being received.
 pub data Range { scale: Scale, first: End, last: End? }
@@ -20,13 +23,19 @@ pub const open_end = max_number
 
 fn Range.is_in_one_unit(self) -> Bool { @scale is not :numbers and @last?.unit == @first.unit }
 
-pub fn Range.is_issues_of_one_unit(self) -> Bool { @is_in_one_unit() and @first.issue is not none }
+pub fn Range.is_issues_of_one_unit(self) -> Bool { @is_in_one_unit() and @first.issues is not none }
 
 // The range's issues, from and through these units.
 fn Range.span(self, first_unit: Int, last_unit: Int) -> Span {
-  first = Place { unit: first_unit, issue: @first.issue else 1 }
-  last = Place { unit: last_unit, issue: @last?.issue else max_number }
-  if last.is_before(first) { fail Problem.backwards }
+  first = Place { unit: first_unit, issue: @first.issues?.first else 1 }
+  last = Place { unit: last_unit, issue: @last?.issues?.last else max_number }
+
+  // Neither "no.4-3/4" nor "no.3/4-3" runs forward.
+  if Place { ..last, issue: @last?.issues?.first else max_number }.is_before(first)
+      or last.is_before(Place { ..first, issue: @first.issues?.last else 1 }) {
+    fail Problem.backwards
+  }
+
   Span { first, last }
 }
 

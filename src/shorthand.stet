@@ -3,7 +3,7 @@
 // part makes the whole statement unreadable, since it may be the part that says what's lacking.
 import ./citation { Number, Year }
 import ./holdings { Holdings, Run }
-import ./ranges { Dates, End, Range, Scale, to_run }
+import ./ranges { Dates, End, Issues, Range, Scale, to_run }
 import ./tokens { Kind, Problem, Token, Unreadable }
 
 pub fn read(statement: Str) -> Holdings fails Unreadable {
@@ -139,6 +139,7 @@ fn Reader.read_run(edit self, previous: Range?, follows_undated: Bool) -> (Range
   claim if succeeds { @position > old @position }
 
   offset = @offset()
+  has_caption = @peek() is :volume
   (scale, first) = @read_first_end(previous)
   var range = Range { scale, first, last: first }, dates = @read_dates(scale)
   is_each_end_dated = dates is some(:single(_))
@@ -151,6 +152,11 @@ fn Reader.read_run(edit self, previous: Range?, follows_undated: Bool) -> (Range
       (some(_), _) => do_dates_fit = false
       (none, at_last) => dates = at_last
     }
+  }
+
+  // Only its years show that a list which begins "3-19" counts volumes.
+  if scale is :volumes and previous is none and not has_caption and dates is none {
+    fail Unreadable { offset, problem: :unclear_number }
   }
 
   run = to_run(range, dates) catch problem { fail Unreadable { offset, problem } }
@@ -172,7 +178,7 @@ fn Reader.read_first_end(edit self, previous: Range?) -> (Scale, End) {
   if @skip(:volume) { return (:volumes, @read_end(:volumes)) }
   if @skip(:issue) {
     if previous is some(range) and range.is_issues_of_one_unit() {
-      return (range.scale, End { unit: range.first.unit, issue: @read_number() })
+      return (range.scale, End { ..range.first, issues: @read_issues() })
     }
 
     // "v.7, no.2" may be one issue or two runs, and "v.3-19 lacks no.2" doesn't say which no.2.
@@ -189,9 +195,14 @@ fn Reader.read_first_end(edit self, previous: Range?) -> (Scale, End) {
     return (:years, @read_end(:years))
   }
 
+  range = previous else {
+    // In "no.1-60 lacks 9(1952)" it may be a volume or a straight-through number.
+    if @holdings.held.any(held => held.numbers is not none) { fail unclear }
+    return (:volumes, @read_end(:volumes))
+  }
+
   // In "v.7:no.2, 9" it may be a volume or an issue.
-  range = previous else fail unclear
-  if range.scale is :volumes and range.last?.issue is not none { fail unclear }
+  if range.scale is :volumes and range.last?.issues is not none { fail unclear }
   (range.scale, @read_end(range.scale))
 }
 
@@ -204,8 +215,8 @@ fn Reader.read_last_end(edit self, scale: Scale, first: End) -> End? {
   }
 
   if @skip(:issue) {
-    if first.issue is none { fail unclear }
-    return End { unit: first.unit, issue: @read_number() }
+    if first.issues is none { fail unclear }
+    return End { ..first, issues: @read_issues() }
   }
 
   :number(number) = @peek() else return none
@@ -213,15 +224,25 @@ fn Reader.read_last_end(edit self, scale: Scale, first: End) -> End? {
 
   // A bare number counts what the first end's last number does, so "v.7:no.2-4" is three issues.
   // But "v.3-1990" may mean from v.3 until that year.
-  is_issue = first.issue is not none and @peek(1) is not :colon | :issue
-  counted_from: Int = if is_issue and first.issue is some(issue) { issue } else { first.unit }
+  is_issue = first.issues is not none and @peek(1) is not :colon | :issue
+  counted_from: Int = if is_issue and first.issues is some(issues) {
+    issues.last
+  } else {
+    first.unit
+  }
+
   if is_year(number) and not is_year(counted_from) { fail unclear }
-  if is_issue { End { unit: first.unit, issue: @read_number() } } else { @read_end(scale) }
+  if is_issue {
+    End { ..first, issues: @read_issues() }
+  } else {
+    @read_end(scale, Year.of(first.unit))
+  }
 }
 
-fn Reader.read_end(edit self, scale: Scale) -> End {
-  if scale is :numbers { return End { unit: 0, issue: @read_number() } }
-  unit: Int = if scale is :years { @read_year() } else { @read_number() }
+// The last end of a run of years is given the year that it's `from`.
+fn Reader.read_end(edit self, scale: Scale, from: Year? = none) -> End {
+  if scale is :numbers { return End { unit: 0, issues: @read_issues() } }
+  unit: Int = if scale is :years { @read_year(from) } else { @read_number() }
   has_colon = @skip(:colon)
   has_caption = @skip(:issue)
 
@@ -230,7 +251,17 @@ fn Reader.read_end(edit self, scale: Scale) -> End {
     fail @trouble(:unclear_number)
   }
 
-  End { unit, issue: if has_colon or has_caption { @read_number() } else { none } }
+  End { unit, issues: if has_colon or has_caption { @read_issues() } else { none } }
+}
+
+// "no.3/5" may be two issues or three.
+fn Reader.read_issues(edit self) -> Issues {
+  first = @read_number()
+  if not @skip(:slash) { return Issues { first, last: first } }
+  unclear = @trouble(:unclear_number)
+  last = @read_number()
+  if last != first + 1 { fail unclear }
+  Issues { first, last }
 }
 
 fn Reader.read_dates(edit self, scale: Scale) -> Dates? {
@@ -239,7 +270,7 @@ fn Reader.read_dates(edit self, scale: Scale) -> Dates? {
   var dates = Dates.single(first)
   if @skip_dash() {
     is_open = @skip(:present) or @peek() is :close
-    dates = if is_open { :since(first) } else { :between(first, @read_year()) }
+    dates = if is_open { :since(first) } else { :between(first, @read_year(from: first)) }
   }
 
   @need(:close)
@@ -252,9 +283,13 @@ fn Reader.read_number(edit self) -> Number {
   number
 }
 
-fn Reader.read_year(edit self) -> Year {
+// The year that ends a run may leave out the century that it's `from`. But 2001-05 may be a month.
+fn Reader.read_year(edit self, from: Year? = none) -> Year {
   bad_year = @trouble(:bad_year)
-  Year.of(@read_number()) else fail bad_year
+  has_two_digits = @tokens[@position].size == 2
+  number = @read_number()
+  century = if has_two_digits and number > 12 and from is some(year) { year / 100 } else { 0 }
+  Year.of(century * 100 + number) else fail bad_year
 }
 
 fn is_year(number: Int) -> Bool { Year.of(number) is not none }

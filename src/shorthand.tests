@@ -90,6 +90,20 @@ test "a catalog's form means what its plain one does" {
     ("v.3-5 (incomplete), v.6-9", "v.3-5?, v.6-9"),
     ("v.3-5 (1990-1992) (incomplete) (lacks v.4)", "v.3-5 (1990-1992)? lacks v.4"),
     ("v.3-19 lacks [v.7], v.9 (incomplete)", "v.3-19 lacks v.7?, v.9?"),
+    ("1(1950)-45(1994).", "v.1(1950)-v.45(1994)"),
+    (
+      "3-19 (1990-2006), 21 lacks 7:no.2(1994), v.9",
+      "v.3-19 (1990-2006), 21 lacks v.7:2(1994), v.9",
+    ),
+    ("1(1988); 3- (1990-); [2(1989)]", "v.1(1988); v.3(1990)-; v.2(1989)?"),
+    ("no.1-60, 70(1952)", "no.1-60, no.70(1952)"),
+    ("1950-94", "1950-1994"),
+    ("2001-13 lacks 2002 to 13:no.2", "2001-2013 lacks 2002-2013:no.2"),
+    ("v.1-45 (1950-94)", "v.1-45 (1950-1994)"),
+    ("1950:no.2-94", "1950:no.2-no.94"),
+    ("v.3-19 lacks v.7:no.3/4, no.7/8", "v.3-19 lacks v.7:no.3-4, no.7-8"),
+    ("v.3:1/2(1990)-v.19:no.5/6(2006)", "v.3:no.1(1990)-v.19:no.6(2006)"),
+    ("no.1/2-9/10, 13/14(1994)", "no.1-10, 13(1994)-14(1994)"),
   ] {
     expect (statement, read(statement)) == (statement, read(plain))
   }
@@ -110,7 +124,8 @@ test "what is broken or could be taken in two ways is flagged where it shows" {
     ("v.3 to; v.9", 4, :unexpected),
     ("v.3- (1990 to)", 11, :unexpected),
     ("v.3-19 lacks some", 13, :unknown_word),
-    ("v.3(1990/91)", 8, :unknown_word),
+    ("v.3(1990/91)", 8, :unexpected),
+    ("v.7/8", 3, :unexpected),
     (".", 0, :unexpected),
     ("v.3-19..", 6, :unknown_word),
     ("v.3-19.; v.21", 6, :unknown_word),
@@ -125,9 +140,23 @@ test "what is broken or could be taken in two ways is flagged where it shows" {
     ("v.19-3", 0, :backwards),
     ("v.7:no.4-2", 0, :backwards),
     ("v.3(2006)-v.19(1990)", 0, :backwards),
-    ("1990-96", 5, :bad_year),
+    ("1994-50", 0, :backwards),
+    ("v.7:no.4-3/4", 0, :backwards),
+    ("no.3/4-3", 0, :backwards),
+    ("2001-05", 5, :bad_year),
+    ("1901-12", 5, :bad_year),
+    ("v.1-5 (2001-05)", 12, :bad_year),
+    ("1950-094", 5, :bad_year),
+    ("1950, 94", 6, :bad_year),
+    ("v.1(1950)-v.45(94)", 15, :bad_year),
     ("v.7(2)", 4, :bad_year),
     ("3-19", 0, :unclear_number),
+    ("3-6, 8-19 (1990-2006)", 0, :unclear_number),
+    ("no.1-60 lacks 9(1952)", 14, :unclear_number),
+    ("no.1-60; v.1-5; 9(1952)", 16, :unclear_number),
+    ("9(1952); no.1-60", 9, :unclear_number),
+    ("v.7:no.3/5", 9, :unclear_number),
+    ("v.7:no.4/3", 9, :unclear_number),
     ("v.3-1990", 4, :unclear_number),
     ("v.7, 1994", 5, :unclear_number),
     ("v.7, no.2", 5, :unclear_number),
@@ -202,7 +231,7 @@ test "a list of ranges holds just the volumes that it names" (
 
 const pieces = [
   "v.", "no.", "3", "19", "1990", "2006", "-", ":", ",", ";", "(", ")", "?", " lacks ", " with ",
-  "none", "é", "present", "[", "]", "incomplete", ".",
+  "none", "é", "present", "[", "]", "incomplete", ".", "/", "4", "94",
 ]
 
 test "any jumble is read or flagged, and never causes a panic" (choices: List<u8>, start: u8) {

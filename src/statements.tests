@@ -79,13 +79,19 @@ fn Stretch.last_text(self) -> Text {
     return "{issue}"
   }
 
+  if is_terse and @terms is :years and @first.issue is none {
+    return @edge_text(@last).trim_prefix("19")
+  }
+
   @edge_text(@last, not is_terse or (@first.issue is not none and @last.issue is none))
 }
 
 fn Stretch.dates_each_end(self) -> Bool { @style % 11 < 5 }
 
-fn Stretch.run_text(self) -> Text {
-  first = if @terms is :numbers { "no.{@from()}" } else { @edge_text(@first) }
+// Only the first run of a list may be bare, and only if it has years.
+fn Stretch.run_text(self, may_be_bare: Bool = false) -> Text {
+  is_bare = may_be_bare and @terms is :both and @style % 17 < 6
+  first = if @terms is :numbers { "no.{@from()}" } else { @edge_text(@first, not is_bare) }
   (from, to) = (1990 + @first.volume, 1990 + @last.volume)
   dash = @pick(["-", "–", " - ", " to ", "-", "-", "-"])
   onward = @pick(["-", "-present", "-", " to date", "-current", "-"])
@@ -221,7 +227,12 @@ fn expect_meaning(statement: Str, holdings: Holdings, stretches: [Stretch], base
 
 test "a statement means just what was drawn, or is flagged if that's unclear" (drawn: Stretches) {
   stretches = tidied(drawn)
-  statement = write(stretches, index => stretches[index].run_text())
+  statement = write(
+    stretches,
+    index => stretches[index].run_text(
+      may_be_bare: index == 0 or not stretches[index].follows(stretches[index - 1])
+    ),
+  )
   holdings = shorthand.read(statement) catch found {
     expect (statement, some(found.problem)) == (statement, first_problem(stretches))
     return
@@ -232,7 +243,7 @@ test "a statement means just what was drawn, or is flagged if that's unclear" (d
 }
 
 const bad_runs = [
-  "v.4-2", "v.2:no.3-1", "v.2-1994", "v.1-3(1993)", "v.1(1991)-v.3", "1991-93", "v.2 or so",
+  "v.4-2", "v.2:no.3-1", "v.2-1994", "v.1-3(1993)", "v.1(1991)-v.3", "1991-03", "v.2 or so",
   "v.2(1992/93)", "v.",
 ]
 

@@ -23,6 +23,7 @@ pub type Kind =
   | issue
   | dash
   | to
+  | slash
   | colon
   | comma
   | semicolon
@@ -38,7 +39,7 @@ pub type Kind =
   | nothing
   | end
 
-pub data Token { kind: Kind, offset: Int }
+pub data Token { kind: Kind, offset: Int, size: Int }
 
 // A word may have a period after it, and may be in either case.
 table kind_of(word: Str) -> Kind? {
@@ -50,6 +51,7 @@ table kind_of(word: Str) -> Kind? {
   "present" or "current" or "date"     => :present
   "?"                                  => :doubt
   "incomplete"                         => :incomplete
+  "/"                                  => :slash
   ":"                                  => :colon
   ","                                  => :comma
   ";"                                  => :semicolon
@@ -89,11 +91,11 @@ pub fn split(statement: Str) -> List<Token> {
       fail Unreadable { offset, problem: :unclear_comma }
     }
 
-    tokens.push(Token { kind, offset })
+    tokens.push(Token { kind, offset, size })
     offset = statement.skip(offset + size, blanks)
   }
 
-  tokens.push(Token { kind: :end, offset })
+  tokens.push(Token { kind: :end, offset, size: 0 })
   tokens
 }
 
