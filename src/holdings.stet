@@ -10,23 +10,31 @@ pub fn Place.is_before(self, other: Place) -> Bool {
 }
 
 // The issues from `first` through `last`. A statement doesn't say how many issues a volume has, so
-// a whole one ends at `max_number`.
-pub data Span { first: Place, last: Place } where not last.is_before(first)
+// a whole one ends at `max_number`. Of the partial volumes or years at each end, it doesn't say
+// which issues it has.
+pub data Span { first: Place, last: Place, partial_at_start: u8 = 0, partial_at_end: u8 = 0 }
+  where not last.is_before(first)
 
 spec fn Span.has(self, unit: Int, issue: Int) -> Bool {
   (unit > @first.unit or (unit == @first.unit and issue >= @first.issue))
     and (unit < @last.unit or (unit == @last.unit and issue <= @last.issue))
 }
 
+spec fn Span.is_partial_at(self, unit: Int) -> Bool {
+  @first.unit <= unit < @first.unit + @partial_at_start
+    or @last.unit - @partial_at_end < unit <= @last.unit
+}
+
 // How much of a citation lies in a run. It's unknown if, say, one gives only a volume and the other
-// only years.
+// only years. In a partial volume or year, even one issue is never more than part.
 pub type Overlap = apart | unknown | part | whole
 
 fn Span.overlap(self, unit: Int, issue: Number?) -> Overlap {
   first = Place { unit, issue: issue else 1 }
   last = Place { unit, issue: issue else max_number }
   if last.is_before(@first) or @last.is_before(first) { return :apart }
-  if first.is_before(@first) or @last.is_before(last) { :part } else { :whole }
+  is_partial = unit - @partial_at_start < @first.unit or unit + @partial_at_end > @last.unit
+  if is_partial or first.is_before(@first) or @last.is_before(last) { :part } else { :whole }
 }
 
 // An unbroken stretch of a journal, described in each of the ways that the statement gives.
@@ -49,6 +57,15 @@ pub fn Run.overlap(self, cited: Citation) -> Overlap {
 
   if @years is some(span) and cited.year is some(year) { return span.overlap(year, cited.issue) }
   :unknown
+}
+
+// Whether a `lacks` may name a gap in a way that can't be seen, as 1994 may be v.7, and 1994:spring
+// may be 1994:no.2.
+pub fn Run.may_be_other_terms_for(self, gap: Citation) -> Bool {
+  claim result == @may_reword(gap)
+
+  overlap = @overlap(gap)
+  overlap is :unknown or (overlap is :part and gap.issue is not none)
 }
 
 // Whether two runs surely have an issue in common.
@@ -147,7 +164,11 @@ pub fn Holdings.coverage(self, cited: Citation) -> Coverage {
   claim if result is not :absent { @held.any(run => run.lists_some_of(cited)) }
 
   claim if result is not :absent and cited.issue is some(issue) {
-    @lacking.all(run => not run.lists(cited, issue) or @is_other_series(run, cited, leeway: 0))
+    @lacking.all(
+      run => not run.lists(cited, issue)
+        or run.is_partial_for(cited)
+        or @is_other_series(run, cited, leeway: 0)
+    )
   }
 
   // A library that lists an issue by its number, and doesn't say that it lacks it, is a holder.
@@ -158,11 +179,12 @@ pub fn Holdings.coverage(self, cited: Citation) -> Coverage {
     }
   }
 
-  // Whichever issue the article turns out to be in, a definite holder has it.
+  // Whichever issue the article turns out to be in, a definite holder has it, and not just in a
+  // partial volume or year.
   claim if result is :definite {
     every issue: Int {
       if may_mean(cited, issue) {
-        @held.any(run => run.lists(cited, issue))
+        @held.any(run => run.lists(cited, issue) and not run.is_partial_for(cited))
           and @lacking.all(
             run => not run.lists(cited, issue) or @is_other_series(run, cited, leeway: 0)
           )
@@ -264,7 +286,7 @@ pub spec fn Holdings.has_only_by_number(self, cited: Citation) -> Bool {
 }
 
 // An earlier statement named it in a `lacks` that neither statement puts in another series. This
-// one includes it, and has no new `lacks` that can't be compared with it.
+// one includes it, and has no new `lacks` that may be the same in other terms.
 pub spec fn Holdings.puts_back(self, cited: Citation, earlier: Holdings) -> Bool {
   earlier.lacking.any(
     run => run.lists_all_of(cited)
@@ -272,7 +294,13 @@ pub spec fn Holdings.puts_back(self, cited: Citation, earlier: Holdings) -> Bool
       and not @is_other_series(run, cited, leeway: 1)
   )
     and @may_have(cited)
-    and @lacking.all(run => run.is_comparable_with(cited) or earlier.lacking.has(run))
+    and @lacking.all(run => not run.may_reword(cited) or earlier.lacking.has(run))
+}
+
+// The two can't be compared, or the run is a part that may be just the cited issue.
+spec fn Run.may_reword(self, cited: Citation) -> Bool {
+  not @is_comparable_with(cited)
+    or (cited.issue is some(issue) and @lists(cited, issue) and @is_partial_for(cited))
 }
 
 spec fn may_mean(cited: Citation, issue: Int) -> Bool {
@@ -289,12 +317,22 @@ spec fn Run.lists(self, cited: Citation, issue: Int) -> Bool {
   @years is some(span) and cited.year is some(year) and span.has(year, issue)
 }
 
+// Whether the volume, the number or the year that matches what's cited is partial.
+spec fn Run.is_partial_for(self, cited: Citation) -> Bool {
+  if @volumes is some(span) and cited.volume is some(volume) { return span.is_partial_at(volume) }
+  if @numbers is some(span) and cited.volume is none and cited.issue is not none {
+    return span.is_partial_at(0)
+  }
+
+  @years is some(span) and cited.year is some(year) and span.is_partial_at(year)
+}
+
 spec fn Run.lists_some_of(self, cited: Citation) -> Bool {
   any issue: Int { may_mean(cited, issue) and @lists(cited, issue) }
 }
 
 spec fn Run.lists_all_of(self, cited: Citation) -> Bool {
-  every issue: Int {
+  not @is_partial_for(cited) and every issue: Int {
     if may_mean(cited, issue) { @lists(cited, issue) }
   }
 }
@@ -323,7 +361,8 @@ spec fn Run.fits_year_of(self, cited: Citation) -> Bool {
 proof fn ends_decide(run: Run, cited: Citation) {
   spec first = cited.issue else 1
   spec last = cited.issue else max_number
-  claim run.lists_all_of(cited) == (run.lists(cited, first) and run.lists(cited, last))
+  claim run.lists_all_of(cited)
+    == (run.lists(cited, first) and run.lists(cited, last) and not run.is_partial_for(cited))
   claim run.lists_some_of(cited)
     == (run.lists(cited, first)
       or (cited.issue is none

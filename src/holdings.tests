@@ -79,3 +79,11 @@ test "a `lacks` is another series' only if a held run's years show it, and it's 
       == (statement, expected)
   }
 }
+
+test "a partial volume is definite only if another run has all of it" {
+  for cited in [Citation { volume: 3 }, Citation { volume: 3, issue: 2 }] {
+    expect shorthand.read("v.[3]-19").coverage(cited) == :uncertain
+    expect shorthand.read("v.1-3; v.[3]-19").coverage(cited) == :definite
+    expect shorthand.read("v.1-19 lacks v.[3]").coverage(cited) == :uncertain
+  }
+}

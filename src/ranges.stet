@@ -7,7 +7,12 @@ import ./tokens { Problem }
 pub type Scale = volumes | years | numbers
 
 // One end of a run, as it's written. Its unit is as in a Place.
-pub data End { unit: Int, issues: Issues? = none }
+pub data End {
+  unit: Int,
+  issues: Issues? = none,
+  is_bracketed: Bool = false,
+  has_month: Bool = false,
+}
 
 // One issue, or two that came out as one, as no.3/4 did.
 pub data Issues { first: Number, last: Number }
@@ -15,46 +20,74 @@ pub data Issues { first: Number, last: Number }
 // A run as it's written. It has no `last` if it's still being received.
 pub data Range { scale: Scale, first: End, last: End? }
 
+// A year as it's written. A season counts as a month.
+pub data Date { year: Year, has_month: Bool }
+
 // Years in parentheses.
-pub type Dates = single(Year) | between(Year, Year) | since(Year)
+pub type Dates = single(Date) | between(Date, Date) | since(Date)
 
 // The unit at which a run that's still being received ends.
 pub const open_end = max_number
+
+// The same end, counted in years.
+pub fn End.dated(self, date: Date) -> End {
+  End { ..self, unit: date.year, has_month: date.has_month }
+}
+
+// A month doesn't say which issues it has, so only an issue number makes it exact.
+fn End.is_partial(self) -> Bool { @is_bracketed or (@has_month and @issues is none) }
+
+fn End.partial_units(self) -> u8 {
+  if @is_partial() { 1 } else { 0 }
+}
 
 fn Range.is_in_one_unit(self) -> Bool { @scale is not :numbers and @last?.unit == @first.unit }
 
 pub fn Range.is_issues_of_one_unit(self) -> Bool { @is_in_one_unit() and @first.issues is not none }
 
-// The range's issues, from and through these units.
-fn Range.span(self, first_unit: Int, last_unit: Int) -> Span {
-  first = Place { unit: first_unit, issue: @first.issues?.first else 1 }
-  last = Place { unit: last_unit, issue: @last?.issues?.last else max_number }
+fn Range.span(self) -> Span {
+  end = @last else End { unit: open_end }
+  first = Place { unit: @first.unit, issue: @first.issues?.first else 1 }
+  last = Place { unit: end.unit, issue: end.issues?.last else max_number }
 
   // Neither "no.4-3/4" nor "no.3/4-3" runs forward.
-  if Place { ..last, issue: @last?.issues?.first else max_number }.is_before(first)
-      or last.is_before(Place { ..first, issue: @first.issues?.last else 1 }) {
+  if Place { unit: end.unit, issue: end.issues?.first else max_number }.is_before(first)
+      or last.is_before(Place { unit: @first.unit, issue: @first.issues?.last else 1 }) {
     fail Problem.backwards
   }
 
-  Span { first, last }
+  Span {
+    first,
+    last,
+    partial_at_start: @first.partial_units(),
+    partial_at_end: end.partial_units(),
+  }
 }
 
-fn Range.years(self, dates: Dates) -> Span {
+fn Range.in_years(self, dates: Dates) -> Range {
   // "v.3-19(2006)" dates only one end, and "v.3:no.2-19(1990-2006)" may end at v.19.
-  (fit, first, last): (Bool, Int, Int) = match dates {
-    :single(year) => (@is_in_one_unit() or @last == @first, year, year)
+  (fit, first, last) = match dates {
+    :single(date) => (@is_in_one_unit() or @last == @first, date, date)
     :between(from, to) =>
-      (@last is not none and (from == to or not @is_issues_of_one_unit()), from, to)
-    :since(from) => (@last is none, from, open_end)
+      (@last is not none and (from.year == to.year or not @is_issues_of_one_unit()), from, to)
+    :since(from) => (@last is none, from, from)
   }
 
   if not fit { fail Problem.unclear_years }
-  @span(first, last)
+  Range { scale: :years, first: @first.dated(first), last: @last.map(end => end.dated(last)) }
 }
 
 pub fn to_run(range: Range, dates: Dates?) -> Run {
-  span = range.span(range.first.unit, range.last?.unit else open_end)
-  years = if dates is some(given) { some(range.years(given)) } else { none }
+  var span = range.span(), years: Span? = none
+  if dates is some(given) {
+    dated = range.in_years(given)
+    years = dated.span()
+
+    // A month makes its end's volume partial too.
+    if dated.first.is_partial() { span.partial_at_start = 1 }
+    if dated.last is some(end) and end.is_partial() { span.partial_at_end = 1 }
+  }
+
   match range.scale {
     :volumes => Run { volumes: span, years }
     :numbers => Run { numbers: span, years }

@@ -72,13 +72,12 @@ pub fn Record.correct(edit self, statement: Statement) {
   earlier = @holdings()
   @statement = statement
   if earlier is some(was) and @holdings() is some(now) {
-    // A new `lacks` that can't be compared with a gap may be the old one in other terms.
     new_lacks = now.lacking.filter(run => not was.lacking.has(run))
 
     // Either statement's runs may show that an old `lacks` was for another series.
     old_lacks = Holdings { held: was.held + now.held, lacking: was.lacking }
     @gaps.retain(gap => {
-      may_be_reworded = new_lacks.any(run => run.overlap(gap.cited) is :unknown)
+      may_be_reworded = new_lacks.any(run => run.may_be_other_terms_for(gap.cited))
       not old_lacks.names_gap(gap.cited) or now.coverage(gap.cited) is :absent or may_be_reworded
     })
   }

@@ -28,6 +28,15 @@ test "a gap stays if its `lacks` is only put in other terms" {
   expect is_kept(issue, "v.3-19 lacks v.7:no.2", "v.3-19 (1990-2006) lacks 1994:no.2")
   expect is_kept(Citation { year: 1994 }, "1990-2006 lacks 1994", "v.3-19 (1990-2006) lacks v.7")
 
+  dated = Citation { year: 1994, issue: 2 }
+  expect is_kept(dated, "1990-2006 lacks 1994:no.2", "1990-2006 lacks 1994:spring")
+
   // One that was there all along is about something else.
   expect not is_kept(issue, "v.3-19 lacks v.7:no.2; lacks 1999", "v.3-19 lacks 1999")
+}
+
+test "a partial `lacks` doesn't name a gap, as one with a doubt doesn't" {
+  year = Citation { year: 1994 }
+  expect is_kept(year, "1990-2006 lacks 1994:spring", "1990-2006")
+  expect not is_kept(year, "1990-2006 lacks 1994", "1990-2006 lacks 1994:spring")
 }

@@ -3,7 +3,7 @@
 // part makes the whole statement unreadable, since it may be the part that says what's lacking.
 import ./citation { Number, Year }
 import ./holdings { Holdings, Run }
-import ./ranges { Dates, End, Issues, Range, Scale, to_run }
+import ./ranges { Date, Dates, End, Issues, Range, Scale, to_run }
 import ./tokens { Kind, Problem, Token, Unreadable }
 
 pub fn read(statement: Str) -> Holdings fails Unreadable {
@@ -60,7 +60,26 @@ fn Reader.need(edit self, kind: Kind) {
 
 // Only a dash can leave a run open. "v.3 to" has been cut off.
 fn Reader.skip_dash(edit self) -> Bool {
-  @skip(:dash) or (@peek(1) is :number(_) | :volume | :issue | :present and @skip(:to))
+  is_end_next = @peek(1) is :number(_) | :volume | :issue | :month | :open_bracket | :present
+  @skip(:dash) or (is_end_next and @skip(:to))
+}
+
+fn Reader.has_dates_at(self, ahead: u8) -> Bool {
+  require ahead < 255
+
+  @peek(ahead) is :open and @peek(ahead + 1) is :number(_) | :month
+}
+
+// The number that comes next, if it's alone in brackets.
+fn Reader.bracketed_number(self) -> Number? {
+  (:open_bracket, :number(number), :close_bracket) = (@peek(), @peek(1), @peek(2)) else return none
+  number
+}
+
+// The brackets in "[8]-19" and "[8](1995)" are around a volume, and others are around a whole run.
+fn Reader.skip_run_bracket(edit self) -> Bool {
+  goes_on = @peek(3) is :dash | :to | :colon | :issue or @has_dates_at(3)
+  (@bracketed_number() is none or not goes_on) and @skip(:open_bracket)
 }
 
 fn Reader.skip_doubt(edit self) -> Bool {
@@ -103,7 +122,7 @@ fn Reader.read_runs(edit self, are_lacking: Bool) {
     decreases @tokens.size - @position
 
     offset = @offset()
-    is_bracketed = @skip(:open_bracket)
+    is_bracketed = @skip_run_bracket()
     (range, run) = @read_run(previous, follows_undated)
     if is_bracketed { @need(:close_bracket) }
     is_doubted = is_bracketed or @skip_doubt()
@@ -188,13 +207,14 @@ fn Reader.read_first_end(edit self, previous: Range?) -> (Scale, End) {
     return (:numbers, @read_end(:numbers))
   }
 
-  :number(number) = @peek() else fail @trouble(:unexpected)
-  if is_year(number) {
+  if @is_at_date() {
     // In "v.7, 1994" it may be the volume's date.
     if previous?.scale is some(:volumes | :numbers) { fail unclear }
     return (:years, @read_end(:years))
   }
 
+  if @peek() is not :number(_) | :open_bracket { fail @trouble(:unexpected) }
+  if @bracketed_number() is some(number) and is_year(number) { fail unclear }
   range = previous else {
     // In "no.1-60 lacks 9(1952)" it may be a volume or a straight-through number.
     if @holdings.held.any(held => held.numbers is not none) { fail unclear }
@@ -219,8 +239,15 @@ fn Reader.read_last_end(edit self, scale: Scale, first: End) -> End? {
     return End { ..first, issues: @read_issues() }
   }
 
+  if scale is :years and @is_at_date() { return @read_end(scale) }
+
+  // In "v.3:no.2-[19]" it may be a volume or an issue.
+  if scale is :volumes and @bracketed_number() is some(volume) {
+    if first.issues is not none or (is_year(volume) and not is_year(first.unit)) { fail unclear }
+    return @read_end(scale)
+  }
+
   :number(number) = @peek() else return none
-  if scale is :years and is_year(number) { return @read_end(scale) }
 
   // A bare number counts what the first end's last number does, so "v.7:no.2-4" is three issues.
   // But "v.3-1990" may mean from v.3 until that year.
@@ -242,16 +269,23 @@ fn Reader.read_last_end(edit self, scale: Scale, first: End) -> End? {
 // The last end of a run of years is given the year that it's `from`.
 fn Reader.read_end(edit self, scale: Scale, from: Year? = none) -> End {
   if scale is :numbers { return End { unit: 0, issues: @read_issues() } }
-  unit: Int = if scale is :years { @read_year(from) } else { @read_number() }
+  end = if scale is :years { End { unit: 0 }.dated(@read_date(from)) } else { @read_volume() }
   has_colon = @skip(:colon)
   has_caption = @skip(:issue)
 
-  // In "v.7:1994" it may be the volume's date.
-  if has_colon and not has_caption and @peek() is :number(number) and is_year(number) {
+  // In "v.7:1994" it may be the volume's date, and in "1994:Jan.:5" it may be a day.
+  if has_colon and not has_caption and (@is_at_date() or end.has_month) {
     fail @trouble(:unclear_number)
   }
 
-  End { unit, issues: if has_colon or has_caption { @read_issues() } else { none } }
+  End { ..end, issues: if has_colon or has_caption { @read_issues() } else { none } }
+}
+
+fn Reader.read_volume(edit self) -> End {
+  is_bracketed = @skip(:open_bracket)
+  unit = @read_number()
+  if is_bracketed { @need(:close_bracket) }
+  End { unit, is_bracketed }
 }
 
 // "no.3/5" may be two issues or three.
@@ -265,16 +299,36 @@ fn Reader.read_issues(edit self) -> Issues {
 }
 
 fn Reader.read_dates(edit self, scale: Scale) -> Dates? {
-  if scale is :years or @peek(1) is not :number(_) or not @skip(:open) { return none }
-  first = @read_year()
+  if scale is :years or not @has_dates_at(0) { return none }
+  @need(:open)
+  first = @read_date()
   var dates = Dates.single(first)
   if @skip_dash() {
     is_open = @skip(:present) or @peek() is :close
-    dates = if is_open { :since(first) } else { :between(first, @read_year(from: first)) }
+    dates = if is_open { :since(first) } else { :between(first, @read_date(from: first.year)) }
   }
 
   @need(:close)
   dates
+}
+
+fn Reader.is_at_date(self) -> Bool {
+  @peek() is :month or (@peek() is :number(number) and is_year(number))
+}
+
+fn Reader.read_date(edit self, from: Year? = none) -> Date {
+  // In "June 15" it may be a day, so that year has to be in full.
+  is_after_month = @skip_months()
+  year = @read_year(if is_after_month { none } else { from })
+  has_month = is_after_month or (@peek(1) is :month and @skip(:colon) and @skip_months())
+  Date { year, has_month }
+}
+
+// Skips a month or a season, or two with a slash.
+fn Reader.skip_months(edit self) -> Bool {
+  if not @skip(:month) { return false }
+  if @skip(:slash) { @need(:month) }
+  true
 }
 
 fn Reader.read_number(edit self) -> Number {
@@ -284,7 +338,7 @@ fn Reader.read_number(edit self) -> Number {
 }
 
 // The year that ends a run may leave out the century that it's `from`. But 2001-05 may be a month.
-fn Reader.read_year(edit self, from: Year? = none) -> Year {
+fn Reader.read_year(edit self, from: Year?) -> Year {
   bad_year = @trouble(:bad_year)
   has_two_digits = @tokens[@position].size == 2
   number = @read_number()

@@ -2,17 +2,20 @@ import ./citation { Citation, max_number }
 import ./holdings { Place, Span }
 import ./ranges { open_end }
 
-fn show_place(place: Place, usual_issue: Int) -> Text {
+// It has a ~ for each partial volume or year.
+fn show_place(place: Place, usual_issue: Int, partial_units: u8) -> Text {
   if place.unit == open_end { return "" }
-  if place.issue == usual_issue { "{place.unit}" } else { "{place.unit}:{place.issue}" }
+  unit = "{place.unit}{"~".repeat(partial_units)}"
+  if place.issue == usual_issue { unit } else { "{unit}:{place.issue}" }
 }
 
 fn show_runs(sign: Str, runs: [Run]) -> List<Text> {
   runs.map(run => {
     var shown = "{sign}"
     for (letter, span) in [("v", run.volumes), ("n", run.numbers), ("y", run.years)] {
-      Span { first, last } = span else continue
-      shown.add("{letter}{show_place(first, 1)}-{show_place(last, max_number)}")
+      Span { first, last, partial_at_start, partial_at_end } = span else continue
+      shown.add("{letter}{show_place(first, 1, partial_at_start)}")
+      shown.add("-{show_place(last, max_number, partial_at_end)}")
     }
 
     shown
@@ -68,6 +71,28 @@ test "each form of a run" {
     ("no.1, 200-", "n0-0:1 n0:200-"),
     ("v.1-2?, v.3 incomplete, v.4", "v1-2 v3-3 v4-4 ?v1-2 ?v3-3"),
     ("v.3-19 lacks v.7?, v.9; v.21", "v3-19 v21-21 !v9-9 !?v7-7"),
+  ] {
+    expect meaning(statement) == expected
+  }
+}
+
+test "a month or a bracket makes its end partial" {
+  for (statement, expected) in [
+    ("v.3(June 1990)-v.19(2006)", "v3~-19y1990~-2006"),
+    ("v.3-19 (1990-2006:spring/summer)", "v3-19~y1990-2006~"),
+    ("3(Sept./Oct. 1990)-", "v3~-y1990~-"),
+    ("v.7(1994:FALL)", "v7~-7~y1994~-1994~"),
+    ("January 1950 to May 1994, 1996:Jan.-98:Dec.", "y1950~-1994~ y1996~-1998~"),
+    ("v.1:no.1(1950:Jan./Feb.)-v.45:no.3(1994:May/June)", "v1-45:3y1950-1994:3"),
+    ("v.7:no.2-4 (Apr. 1994-Oct. 1994)", "v7:2-7:4y1994:2-1994:4"),
+    ("no.5(Jan. 1990)-", "n0:5-y1990:5-"),
+    ("1950:no.2-June 1951:no.6", "y1950:2-1951:6"),
+    ("v.[3]-19", "v3~-19"),
+    ("v.3 to [19], [21]-v.[22], v.[24]", "v3-19~ v21~-22~ v24~-24~"),
+    ("[1](1950)-[45](1994)", "v1~-45~y1950~-1994~"),
+    ("v.[3]:no.2-4, no.6", "v3~:2-3~:4 v3~:6-3~:6"),
+    ("[v.[3]-5]", "v3~-5 ?v3~-5"),
+    ("1990-2006 lacks 1994:spring", "y1990-2006 !y1994~-1994~"),
   ] {
     expect meaning(statement) == expected
   }
@@ -137,6 +162,22 @@ test "what is broken or could be taken in two ways is flagged where it shows" {
     ("[v.3-5] (1990-1992)", 8, :unexpected),
     ("v.3-5 (incomplete", 17, :unexpected),
     ("v.3-present (2006)", 0, :unclear_years),
+    ("v.1:no.1(1950:Jan.5)-", 18, :unexpected),
+    ("1950:Jan./Feb./Mar.", 14, :unexpected),
+    ("Jan.-June 1950", 4, :unexpected),
+    ("1950:Jan.-June", 14, :unexpected),
+    ("v.3-June 1990", 4, :unexpected),
+    ("v.[3-5]", 4, :unexpected),
+    ("[v.3]-19", 5, :unexpected),
+    ("v.3:no.[2]", 7, :unexpected),
+    ("Jan. 1910-June 15", 15, :bad_year),
+    ("1950:Jan.:5", 10, :unclear_number),
+    ("v.3, June 1990", 5, :unclear_number),
+    ("v.3:June 1990", 4, :unclear_number),
+    ("[3]-19", 0, :unclear_number),
+    ("v.3-[1990]", 4, :unclear_number),
+    ("v.3, [1990]-2006", 5, :unclear_number),
+    ("v.3:no.2-[19]", 9, :unclear_number),
     ("v.19-3", 0, :backwards),
     ("v.7:no.4-2", 0, :backwards),
     ("v.3(2006)-v.19(1990)", 0, :backwards),
@@ -231,7 +272,7 @@ test "a list of ranges holds just the volumes that it names" (
 
 const pieces = [
   "v.", "no.", "3", "19", "1990", "2006", "-", ":", ",", ";", "(", ")", "?", " lacks ", " with ",
-  "none", "é", "present", "[", "]", "incomplete", ".", "/", "4", "94",
+  "none", "é", "present", "[", "]", "incomplete", ".", "/", "4", "94", "Jan.",
 ]
 
 test "any jumble is read or flagged, and never causes a panic" (choices: List<u8>, start: u8) {

@@ -21,6 +21,7 @@ pub type Kind =
   | number(Number)
   | volume
   | issue
+  | month  // or season
   | dash
   | to
   | slash
@@ -46,6 +47,11 @@ table kind_of(word: Str) -> Kind? {
   "v" or "vol" or "vols" or "volume" or "volumes" => :volume
   "no" or "nos" or "issue" or "issues" => :issue
   "lacks" or "lacking" or "missing" or "wanting" or "except" => :lacks
+  "january" or "february" or "march" or "april" or "may" or "june" or "july" => :month
+  "august" or "september" or "october" or "november" or "december" => :month
+  "jan" or "feb" or "mar" or "apr" or "jun" or "jul" => :month
+  "aug" or "sep" or "sept" or "oct" or "nov" or "dec" => :month
+  "spring" or "summer" or "fall" or "autumn" or "winter" => :month
   "-" or "–"                           => :dash
   "to"                                 => :to
   "present" or "current" or "date"     => :present
