@@ -6,12 +6,15 @@ import ./tokens { Problem }
 // What a run is counted in.
 pub type Scale = volumes | years | numbers
 
+type Unit = Int where 0 <= it <= max_number
+
 // One end of a run, as it's written. Its unit is as in a Place.
 pub data End {
-  unit: Int,
+  unit: Unit,
   issues: Issues? = none,
   is_bracketed: Bool = false,
   has_month: Bool = false,
+  is_split: Bool = false,
 }
 
 // One issue, or two that came out as one, as no.3/4 did.
@@ -20,8 +23,8 @@ pub data Issues { first: Number, last: Number }
 // A run as it's written. It has no `last` if it's still being received.
 pub data Range { scale: Scale, first: End, last: End? }
 
-// A year as it's written. A season counts as a month.
-pub data Date { year: Year, has_month: Bool }
+// A year as it's written. A season counts as a month, and a split year goes on into the next.
+pub data Date { year: Year, has_month: Bool, is_split: Bool }
 
 // Years in parentheses.
 pub type Dates = single(Date) | between(Date, Date) | since(Date)
@@ -31,14 +34,18 @@ pub const open_end = max_number
 
 // The same end, counted in years.
 pub fn End.dated(self, date: Date) -> End {
-  End { ..self, unit: date.year, has_month: date.has_month }
+  End { ..self, unit: date.year, has_month: date.has_month, is_split: date.is_split }
 }
 
 // A month doesn't say which issues it has, so only an issue number makes it exact.
 fn End.is_partial(self) -> Bool { @is_bracketed or (@has_month and @issues is none) }
 
 fn End.partial_units(self) -> u8 {
-  if @is_partial() { 1 } else { 0 }
+  if @is_split { 2 } else if @is_partial() { 1 } else { 0 }
+}
+
+fn End.last_unit(self) -> Int {
+  if @is_split { @unit + 1 } else { @unit }
 }
 
 fn Range.is_in_one_unit(self) -> Bool { @scale is not :numbers and @last?.unit == @first.unit }
@@ -48,11 +55,11 @@ pub fn Range.is_issues_of_one_unit(self) -> Bool { @is_in_one_unit() and @first.
 fn Range.span(self) -> Span {
   end = @last else End { unit: open_end }
   first = Place { unit: @first.unit, issue: @first.issues?.first else 1 }
-  last = Place { unit: end.unit, issue: end.issues?.last else max_number }
+  last = Place { unit: end.last_unit(), issue: end.issues?.last else max_number }
 
-  // Neither "no.4-3/4" nor "no.3/4-3" runs forward.
+  // Neither "no.4-3/4" nor "1990/91-1990" runs forward.
   if Place { unit: end.unit, issue: end.issues?.first else max_number }.is_before(first)
-      or last.is_before(Place { unit: @first.unit, issue: @first.issues?.last else 1 }) {
+      or last.is_before(Place { unit: @first.last_unit(), issue: @first.issues?.last else 1 }) {
     fail Problem.backwards
   }
 
@@ -83,7 +90,7 @@ pub fn to_run(range: Range, dates: Dates?) -> Run {
     dated = range.in_years(given)
     years = dated.span()
 
-    // A month makes its end's volume partial too.
+    // A month makes its end's volume partial too, but a split year doesn't.
     if dated.first.is_partial() { span.partial_at_start = 1 }
     if dated.last is some(end) and end.is_partial() { span.partial_at_end = 1 }
   }

@@ -61,6 +61,26 @@ pub fn place_of(borrower: TestClient, id: Str) -> Text {
   if shown.at("lender").opt_text() is some(lender) { "{status} {lender}" } else { status }
 }
 
+// How good a holder a library is of what `query` cites.
+pub fn standing(client: TestClient, library: Str, query: Str) -> Text {
+  holders = json.parse(client.get("/journals/{journal}/holders?{query}").body).at("holders").items()
+  holder =
+    holders.first_where(holder => holder.at("library").text() == library) else return "absent"
+  holder.at("coverage").text()
+}
+
+// Checks a library's standing for each of some queries.
+pub fn expect_standing(client: TestClient, library: Str, expected: Str, queries: [Str]) {
+  for query in queries {
+    expect (query, standing(client, library, query)) == (query, "{expected}")
+  }
+}
+
+// Reports a gap without a request. `citation` is JSON.
+pub fn report(lender: TestClient, citation: Str) {
+  expect lender.post("/holdings/{journal}/gaps", `{"citation":` + citation + `}`).status() == 204
+}
+
 pub data Partners { admin: TestClient, ash: TestClient, elm: TestClient, oak: TestClient }
 
 // Ash holds nothing, and Elm and Oak have these statements.

@@ -1,29 +1,16 @@
 // A journal may start a new series, and use its volumes or its numbers again.
-import json
-import server/scenarios { TestClient }
+import server/scenarios
 import ./citation { Citation, Number, Year }
 import ./holdings { Coverage }
 import ./record { Gap, Record, Statement }
 import ./shelf { Shelf }
 import ./suggestions
-import ./scenes { Partners, act, ask, correct, journal, partners, place_of, with_server }
+import ./scenes { Partners, act, ask, correct, partners, place_of, report, standing, with_server }
 
 with scenarios
 
 const two_series = "v.1(1950)-v.30(1979); v.1(1980)-v.20(1999)"
 const lacking_one = "{two_series} lacks v.5(1984)"
-
-// How good a holder a library is of what `query` cites.
-fn standing(client: TestClient, library: Str, query: Str) -> Text {
-  holders = json.parse(client.get("/journals/{journal}/holders?{query}").body).at("holders").items()
-  holder =
-    holders.first_where(holder => holder.at("library").text() == library) else return "absent"
-  holder.at("coverage").text()
-}
-
-fn report(lender: TestClient, citation: Str) {
-  expect lender.post("/holdings/{journal}/gaps", `{"citation":` + citation + `}`).status() == 204
-}
 
 test "a `lacks` leaves the same volume of another series alone" {
   with_server(() => {

@@ -40,6 +40,8 @@ fn Reader.peek(self, ahead: u8 = 0) -> Kind { @tokens.get(@position + ahead)?.ki
 
 fn Reader.offset(self) -> Int { @tokens[@position].offset }
 
+fn Reader.has_two_digits(self) -> Bool { @tokens[@position].size == 2 }
+
 fn Reader.trouble(self, problem: Problem) -> Unreadable {
   Unreadable { offset: @offset(), problem }
 }
@@ -182,9 +184,12 @@ fn Reader.read_run(edit self, previous: Range?, follows_undated: Bool) -> (Range
   if not do_dates_fit { fail Unreadable { offset, problem: :unclear_years } }
 
   // The years in "v.3-6, 8-19 (1990-2006)" may begin with v.3. A single year is this run's either
-  // way.
+  // way, even if it's split.
   has_several_years = run.years is some(span) and span.first.unit != span.last.unit
-  if follows_undated and dates is not none and has_several_years and not is_each_end_dated {
+  if follows_undated
+      and dates is not none | some(:single(_))
+      and has_several_years
+      and not is_each_end_dated {
     fail Unreadable { offset, problem: :unclear_list }
   }
 
@@ -320,8 +325,26 @@ fn Reader.read_date(edit self, from: Year? = none) -> Date {
   // In "June 15" it may be a day, so that year has to be in full.
   is_after_month = @skip_months()
   year = @read_year(if is_after_month { none } else { from })
+  is_split = @skip(:slash)
+  if is_split { @need_year_after(year) }
   has_month = is_after_month or (@peek(1) is :month and @skip(:colon) and @skip_months())
-  Date { year, has_month }
+  Date { year, has_month, is_split }
+}
+
+// Reads the 91 or the 1991 that has to follow "1990/".
+fn Reader.need_year_after(edit self, year: Year) {
+  written: Int = match @peek() {
+    :number(number) => number
+    :two_zeros => 0
+    else => fail @trouble(:unexpected)
+  }
+
+  next = year + 1
+  if not is_year(next) or written != if @has_two_digits() { next % 100 } else { next } {
+    fail @trouble(:bad_year)
+  }
+
+  @position += 1
 }
 
 // Skips a month or a season, or two with a slash.
@@ -340,7 +363,7 @@ fn Reader.read_number(edit self) -> Number {
 // The year that ends a run may leave out the century that it's `from`. But 2001-05 may be a month.
 fn Reader.read_year(edit self, from: Year?) -> Year {
   bad_year = @trouble(:bad_year)
-  has_two_digits = @tokens[@position].size == 2
+  has_two_digits = @has_two_digits()
   number = @read_number()
   century = if has_two_digits and number > 12 and from is some(year) { year / 100 } else { 0 }
   Year.of(century * 100 + number) else fail bad_year

@@ -98,6 +98,22 @@ test "a month or a bracket makes its end partial" {
   }
 }
 
+test "a split year makes both years partial, but not their volume" {
+  for (statement, expected) in [
+    ("1990/91", "y1990~~-1991~~"),
+    ("1990/1991-1999/00, 2004/05-", "y1990~~-2000~~ y2004~~-"),
+    ("1950/51-94/95", "y1950~~-1995~~"),
+    ("v.3(1990/91)-v.19(2006)", "v3-19y1990~~-2006"),
+    ("v.3-19 (1990-2006/07)", "v3-19y1990-2007~~"),
+    ("v.3(winter 1990/91)-v.19(2006/07:winter)", "v3~-19~y1990~~-2007~~"),
+    ("no.5(1990/91)-", "n0:5-y1990~~:5-"),
+    ("v.7:no.1, no.3-4 (1994/95)", "v7-7:1 v7:3-7:4y1994~~:3-1995~~:4"),
+    ("1990/91:no.2-4", "y1990~~:2-1991~~:4"),
+  ] {
+    expect meaning(statement) == expected
+  }
+}
+
 test "a catalog's form means what its plain one does" {
   for (statement, plain) in [
     ("v.3-present", "v.3-"),
@@ -149,7 +165,18 @@ test "what is broken or could be taken in two ways is flagged where it shows" {
     ("v.3 to; v.9", 4, :unexpected),
     ("v.3- (1990 to)", 11, :unexpected),
     ("v.3-19 lacks some", 13, :unknown_word),
-    ("v.3(1990/91)", 8, :unexpected),
+    ("v.3(1990/92)", 9, :bad_year),
+    ("1990/1", 5, :bad_year),
+    ("2004/5", 5, :bad_year),
+    ("1990/00", 5, :bad_year),
+    ("2199/00", 5, :bad_year),
+    ("1990/91/92", 7, :unexpected),
+    ("no.99/00", 6, :unexpected),
+    ("1990/91-1990", 0, :backwards),
+    ("1991-1990/91", 0, :backwards),
+    ("v.3-19(2006/07)", 0, :unclear_years),
+    ("v.3-6, 8-19 (1990/91-2006/07)", 7, :unclear_list),
+    ("v.7:1994/95", 4, :unclear_number),
     ("v.7/8", 3, :unexpected),
     (".", 0, :unexpected),
     ("v.3-19..", 6, :unknown_word),
@@ -272,7 +299,7 @@ test "a list of ranges holds just the volumes that it names" (
 
 const pieces = [
   "v.", "no.", "3", "19", "1990", "2006", "-", ":", ",", ";", "(", ")", "?", " lacks ", " with ",
-  "none", "é", "present", "[", "]", "incomplete", ".", "/", "4", "94", "Jan.",
+  "none", "é", "present", "[", "]", "incomplete", ".", "/", "4", "94", "Jan.", "/91", "/00",
 ]
 
 test "any jumble is read or flagged, and never causes a panic" (choices: List<u8>, start: u8) {

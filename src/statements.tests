@@ -244,7 +244,7 @@ test "a statement means just what was drawn, or is flagged if that's unclear" (d
 
 const bad_runs = [
   "v.4-2", "v.2:no.3-1", "v.2-1994", "v.1-3(1993)", "v.1(1991)-v.3", "1991-03", "v.2 or so",
-  "v.2(1992/93)", "v.",
+  "v.2(1992/94)", "v.",
 ]
 
 test "one bad run anywhere makes the whole statement unreadable" (drawn: Stretches, place: u8) {

@@ -19,6 +19,7 @@ pub data Unreadable { offset: Int, problem: Problem }
 
 pub type Kind =
   | number(Number)
+  | two_zeros  // in 1999/00
   | volume
   | issue
   | month  // or season
@@ -88,12 +89,12 @@ pub fn split(statement: Str) -> List<Token> {
 
   var tokens = List<Token>(), offset = statement.skip(0, blanks)
   while offset < statement.size {
-    (kind, size) = first_token(statement[offset..]) catch problem {
+    previous = tokens.last()?.kind
+    (kind, size) = first_token(statement[offset..], previous) catch problem {
       fail Unreadable { offset, problem }
     }
 
-    ends_run = tokens.last()?.kind is some(:dash)
-    if may_have_thousands_comma(statement[offset..], ends_run) {
+    if may_have_thousands_comma(statement[offset..], ends_run: previous is some(:dash)) {
       fail Unreadable { offset, problem: :unclear_comma }
     }
 
@@ -116,12 +117,13 @@ fn may_have_thousands_comma(text: Str, ends_run: Bool) -> Bool {
 }
 
 // Returns the token that `text` begins with, and its size.
-fn first_token(text: Str) -> (Kind, Int) {
+fn first_token(text: Str, previous: Kind?) -> (Kind, Int) {
   require not text.is_empty()
   claim if succeeds { 1 <= result.1 <= text.size }
 
   if text[0].is_digit() {
     size = text.skip(0, digits)
+    if previous is some(:slash) and text[..size] == "00" { return (:two_zeros, size) }
     value = text[..size].to_int() else fail Problem.bad_number
     return (:number(Number.of(value) else fail Problem.bad_number), size)
   }
