@@ -53,6 +53,11 @@ test "a citation has to name something that could have been published" {
       expect ask(ash, citation).status() == 400
     }
 
+    for citation in [`{"series":2}`, `{"series":0,"volume":5}`, `{"series":100,"volume":5}`] {
+      expect ask(ash, citation).status() == 400
+    }
+
+    expect ask(ash, `{"series":99,"volume":5}`).int_at("citation.series") == 99
     expect ask(ash, `{"year":2028}`).status() == 201  // Scenes take place in 2027.
   })
 }

@@ -7,10 +7,17 @@ pub const max_number = 999_999
 
 pub type Number = Int where 1 <= it <= max_number  // of a volume or an issue
 pub type Year = Int where 1600 <= it <= 2199
+pub type SeriesNumber = Int where 1 <= it <= 99
 
 // An issue is counted within the volume, or else within the year. With neither, the journal numbers
-// its issues straight through.
-pub data Citation is Json { volume: Number? = none, issue: Number? = none, year: Year? = none }
+// its issues straight through. Only a library's holdings can tell series apart, so the comparisons
+// here leave the series out.
+pub data Citation is Json {
+  volume: Number? = none,
+  issue: Number? = none,
+  year: Year? = none,
+  series: SeriesNumber? = none,
+}
   where volume is not none or issue is not none or year is not none,
     "must have a volume, an issue or a year"
 

@@ -1,6 +1,6 @@
 // What a holdings statement means, and whether it includes a citation.
 import json { Json }
-import ./citation { Citation, Number, max_number }
+import ./citation { Citation, Number, SeriesNumber, differ, max_number }
 
 // One issue. Its unit is a volume or a year, or 0 if issues are numbered straight through.
 pub data Place { unit: Int, issue: Number }
@@ -38,7 +38,16 @@ fn Span.overlap(self, unit: Int, issue: Number?) -> Overlap {
 }
 
 // An unbroken stretch of a journal, described in each of the ways that the statement gives.
-pub data Run { volumes: Span? = none, numbers: Span? = none, years: Span? = none }
+pub data Run {
+  volumes: Span? = none,
+  numbers: Span? = none,
+  years: Span? = none,
+  series: SeriesNumber? = none,
+}
+
+fn Run.is_outside(self, series: SeriesNumber?) -> Bool {
+  @series is not none and series is not none and @series != series
+}
 
 pub fn Run.overlap(self, cited: Citation) -> Overlap {
   claim (result is :unknown) == not @is_comparable_with(cited)
@@ -47,6 +56,7 @@ pub fn Run.overlap(self, cited: Citation) -> Overlap {
 
   proof ends_decide(self, cited)
 
+  if @is_outside(cited.series) { return :apart }
   if @volumes is some(span) and cited.volume is some(volume) {
     return span.overlap(volume, cited.issue)
   }
@@ -70,6 +80,7 @@ pub fn Run.may_be_other_terms_for(self, gap: Citation) -> Bool {
 
 // Whether two runs surely have an issue in common.
 pub fn Run.meets(self, other: Run) -> Bool {
+  if @is_outside(other.series) { return false }
   for pair in [(@volumes, other.volumes), (@numbers, other.numbers), (@years, other.years)] {
     if pair is (some(a), some(b)) {
       return not (a.last.is_before(b.first) or b.last.is_before(a.first))
@@ -91,6 +102,13 @@ fn Run.reaches(self, cited: Citation) -> Bool {
   @overlap(cited) is :part | :whole
 }
 
+// Whether this run surely has all of what's cited. If only one of them has a series, it takes years
+// on both to show that it's the same one.
+fn Run.has_all_of(self, cited: Citation) -> Bool {
+  is_same_series = @series == cited.series or (@years is not none and cited.year is not none)
+  is_same_series and @reaches(cited) and @overlap(cited) is :whole
+}
+
 // The other lists take precedence over `held`. A held run that's marked uncertain is in `doubted`
 // too, and a `lacks` that's marked so is only in `maybe_lacking`.
 pub data Holdings {
@@ -100,9 +118,34 @@ pub data Holdings {
   maybe_lacking: List<Run> = [],
 }
 
-// The years that may belong to a citation's series. A gap or a `lacks` that has years, and none of
-// these, is about a namesake in another series.
-pub data Series { first: Int = Int.min_value(), last: Int = Int.max_value() }
+pub fn Holdings.names_series(self) -> Bool { @held.any(run => run.series is not none) }
+
+// The citation with the series that it takes at this library. Runs are compared with that.
+pub fn Holdings.with_series(self, cited: Citation) -> Citation {
+  claim result == Citation { ..cited, series: result.series }
+  claim if cited.series is not none { result == cited }
+  claim if cited.series is none {
+    every number: SeriesNumber {
+      (result.series == number)
+        == (@held.any(run => run.dates(cited))
+          and @held.all(run => not run.dates(cited) or run.series == number))
+    }
+  }
+
+  if cited.series is not none or cited.year is none or not @names_series() { return cited }
+  first = @held.first_where(run => run.years is not none and run.reaches(cited)) else return cited
+  is_only_one =
+    @held.all(run => run.series == first.series or run.years is none or not run.reaches(cited))
+  if is_only_one { Citation { ..cited, series: first.series } } else { cited }
+}
+
+// A citation's series, and the years that may belong to it. Unless both have a number to go by, a
+// gap or a `lacks` that has years, and none of these, is about a namesake in another series.
+pub data Series {
+  number: SeriesNumber? = none,
+  first: Int = Int.min_value(),
+  last: Int = Int.max_value(),
+}
 
 pub fn Series.may_have_gap(self, gap: Citation) -> Bool {
   year = gap.year else return true
@@ -110,6 +153,7 @@ pub fn Series.may_have_gap(self, gap: Citation) -> Bool {
 }
 
 fn Series.may_have_run(self, run: Run) -> Bool {
+  if @number is not none and run.series is not none { return @number == run.series }
   span = run.years else return true
   @first <= span.last.unit and span.first.unit <= @last
 }
@@ -120,6 +164,7 @@ pub type Leeway = Int where 0 <= it <= 1
 // Only a held run with years of its own shows where a series begins and ends. The years next to the
 // cited one always count, since a volume may be cited a year off.
 pub fn Holdings.series_of(self, cited: Citation, leeway: Leeway = 0) -> Series {
+  claim result.number == cited.series
   claim every from: Int {
     every to: Int {
       if Int.min_value() <= from <= to <= Int.max_value() {
@@ -128,7 +173,7 @@ pub fn Holdings.series_of(self, cited: Citation, leeway: Leeway = 0) -> Series {
     }
   }
 
-  var series = Series {}
+  var series = Series { number: cited.series }
   year = cited.year else return series
   for done, run in @held {
     invariant every from: Int {
@@ -155,26 +200,27 @@ pub fn Holdings.series_of(self, cited: Citation, leeway: Leeway = 0) -> Series {
 pub type Coverage = absent | uncertain | definite
 pub Coverage is Json
 
-pub fn Holdings.coverage(self, cited: Citation) -> Coverage {
-  claim (result is not :absent) == @may_have(cited)
-  claim (result is :definite) == @surely_has(cited)
+pub fn Holdings.coverage(self, given: Citation) -> Coverage {
+  claim (result is not :absent) == @may_have(given)
+  claim (result is :definite) == @surely_has(given)
+  spec wanted = @with_series(given)
 
   // A holder lists at least one issue of what's cited, and doesn't say that it lacks a cited issue
   // of that series.
-  claim if result is not :absent { @held.any(run => run.lists_some_of(cited)) }
+  claim if result is not :absent { @held.any(run => run.lists_some_of(wanted)) }
 
-  claim if result is not :absent and cited.issue is some(issue) {
+  claim if result is not :absent and wanted.issue is some(issue) {
     @lacking.all(
-      run => not run.lists(cited, issue)
-        or run.is_partial_for(cited)
-        or @is_other_series(run, cited, leeway: 0)
+      run => not run.lists(wanted, issue)
+        or run.is_partial_for(wanted)
+        or @is_other_series(run, wanted, leeway: 0)
     )
   }
 
   // A library that lists an issue by its number, and doesn't say that it lacks it, is a holder.
-  claim if cited.issue is some(issue) and cited.year is none {
-    if @held.any(run => run.lists(cited, issue))
-        and @lacking.all(run => not run.lists(cited, issue)) {
+  claim if wanted.issue is some(issue) and wanted.year is none {
+    if @held.any(run => run.lists(wanted, issue))
+        and @lacking.all(run => not run.lists(wanted, issue)) {
       result is not :absent
     }
   }
@@ -183,23 +229,24 @@ pub fn Holdings.coverage(self, cited: Citation) -> Coverage {
   // partial volume or year.
   claim if result is :definite {
     every issue: Int {
-      if may_mean(cited, issue) {
-        @held.any(run => run.lists(cited, issue) and not run.is_partial_for(cited))
+      if may_mean(wanted, issue) {
+        @held.any(run => run.lists(wanted, issue) and not run.is_partial_for(wanted))
           and @lacking.all(
-            run => not run.lists(cited, issue) or @is_other_series(run, cited, leeway: 0)
+            run => not run.lists(wanted, issue) or @is_other_series(run, wanted, leeway: 0)
           )
           and @maybe_lacking.all(
-            run => not run.lists(cited, issue) or @is_other_series(run, cited, leeway: 0)
+            run => not run.lists(wanted, issue) or @is_other_series(run, wanted, leeway: 0)
           )
-          and @doubted.all(run => not run.lists(cited, issue))
+          and @doubted.all(run => not run.lists(wanted, issue))
       }
     }
   }
 
+  cited = @with_series(given)
   if not @held.any(run => run.reaches(cited)) { return :absent }
   series = @series_of(cited)
   if @lacks_in(series, cited) { return :absent }
-  is_definite = @held.any(run => run.reaches(cited) and run.overlap(cited) is :whole)
+  is_definite = @held.any(run => run.has_all_of(cited))
     and @lacking.all(run => run.overlap(cited) is :apart or not series.may_have_run(run))
     and @maybe_lacking.all(run => run.overlap(cited) is :apart or not series.may_have_run(run))
     and @doubted.all(run => run.overlap(cited) is :apart)
@@ -239,17 +286,23 @@ fn Holdings.lacks_in(self, series: Series, cited: Citation) -> Bool {
 }
 
 // The rest is for claims. It says what holdings mean an issue at a time, and calls none of the code
-// above.
+// above but `with_series`, whose own claims say just what it returns.
 
 // A run has some of what's cited in a year that fits, and no `lacks` takes all of it away.
-pub spec fn Holdings.may_have(self, cited: Citation) -> Bool {
+pub spec fn Holdings.may_have(self, given: Citation) -> Bool {
+  cited = @with_series(given)
   @held.any(run => run.lists_some_of(cited) and run.fits_year_of(cited))
     and not @says_it_lacks(cited, leeway: 0)
 }
 
 // A run has all of what's cited in a year that fits, and nothing lacking or doubted could be in it.
-pub spec fn Holdings.surely_has(self, cited: Citation) -> Bool {
-  @held.any(run => run.lists_all_of(cited) and run.fits_year_of(cited))
+pub spec fn Holdings.surely_has(self, given: Citation) -> Bool {
+  cited = @with_series(given)
+  @held.any(
+    run => run.lists_all_of(cited)
+      and run.fits_year_of(cited)
+      and not run.may_be_other_series(cited)
+  )
     and @lacking.all(run => run.leaves_out(cited) or @is_other_series(run, cited, leeway: 0))
     and @maybe_lacking.all(run => run.leaves_out(cited) or @is_other_series(run, cited, leeway: 0))
     and @doubted.all(run => run.leaves_out(cited))
@@ -259,7 +312,7 @@ pub spec fn Holdings.says_it_lacks(self, cited: Citation, leeway: Int) -> Bool {
   @lacking.any(run => run.lists_all_of(cited) and not @is_other_series(run, cited, leeway))
 }
 
-// Whether a gap or a `lacks` with these years is in another series than what's cited.
+// Whether these years of a gap or a `lacks` put it in another series than what's cited.
 pub spec fn Holdings.sets_apart(self, cited: Citation, from: Int, to: Int, leeway: Int) -> Bool {
   @held.any(run => run.sets_apart(cited, from, to, leeway))
 }
@@ -276,7 +329,18 @@ spec fn Run.sets_apart(self, cited: Citation, from: Int, to: Int, leeway: Int) -
 }
 
 spec fn Holdings.is_other_series(self, lacks: Run, cited: Citation, leeway: Int) -> Bool {
+  if lacks.series is not none and cited.series is not none { return lacks.series != cited.series }
   lacks.years is some(span) and @sets_apart(cited, span.first.unit, span.last.unit, leeway)
+}
+
+// Only one of the two has a series, and they don't both give years.
+spec fn Run.may_be_other_series(self, cited: Citation) -> Bool {
+  (@series is none) != (cited.series is none) and (@years is none or cited.year is none)
+}
+
+// The run has years, and includes some of what's cited and its year.
+spec fn Run.dates(self, cited: Citation) -> Bool {
+  @years is not none and cited.year is not none and @lists_some_of(cited) and @fits_year_of(cited)
 }
 
 pub spec fn Holdings.has_only_by_number(self, cited: Citation) -> Bool {
@@ -309,6 +373,7 @@ spec fn may_mean(cited: Citation, issue: Int) -> Bool {
 
 // Whether the run has this issue of the cited volume or year.
 spec fn Run.lists(self, cited: Citation, issue: Int) -> Bool {
+  if differ(@series, cited.series) { return false }
   if @volumes is some(span) and cited.volume is some(volume) { return span.has(volume, issue) }
   if @numbers is some(span) and cited.volume is none and cited.issue is not none {
     return span.has(0, issue)
@@ -341,9 +406,10 @@ spec fn Run.leaves_out(self, cited: Citation) -> Bool {
   @is_comparable_with(cited) and not @lists_some_of(cited)
 }
 
-// Both give a volume, a year or a straight-through number.
+// Both give a volume, a year or a straight-through number, or they're in different series.
 spec fn Run.is_comparable_with(self, cited: Citation) -> Bool {
-  (@volumes is not none and cited.volume is not none)
+  differ(@series, cited.series)
+    or (@volumes is not none and cited.volume is not none)
     or (@years is not none and cited.year is not none)
     or (@numbers is not none and cited.volume is none and cited.issue is not none)
 }

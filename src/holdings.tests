@@ -87,3 +87,28 @@ test "a partial volume is definite only if another run has all of it" {
     expect shorthand.read("v.1-19 lacks v.[3]").coverage(cited) == :uncertain
   }
 }
+
+test "a series' name comes before years, which count where either side has no name" {
+  // The statement, and its answers for v.5(1954) in series 1 and with no series.
+  cases: List<(Text, Coverage, Coverage)> = [
+    ("v.1-30 (1950-1979); n.s. v.1-20 lacks v.5(1954)", :definite, :definite),
+    ("v.1-30 (1950-1979) lacks v.5(1984); n.s. v.1-20", :absent, :absent),
+    ("v.1-30 (1950-1979); n.s. v.1-20; lacks v.5(1984)", :definite, :definite),
+    ("v.1-30 (1950-1979); n.s. v.1-20; lacks v.5", :absent, :absent),
+    ("v.1-30 (1950-1979) lacks ser.2:v.5", :definite, :absent),
+    ("v.1-30; n.s. v.1-20?", :definite, :uncertain),
+
+    // The request takes series 2, whose years say nothing of a `lacks` in series 1.
+    ("v.1-30; n.s. v.1(1950)-v.20(1969); lacks v.5(1984)", :absent, :definite),
+
+    // Both series have the year, so the request takes neither.
+    ("v.1-30 (1925-1954); n.s. v.1-20 (1954-1973)", :definite, :definite),
+    ("v.1-30 (1925-1954); n.s. v.1-20 (1954-1973) lacks v.5", :definite, :absent),
+  ]
+
+  for (statement, named, unnamed) in cases {
+    (holdings, cited) = (shorthand.read(statement), Citation { volume: 5, year: 1954 })
+    expect (statement, holdings.coverage(Citation { ..cited, series: 1 }), holdings.coverage(cited))
+      == (statement, named, unnamed)
+  }
+}

@@ -26,7 +26,7 @@ test "definite holders are listed first, and an unreadable statement holds nothi
     expect holders(reader, "volume=7") == "ash uncertain"
     expect holders(reader, "year=2000") == "elm definite"
     expect holders(reader, "volume=25") == ""
-    for query in ["", "volume=0", "year=94"] {
+    for query in ["", "volume=0", "year=94", "series=2", "series=0&volume=5"] {
       expect reader.get("/journals/{journal}/holders?{query}").status() == 400
     }
 

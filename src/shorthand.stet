@@ -1,7 +1,7 @@
 // Reads the shorthand in which libraries describe their holdings. README.md shows what it accepts.
 // Anything else is unreadable, and so is anything that a librarian could take in two ways. One bad
 // part makes the whole statement unreadable, since it may be the part that says what's lacking.
-import ./citation { Number, Year }
+import ./citation { Number, SeriesNumber, Year }
 import ./holdings { Holdings, Run }
 import ./ranges { Date, Dates, End, Issues, Range, Scale, to_run }
 import ./tokens { Kind, Problem, Token, Unreadable }
@@ -28,6 +28,7 @@ type Reader {
   position: Int = 0,
   holdings: Holdings = Holdings {},
   has_read_lacking: Bool = false,
+  series: SeriesNumber? = none,  // the last one named since a semicolon
 }
   // It only moves forward, and never past the :end.
   claim 0 <= @position < @tokens.size and @tokens[@tokens.size - 1].kind is :end
@@ -94,8 +95,26 @@ fn Reader.skip_doubt(edit self) -> Bool {
   @skip(:doubt) or @skip(:incomplete)
 }
 
+// Reads the name of a series, and returns whether there was one.
+fn Reader.read_series(edit self) -> Bool {
+  if @skip(:new_series) {
+    @series = 2
+  } else if @skip(:series) {
+    bad_series = @trouble(:bad_series)
+    number = SeriesNumber.of(@read_number()) else fail bad_series
+    @series = number
+  } else {
+    return false
+  }
+
+  _ = @skip(:colon) or @skip(:comma)
+  true
+}
+
 // Reads what's held, what's lacking or both, up to a semicolon.
 fn Reader.read_clause(edit self) {
+  @series = none
+  _ = @read_series()
   if @holdings.held.is_empty() or @peek() is not :lacks {
     @read_runs(are_lacking: false)
     _ = @peek(1) is :lacks | :with_word and @skip(:comma)
@@ -123,16 +142,23 @@ fn Reader.read_runs(edit self, are_lacking: Bool) {
   loop {
     decreases @tokens.size - @position
 
+    // The clause has read any name before its first held run.
     offset = @offset()
+    is_named = (are_lacking or previous is not none) and @read_series()
+    if not are_lacking { @begin_held_run() }
     is_bracketed = @skip_run_bracket()
-    (range, run) = @read_run(previous, follows_undated)
+    (range, run) = @read_run(if is_named { none } else { previous }, follows_undated)
     if is_bracketed { @need(:close_bracket) }
     is_doubted = is_bracketed or @skip_doubt()
 
     // Nothing marks where a list of what's lacking ends, so the writer may have meant the 21 in
     // "v.3-19 lacks v.7, v.21" as held, and the 9 in "v.3-19; lacks v.7; v.9" as lacking.
+    // A name in such a list may begin what's held of another series.
     is_unclear = if are_lacking {
-      previous is not none and not @holdings.held.any(held => held.meets(run))
+      previous is not none
+        and not @holdings.held.any(
+          held => held.meets(run) and (held.series == run.series or not is_named)
+        )
     } else {
       @has_read_lacking and not is_doubted and @holdings.held.any(held => held.meets(run))
     }
@@ -153,6 +179,24 @@ fn Reader.read_runs(edit self, are_lacking: Bool) {
   }
 
   if are_lacking { @has_read_lacking = true }
+}
+
+// Either every held run has a series or none does. The first name shows that what came before it
+// was series 1.
+fn Reader.begin_held_run(edit self) {
+  is_after_name = @holdings.held.last()?.series is not none
+  if is_after_name and @series is none { fail @trouble(:unclear_series) }
+  if is_after_name or @series is none { return }
+  @holdings = Holdings {
+    held: in_first_series(@holdings.held),
+    doubted: in_first_series(@holdings.doubted),
+    lacking: in_first_series(@holdings.lacking),
+    maybe_lacking: in_first_series(@holdings.maybe_lacking),
+  }
+}
+
+fn in_first_series(runs: [Run]) -> List<Run> {
+  runs.map(run => Run { ..run, series: run.series else 1 })
 }
 
 fn Reader.read_run(edit self, previous: Range?, follows_undated: Bool) -> (Range, Run) {
@@ -193,7 +237,7 @@ fn Reader.read_run(edit self, previous: Range?, follows_undated: Bool) -> (Range
     fail Unreadable { offset, problem: :unclear_list }
   }
 
-  (range, run)
+  (range, Run { ..run, series: @series })
 }
 
 // A run that doesn't say what it counts goes on from the one before it in its list.

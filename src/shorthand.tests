@@ -12,6 +12,7 @@ fn show_place(place: Place, usual_issue: Int, partial_units: u8) -> Text {
 fn show_runs(sign: Str, runs: [Run]) -> List<Text> {
   runs.map(run => {
     var shown = "{sign}"
+    if run.series is some(series) { shown.add("s{series}") }
     for (letter, span) in [("v", run.volumes), ("n", run.numbers), ("y", run.years)] {
       Span { first, last, partial_at_start, partial_at_end } = span else continue
       shown.add("{letter}{show_place(first, 1, partial_at_start)}")
@@ -109,6 +110,24 @@ test "a split year makes both years partial, but not their volume" {
     ("no.5(1990/91)-", "n0:5-y1990~~:5-"),
     ("v.7:no.1, no.3-4 (1994/95)", "v7-7:1 v7:3-7:4y1994~~:3-1995~~:4"),
     ("1990/91:no.2-4", "y1990~~:2-1991~~:4"),
+  ] {
+    expect meaning(statement) == expected
+  }
+}
+
+test "a name holds until a semicolon or another name, and what's before the first is series 1" {
+  for (statement, expected) in [
+    ("ser.2:v.1-5, 7 lacks v.3", "s2v1-5 s2v7-7 !s2v3-3"),
+    ("Series 2, 1(1980)-, ser. 99 2010-", "s2v1-y1980- s99y2010-"),
+    ("v.1-30, N.S.: v.1-20", "s1v1-30 s2v1-20"),
+    ("no.1-60; n.s.no.1-80 (lacks no.9)", "s1n0-0:60 s2n0-0:80 !s2n0:9-0:9"),
+    ("v.1-30 lacks v.9; ser.2:v.1-20 lacks v.5", "s1v1-30 s2v1-20 !s1v9-9 !s2v5-5"),
+    ("v.1?; lacks v.1:2?; ser.3:[v.1]", "s1v1-1 s3v1-1 ?s1v1-1 ?s3v1-1 !?s1v1:2-1:2"),
+    ("v.1-30; n.s. v.1-20; lacks v.5, v.25", "s1v1-30 s2v1-20 !v5-5 !v25-25"),
+    ("v.1-30; n.s. v.1-20; ser.1 lacks v.5", "s1v1-30 s2v1-20 !s1v5-5"),
+    ("v.1-30; n.s. v.1-20 lacks v.5, ser.1:v.6, 7", "s1v1-30 s2v1-20 !s2v5-5 !s1v6-6 !s1v7-7"),
+    ("v.1-30; lacks ser.2:v.5, v.6; v.35", "v1-30 v35-35 !s2v5-5 !s2v6-6"),
+    ("v.1-30 lacks ser.2:v.5; ser.2:v.1-20", "s1v1-30 s2v1-20 !s2v5-5"),
   ] {
     expect meaning(statement) == expected
   }
@@ -252,6 +271,19 @@ test "what is broken or could be taken in two ways is flagged where it shows" {
     ("no.10,050-", 3, :unclear_comma),
     ("v.3-19 lacks v.7, v.21", 18, :unclear_gap),
     ("v.3-19; lacks v.7; v.9", 19, :unclear_gap),
+    ("v.1-30 lacks v.9, n.s. v.1-20", 18, :unclear_gap),
+    ("v.1-30; n.s. v.1-20 lacks v.5, v.25", 31, :unclear_gap),
+    ("n.s. v.1-20 lacks v.5; n.s. v.9", 28, :unclear_gap),
+    ("ser.2:v.1-5; v.7-20", 13, :unclear_series),
+    ("ser.2:v.1-20 lacks v.5; v.7", 24, :unclear_series),
+    ("ser.100:v.1", 4, :bad_series),
+    ("ser.2", 5, :unexpected),
+    ("ser.2 ser.3 v.1", 6, :unexpected),
+    ("v.1-20 n.s.", 7, :unexpected),
+    ("n.so.1", 0, :unknown_word),
+    ("v.1-30, n.s. 1-20", 13, :unclear_number),
+    ("v.7:no.2, n.s. no.4", 15, :unclear_number),
+    ("v.1-30; n.s. v.1-20 (1980-1999)", 13, :unclear_list),
   ]
 
   for (statement, offset, problem) in cases {
@@ -299,7 +331,8 @@ test "a list of ranges holds just the volumes that it names" (
 
 const pieces = [
   "v.", "no.", "3", "19", "1990", "2006", "-", ":", ",", ";", "(", ")", "?", " lacks ", " with ",
-  "none", "é", "present", "[", "]", "incomplete", ".", "/", "4", "94", "Jan.", "/91", "/00",
+  "none", "é", "present", "[", "]", "incomplete", ".", "/", "4", "94", "Jan.", "/91", "/00", "ser.",
+  "n.s.",
 ]
 
 test "any jumble is read or flagged, and never causes a panic" (choices: List<u8>, start: u8) {

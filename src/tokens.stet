@@ -6,12 +6,14 @@ pub table Problem | advice: Str {
   bad_number      | "A volume or an issue has to be from 1 to 999999."
   unexpected      | "Something is missing or out of place here."
   bad_year        | "A year has to be written in full, from 1600 to 2199."
+  bad_series      | "A series has to be from 1 to 99."
   backwards       | "This run ends before it begins."
   unclear_number  | "This could be read in two ways. Write it out, as in v.7:no.2."
   unclear_comma   | "This could be one number or two. Leave out the comma, or put a space after it."
   unclear_list    | "These years could be for the whole list or its last run. Give each run its own."
   unclear_years   | "These years don't match the two ends of the run."
   unclear_gap     | "This could be held or lacking. List all that's held first, and then what's lacking."
+  unclear_series  | "This could be in any series. Name its own, as in ser.2:v.7-20."
 }
 
 // Why a statement can't be read, and how many bytes into it that shows.
@@ -22,6 +24,8 @@ pub type Kind =
   | two_zeros  // in 1999/00
   | volume
   | issue
+  | series
+  | new_series
   | month  // or season
   | dash
   | to
@@ -48,6 +52,8 @@ table kind_of(word: Str) -> Kind? {
   "v" or "vol" or "vols" or "volume" or "volumes" => :volume
   "no" or "nos" or "issue" or "issues" => :issue
   "lacks" or "lacking" or "missing" or "wanting" or "except" => :lacks
+  "ser" or "series"                    => :series
+  "n.s"                                => :new_series
   "january" or "february" or "march" or "april" or "may" or "june" or "july" => :month
   "august" or "september" or "october" or "november" or "december" => :month
   "jan" or "feb" or "mar" or "apr" or "jun" or "jul" => :month
@@ -129,7 +135,16 @@ fn first_token(text: Str, previous: Kind?) -> (Kind, Int) {
   }
 
   is_word = text[0].is_letter()
-  size = if is_word { text.skip(0, letters) } else if text.starts_with("–") { "–".size } else { 1 }
+  size = if text.first_bytes(3).equals_no_case_ascii("n.s") {
+    text.skip(2, letters)
+  } else if is_word {
+    text.skip(0, letters)
+  } else if text.starts_with("–") {
+    "–".size
+  } else {
+    1
+  }
+
   kind = kind_of(text.first_bytes(size).lower_ascii()) else fail Problem.unknown_word
   (kind, if is_word and text.get(size) == '.' { size + 1 } else { size })
 }
