@@ -5,7 +5,8 @@ import server/http { Request, Response, SignedIn }
 import server/saved_state { Tx }
 import server/verbs { Verbs }
 import ./access
-import ./citation { Citation, Number, Year, differ }
+import ./citation { Citation, Number, SeriesNumber, Year, differ }
+import ./holdings { Holdings }
 import ./issn { Issn }
 import ./queue
 import ./record { Gap, Record }
@@ -19,11 +20,23 @@ pub fn add_routes(edit router: http.Router<Text>) {
 }
 
 // What the lender learned at the shelf, such as which issue of the cited volume the article is in.
-data Details is Json { volume: Number? = none, issue: Number? = none, year: Year? = none }
+data Details is Json {
+  volume: Number? = none,
+  issue: Number? = none,
+  year: Year? = none,
+  series: SeriesNumber? = none,
+}
 
 // A report may add to the request's citation, but has to stay about the same issue. A
 // straight-through number stays one, since with a volume it would be counted within that volume.
-fn what_is_missing(cited: Citation, details: Details, is_held_by_number: Bool) -> Citation {
+// `series` is the one that the request has, or else takes at this library.
+fn what_is_missing(
+  cited: Citation,
+  series: SeriesNumber?,
+  details: Details,
+  is_held_by_number: Bool,
+) -> Citation {
+  proved require cited.series is none or cited.series == series
   claim if succeeds and (cited.issue is not none or details.issue is none) { result.covers(cited) }
 
   // The gap has all that the request and the report gave, but for such a number's volume.
@@ -32,23 +45,27 @@ fn what_is_missing(cited: Citation, details: Details, is_held_by_number: Bool) -
     result.volume == (if keeps_number { cited.volume } else { cited.volume else details.volume })
       and result.issue == (cited.issue else details.issue)
       and result.year == (cited.year else details.year)
+      and result.series == (cited.series else details.series)
   }
 
   // Only a report that contradicts the request is refused.
   claim fails
     == (differ(cited.volume, details.volume)
       or differ(cited.issue, details.issue)
-      or differ(cited.year, details.year))
+      or differ(cited.year, details.year)
+      or differ(series, details.series))
 
   missing = Citation {
     volume: details.volume else cited.volume,
     issue: details.issue else cited.issue,
     year: details.year else cited.year,
+    series: details.series else cited.series,
   }
 
   agrees = (cited.volume is none or cited.volume == missing.volume)
     and (cited.year is none or cited.year == missing.year)
     and (cited.issue is none or cited.issue == missing.issue)
+    and (series is none or details.series is none or series == details.series)
   error.check(agrees, "That isn't the issue that was requested.", code: "other_issue")
 
   is_number = cited.issue is not none and (cited.year is none or is_held_by_number)
@@ -56,9 +73,10 @@ fn what_is_missing(cited: Citation, details: Details, is_held_by_number: Bool) -
 }
 
 // Whether the statement has what's cited, and only in runs that are numbered straight through.
-fn holds_by_number(record: Record, cited: Citation) -> Bool {
-  holdings = record.holdings() else return false
-  holdings.coverage(cited) is not :absent and holdings.finds_by_number(cited)
+fn holds_by_number(holdings: Holdings?, cited: Citation) -> Bool {
+  holdings is some(stated)
+    and stated.coverage(cited) is not :absent
+    and stated.finds_by_number(cited)
 }
 
 fn report_for_request(
@@ -71,7 +89,9 @@ fn report_for_request(
     var found = access.request_to_lend(state, tx.user_id, id)
     library = access.desk(state, tx.user_id).library
     var record = state.records.get((found.issn, library)) else panic("a lender has a record")
-    missing = what_is_missing(found.cited, details, holds_by_number(record, found.cited))
+    holdings = record.holdings()
+    series = found.cited.series else holdings?.with_series(found.cited).series
+    missing = what_is_missing(found.cited, series, details, holds_by_number(holdings, found.cited))
     found.pass_on(:missing(missing), tx.now)
     record.report(new_gap(edit tx, missing))
     queue.save_report(edit state, id, found, library, record, tx.now)

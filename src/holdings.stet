@@ -148,6 +148,7 @@ pub data Series {
 }
 
 pub fn Series.may_have_gap(self, gap: Citation) -> Bool {
+  if @number is not none and gap.series is not none { return @number == gap.series }
   year = gap.year else return true
   @first <= year <= @last
 }
@@ -267,9 +268,10 @@ pub fn Holdings.is_numbered_straight_through(self) -> Bool {
 }
 
 // Whether only runs that are numbered straight through have what's cited.
-pub fn Holdings.finds_by_number(self, cited: Citation) -> Bool {
-  claim result == @has_only_by_number(cited)
+pub fn Holdings.finds_by_number(self, given: Citation) -> Bool {
+  claim result == @has_only_by_number(given)
 
+  cited = @with_series(given)
   @held.all(run => run.numbers is not none or not run.reaches(cited))
 }
 
@@ -333,6 +335,11 @@ spec fn Holdings.is_other_series(self, lacks: Run, cited: Citation, leeway: Int)
   lacks.years is some(span) and @sets_apart(cited, span.first.unit, span.last.unit, leeway)
 }
 
+pub spec fn Holdings.puts_in_other_series(self, gap: Citation, cited: Citation) -> Bool {
+  if gap.series is not none and cited.series is not none { return gap.series != cited.series }
+  gap.year is some(year) and @sets_apart(cited, year, year, leeway: 0)
+}
+
 // Only one of the two has a series, and they don't both give years.
 spec fn Run.may_be_other_series(self, cited: Citation) -> Bool {
   (@series is none) != (cited.series is none) and (@years is none or cited.year is none)
@@ -343,7 +350,8 @@ spec fn Run.dates(self, cited: Citation) -> Bool {
   @years is not none and cited.year is not none and @lists_some_of(cited) and @fits_year_of(cited)
 }
 
-pub spec fn Holdings.has_only_by_number(self, cited: Citation) -> Bool {
+pub spec fn Holdings.has_only_by_number(self, given: Citation) -> Bool {
+  cited = @with_series(given)
   every run in @held {
     if run.lists_some_of(cited) and run.fits_year_of(cited) { run.numbers is not none }
   }

@@ -77,9 +77,10 @@ fn set_up_customer(name: Str) -> Customer {
     ["decline", "retry"],
     ["decline"],
   ] {
+    cited = json.object().put("volume", volume + 1)
     new = json.object()
       .put("issn", issn)
-      .object("citation", json.object().put("volume", volume + 1))
+      .object("citation", if volume == 1 { cited.put("series", 2) } else { cited })
       .object(
         "article",
         json.object().put("title", "{name} article").put("author", name).put("pages", "1-9"),

@@ -29,7 +29,10 @@ pub proof fn no_offer_does_harm(state: State, id: Text) {
       and stated.may_have(request.cited)
       and every gap in record.gaps {
         if gap.cited.covers(request.cited) {
-          gap.cited.year is some(year) and stated.sets_apart(request.cited, year, year, leeway: 0)
+          stated.puts_in_other_series(
+            stated.with_series(gap.cited),
+            stated.with_series(request.cited),
+          )
         }
       }
   }

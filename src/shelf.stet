@@ -1,16 +1,23 @@
 // What's known about one library's shelf of one journal.
-import ./citation { Citation }
+import ./citation { Citation, differ }
 import ./holdings { Coverage, Holdings }
 import ./record { Record }
 
-// It has no holdings if its statement can't be read.
+// It has no holdings if its statement can't be read. Each gap has the series that it takes there.
 pub data Shelf { library: Text, holdings: Holdings?, gaps: List<Citation> }
 
 pub fn Shelf.new(library: Str, record: Record) -> Shelf {
   claim result == Shelf.of(library, record)
-  claim every gap in record.gaps { result.gaps.has(gap.cited) }
+  claim every gap in record.gaps { result.gaps.has(taken(record.holdings(), gap.cited)) }
 
-  Shelf { library, holdings: record.holdings(), gaps: record.gaps.map(gap => gap.cited) }
+  holdings = record.holdings()
+  gaps = if holdings is some(stated) and stated.names_series() {
+    record.gaps.map(gap => stated.with_series(gap.cited))
+  } else {
+    record.gaps.map(gap => gap.cited)
+  }
+
+  Shelf { library, holdings, gaps }
 }
 
 // The statement's answer, less the gaps in the same series. One that may or may not be what's cited
@@ -23,10 +30,14 @@ pub fn Shelf.coverage(self, cited: Citation) -> Coverage {
     result is :absent
   }
 
-  // No statement can set a gap aside unless the two citations give years that are well apart.
+  // No statement can set a gap aside unless the two citations have different series, or give years
+  // that are well apart.
   claim every gap in @gaps {
     if gap.covers(cited) and result is not :absent {
-      gap.year is some(reported) and cited.year is some(wanted) and (reported - wanted).abs() > 1
+      differ(gap.series, taken(@holdings, cited).series)
+        or (gap.year is some(reported)
+          and cited.year is some(wanted)
+          and (reported - wanted).abs() > 1)
     }
   }
 
@@ -46,7 +57,7 @@ pub fn Shelf.coverage(self, cited: Citation) -> Coverage {
   holdings = @holdings else return :absent
   coverage = holdings.coverage(cited)
   if coverage is :absent or @gaps.is_empty() { return coverage }
-  series = holdings.series_of(cited)
+  series = holdings.series_of(holdings.with_series(cited))
   if @gaps.any(gap => gap.covers(cited) and series.may_have_gap(gap)) { return :absent }
 
   // Where issues are numbered straight through, no.45 is one issue whatever year it's cited under.
@@ -63,7 +74,13 @@ pub fn Shelf.coverage(self, cited: Citation) -> Coverage {
 // The rest is for claims.
 
 pub spec fn Shelf.of(library: Text, record: Record) -> Shelf {
-  Shelf { library, holdings: record.holdings(), gaps: record.gaps.map(gap => gap.cited) }
+  holdings = record.holdings()
+  Shelf { library, holdings, gaps: record.gaps.map(gap => taken(holdings, gap.cited)) }
+}
+
+// The citation with the series that it takes from a statement, if that can be read.
+pub spec fn taken(holdings: Holdings?, cited: Citation) -> Citation {
+  if holdings is some(stated) { stated.with_series(cited) } else { cited }
 }
 
 pub spec fn Shelf.may_have(self, cited: Citation) -> Bool {
@@ -78,9 +95,7 @@ pub spec fn Shelf.surely_has(self, cited: Citation) -> Bool {
 }
 
 pub spec fn Shelf.is_other_series(self, gap: Citation, cited: Citation) -> Bool {
-  @holdings is some(stated)
-    and gap.year is some(year)
-    and stated.sets_apart(cited, year, year, leeway: 0)
+  @holdings is some(stated) and stated.puts_in_other_series(gap, stated.with_series(cited))
 }
 
 // A gap in the same series covers the citation, or covers its number alone where that's how the
