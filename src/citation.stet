@@ -86,11 +86,15 @@ spec fn Citation.is_true_of(self, volume: Number, issue: Number, year: Year) -> 
 
 pub spec fn differ(a: Int?, b: Int?) -> Bool { a is not none and b is not none and a != b }
 
-// It's written in the shorthand of holdings, as v.7:no.2(1994), 1994:no.2 or no.45.
+pub fn Citation.series_prefix(self) -> Text {
+  if @series is some(series) { "ser.{series}:" } else { "" }
+}
+
+// It's written in the shorthand of holdings, as v.7:no.2(1994), 1994:no.2 or ser.2:no.45.
 pub Citation is Shown {
   fn text(self) -> Text {
     issue = if @issue is some(number) { ":no.{number}" } else { "" }
-    match (@volume, @year) {
+    @series_prefix() + match (@volume, @year) {
       (some(volume), some(year)) => "v.{volume}{issue}({year})"
       (some(volume), none) => "v.{volume}{issue}"
       (none, some(year)) => "{year}{issue}"

@@ -28,3 +28,4 @@ test "citations are apart only if their numbers show it" {
 expect "{Citation { volume: 7, issue: 2, year: 1994 }}" == "v.7:no.2(1994)"
 expect "{Citation { issue: 2, year: 1994 }}" == "1994:no.2"
 expect "{Citation { issue: 45 }}" == "no.45"
+expect "{Citation { volume: 5, series: 2 }}" == "ser.2:v.5"

@@ -258,9 +258,10 @@ pub fn Holdings.coverage(self, given: Citation) -> Coverage {
 // which may only mean that the two can't be compared.
 pub fn Holdings.rules_out(self, cited: Citation) -> Bool {
   claim if result { @coverage(cited) is :absent }
-  claim result == (@says_it_lacks(cited, leeway: 1) or @held.all(run => run.leaves_out(cited)))
+  claim result
+    == (@owns_up_to(@with_series(cited), other: self) or @held.all(run => run.leaves_out(cited)))
 
-  @names_gap(cited) or @held.all(run => run.overlap(cited) is :apart)
+  @names_gap(@with_series(cited)) or @held.all(run => run.overlap(cited) is :apart)
 }
 
 pub fn Holdings.is_numbered_straight_through(self) -> Bool {
@@ -275,12 +276,27 @@ pub fn Holdings.finds_by_number(self, given: Citation) -> Bool {
   @held.all(run => run.numbers is not none or not run.reaches(cited))
 }
 
-// Whether the statement names all of a gap as lacking. A gap that's dated a year outside a run
-// still hides that run's volume, so it counts as being in that series.
-pub fn Holdings.names_gap(self, cited: Citation) -> Bool {
-  claim result == @says_it_lacks(cited, leeway: 1)
+// Whether the statement names all of a gap as lacking, in each series that it may be in. The gap
+// has to come from `with_series`. One that's dated a year outside a run still hides that run's
+// volume, so it counts as being in that series.
+pub fn Holdings.names_gap(self, gap: Citation) -> Bool {
+  claim result == @owns_up_to(gap, other: self)
 
-  @lacks_in(@series_of(cited, leeway: 1), cited)
+  series = @series_of(gap, leeway: 1)
+  if not @lacks_in(series, gap) { return false }
+  if gap.series is not none { return true }
+  covering = @lacking.filter(run => run.overlap(gap) is :whole and series.may_have_run(run))
+  covering.any(lacks => lacks.series is none)
+    or @held.all(run => not run.is_near(gap) or covering.any(lacks => lacks.series == run.series))
+}
+
+// Whether the gap may be in this run, if its year may be one off.
+fn Run.is_near(self, gap: Citation) -> Bool {
+  if @years is some(span) and gap.year is some(year) {
+    if year + 1 < span.first.unit or year - 1 > span.last.unit { return false }
+  }
+
+  @overlap(gap) is not :apart
 }
 
 fn Holdings.lacks_in(self, series: Series, cited: Citation) -> Bool {
@@ -294,7 +310,7 @@ fn Holdings.lacks_in(self, series: Series, cited: Citation) -> Bool {
 pub spec fn Holdings.may_have(self, given: Citation) -> Bool {
   cited = @with_series(given)
   @held.any(run => run.lists_some_of(cited) and run.fits_year_of(cited))
-    and not @says_it_lacks(cited, leeway: 0)
+    and not @says_it_lacks(cited)
 }
 
 // A run has all of what's cited in a year that fits, and nothing lacking or doubted could be in it.
@@ -310,8 +326,8 @@ pub spec fn Holdings.surely_has(self, given: Citation) -> Bool {
     and @doubted.all(run => run.leaves_out(cited))
 }
 
-pub spec fn Holdings.says_it_lacks(self, cited: Citation, leeway: Int) -> Bool {
-  @lacking.any(run => run.lists_all_of(cited) and not @is_other_series(run, cited, leeway))
+pub spec fn Holdings.says_it_lacks(self, cited: Citation) -> Bool {
+  @lacking.any(run => run.lists_all_of(cited) and not @is_other_series(run, cited, leeway: 0))
 }
 
 // Whether these years of a gap or a `lacks` put it in another series than what's cited.
@@ -357,16 +373,39 @@ pub spec fn Holdings.has_only_by_number(self, given: Citation) -> Bool {
   }
 }
 
-// An earlier statement named it in a `lacks` that neither statement puts in another series. This
-// one includes it, and has no new `lacks` that may be the same in other terms.
+// A `lacks` has all of the gap, and neither this statement nor the other puts it in another series.
+// If the gap has no series, that goes for the series of each of their runs that may have it.
+pub spec fn Holdings.owns_up_to(self, gap: Citation, other: Holdings) -> Bool {
+  @lacking.any(lacks => @is_lacks_of(lacks, gap, other))
+    and (gap.series is not none
+      or (@held.all(run => @owns_up_for(run, gap, other))
+        and other.held.all(run => @owns_up_for(run, gap, other))))
+}
+
+spec fn Holdings.owns_up_for(self, run: Run, gap: Citation, other: Holdings) -> Bool {
+  run.leaves_out(gap)
+    or (run.years is some(span)
+      and gap.year is some(year)
+      and not (span.first.unit - 1 <= year <= span.last.unit + 1))
+    or @lacking.any(
+      lacks => @is_lacks_of(lacks, gap, other)
+        and (lacks.series is none or lacks.series == run.series)
+    )
+}
+
+spec fn Holdings.is_lacks_of(self, lacks: Run, gap: Citation, other: Holdings) -> Bool {
+  lacks.lists_all_of(gap)
+    and not @is_other_series(lacks, gap, leeway: 1)
+    and not other.is_other_series(lacks, gap, leeway: 1)
+}
+
+// An earlier statement owned up to it, whichever of the two gives it its series. This one includes
+// it, and has no new `lacks` that may be the same in other terms.
 pub spec fn Holdings.puts_back(self, cited: Citation, earlier: Holdings) -> Bool {
-  earlier.lacking.any(
-    run => run.lists_all_of(cited)
-      and not earlier.is_other_series(run, cited, leeway: 1)
-      and not @is_other_series(run, cited, leeway: 1)
-  )
+  earlier.owns_up_to(earlier.with_series(cited), other: self)
+    and earlier.owns_up_to(@with_series(cited), other: self)
     and @may_have(cited)
-    and @lacking.all(run => not run.may_reword(cited) or earlier.lacking.has(run))
+    and @lacking.all(run => not run.may_reword(@with_series(cited)) or earlier.lacking.has(run))
 }
 
 // The two can't be compared, or the run is a part that may be just the cited issue.

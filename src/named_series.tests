@@ -45,6 +45,12 @@ test "a report makes a gap in its request's series, and can't name another" {
     expect elm.get("/corrections").json_at("holdings.0.gaps.0.citation") == issue
     expect_standing(ash, "elm", "definite", ["series=1&volume=5&issue=2"])
     expect_standing(ash, "elm", "absent", ["series=2&volume=5&issue=2", "volume=5&issue=2"])
+
+    suggestion = elm.get("/corrections").text_at("holdings.0.suggested_statement")
+    expect suggestion == "v.1-30; ser.2:v.1-20; lacks ser.2:v.5:no.2"
+    expect correct(elm, suggestion).int_at("gaps.size") == 1
+    expect elm.get("/corrections").int_at("holdings.size") == 0
+    expect correct(elm, undated).int_at("gaps.size") == 0
   })
 }
 
@@ -71,5 +77,18 @@ test "a gap without a series takes the one that has its year, or else hides both
     expect_standing(ash, "elm", "definite", ["series=2&volume=5", "volume=5&year=1984"])
     expect_standing(ash, "elm", "absent", ["series=1&volume=5", "volume=5"])
     expect_standing(ash, "elm", "absent", ["series=1&volume=6", "series=2&volume=6"])
+  })
+}
+
+test "one series' `lacks` neither corrects nor closes a gap that may be in either" {
+  with_server(() => {
+    Partners { ash, elm, .. } = partners(undated, "none")
+    report(elm, `{"volume":5}`)
+    expect_standing(ash, "elm", "absent", ["series=1&volume=5", "series=2&volume=5"])
+
+    _ = correct(elm, "{undated} lacks v.5")
+    expect elm.get("/corrections").text_at("holdings.0.suggested_statement")
+      == "{undated} lacks v.5; lacks v.5"
+    expect correct(elm, undated).int_at("gaps.size") == 1
   })
 }

@@ -56,7 +56,7 @@ pub fn Record.correct(edit self, statement: Statement) {
   claim every gap in @gaps { (old @gaps).has(gap) }
   claim every gap in old @gaps {
     @gaps.has(gap)
-      or ((old self).holdings() is some(was) and was.says_it_lacks(gap.cited, leeway: 0))
+      or ((old self).holdings() is some(was) and was.says_it_lacks(was.with_series(gap.cited)))
   }
 
   // An edit closes a gap only if it can be read, and would make the library a holder of the issue.
@@ -77,8 +77,10 @@ pub fn Record.correct(edit self, statement: Statement) {
     // Either statement's runs may show that an old `lacks` was for another series.
     old_lacks = Holdings { held: was.held + now.held, lacking: was.lacking }
     @gaps.retain(gap => {
-      may_be_reworded = new_lacks.any(run => run.may_be_other_terms_for(gap.cited))
-      not old_lacks.names_gap(gap.cited) or now.coverage(gap.cited) is :absent or may_be_reworded
+      (before, after) = (was.with_series(gap.cited), now.with_series(gap.cited))
+      was_named = old_lacks.names_gap(before) and (after == before or old_lacks.names_gap(after))
+      may_be_reworded = new_lacks.any(run => run.may_be_other_terms_for(after))
+      not was_named or now.coverage(gap.cited) is :absent or may_be_reworded
     })
   }
 }

@@ -40,3 +40,33 @@ test "a partial `lacks` doesn't name a gap, as one with a doubt doesn't" {
   expect is_kept(year, "1990-2006 lacks 1994:spring", "1990-2006")
   expect not is_kept(year, "1990-2006 lacks 1994", "1990-2006 lacks 1994:spring")
 }
+
+test "removing one series' `lacks` doesn't close a gap that may be in another" {
+  (undated, dated) = ("v.1-30; n.s. v.1-20", "v.1(1950)-v.30(1979); n.s. v.1(1980)-v.20(1999)")
+  volume = Citation { volume: 5 }
+  (second, of_1954) = (Citation { ..volume, series: 2 }, Citation { ..volume, year: 1954 })
+
+  // The gap, the two statements, and whether it's kept.
+  cases: List<(Citation, Text, Text, Bool)> = [
+    (second, "{undated} lacks v.5", undated, false),
+    (second, "{undated}; lacks v.5", undated, false),
+    (second, "{undated}; lacks ser.1:v.5", undated, true),
+    (second, "{undated} lacks v.5", "{undated}; lacks ser.1:1954", false),
+    (second, "{undated} lacks v.5", "{undated} lacks 1984", true),
+    (volume, "{undated} lacks v.5", undated, true),
+    (volume, "{undated} lacks v.5", "n.s. v.1-20", true),
+    (volume, "n.s. v.1-20 lacks v.5", undated, true),
+    (volume, "n.s. v.1-20 lacks v.5", "n.s. v.1-20", false),
+    (volume, "{undated} lacks v.5; lacks ser.1:v.5", undated, false),
+    (volume, "v.1-30 lacks ser.2:v.5", "v.1-30", true),
+    (Citation { volume: 25 }, "{undated}; lacks ser.1:v.25", undated, false),
+    (of_1954, "{dated}; lacks ser.1:v.5", dated, false),
+    (of_1954, "{dated} lacks v.5", dated, true),
+    (of_1954, "n.s. v.1(1950)- lacks v.5", dated, true),
+  ]
+
+  for (gap, earlier, later, expected) in cases {
+    expect (earlier, later, is_kept(gap, Statement(earlier), Statement(later)))
+      == (earlier, later, expected)
+  }
+}

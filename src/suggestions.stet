@@ -30,7 +30,7 @@ pub fn corrected_statement(record: Record) -> Statement? {
 fn write(cited: Citation, holdings: Holdings) -> Text? {
   is_numbered = holdings.is_numbered_straight_through()
   match (cited.volume, cited.issue, cited.year) {
-    (none, some(issue), some(year)) if is_numbered => "no.{issue}({year})"
+    (none, some(issue), some(year)) if is_numbered => "{cited.series_prefix()}no.{issue}({year})"
     (none, _, none) if not is_numbered => none
     else => "{cited}"
   }

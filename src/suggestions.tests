@@ -35,6 +35,13 @@ test "a suggestion numbers issues as the statement does" {
   expect suggested("no.1-250", missing) == "no.1-250; lacks no.45(1994)"
 }
 
+test "a suggestion names the series that each gap was reported with" {
+  missing = [Citation { year: 1994, issue: 45, series: 2 }, Citation { year: 1995, issue: 50 }]
+  expect suggested("n.s. 1990-", missing) == "n.s. 1990-; lacks ser.2:1994:no.45; lacks 1995:no.50"
+  expect suggested("no.1-250", missing) == "no.1-250; lacks ser.2:no.45(1994); lacks no.50(1995)"
+  expect suggested("ser.3:no.1-250", missing) == "ser.3:no.1-250; lacks no.50(1995)"
+}
+
 test "a record stays on the list if there's nothing to suggest" {
   too_long = "v.1" + ",v.1".repeat(999)
   record = with_gaps(Statement(each("1-19", too_long)), [Citation { volume: 1 }])
@@ -57,7 +64,9 @@ test "a suggestion takes out each gap that it could by itself, until the stateme
   missing: List<Citation>,
 ) {
   nearly_full = "v.1-" + ",v.1".repeat(990)
-  statement = Statement(each("v.1-", "1600-", "no.1-", "no.1-250; v.1(1600)-", nearly_full))
+  statement = Statement(
+    each("v.1-", "1600-", "no.1-", "no.1-250; v.1(1600)-", "v.1-; n.s. v.1(1600)-.", nearly_full)
+  )
   correctable = missing.filter(cited => suggested(statement, [cited]) is not none)
   suggestion = suggested(statement, missing)
   expect (suggestion is none) == correctable.is_empty()
@@ -66,5 +75,5 @@ test "a suggestion takes out each gap that it could by itself, until the stateme
   holdings = Record { statement: corrected }.holdings() else panic("it's unreadable")
   left = correctable.filter(cited => not holdings.rules_out(cited))
   expect left.size < correctable.size
-  expect left.is_empty() or corrected.size + "; lacks v.999999:no.999999(2199)".size > 4_000
+  expect left.is_empty() or corrected.size + "; lacks ser.99:v.999999:no.999999(2199)".size > 4_000
 }
