@@ -18,7 +18,7 @@ pub data End {
 }
 
 // One issue, or two that came out as one, as no.3/4 did.
-pub data Issues { first: Number, last: Number }
+pub data Issues { first: Number, last: Number } where first <= last
 
 // A run as it's written. It has no `last` if it's still being received.
 pub data Range { scale: Scale, first: End, last: End? }
@@ -52,20 +52,22 @@ fn Range.is_in_one_unit(self) -> Bool { @scale is not :numbers and @last?.unit =
 
 pub fn Range.is_issues_of_one_unit(self) -> Bool { @is_in_one_unit() and @first.issues is not none }
 
-fn Range.span(self) -> Span {
-  end = @last else End { unit: open_end }
-  first = Place { unit: @first.unit, issue: @first.issues?.first else 1 }
-  last = Place { unit: end.last_unit(), issue: end.issues?.last else max_number }
-
-  // Neither "no.4-3/4" nor "1990/91-1990" runs forward.
-  if Place { unit: end.unit, issue: end.issues?.first else max_number }.is_before(first)
-      or last.is_before(Place { unit: @first.last_unit(), issue: @first.issues?.last else 1 }) {
-    fail Problem.backwards
+// Neither "no.4-3/4" nor "1990/91-1990" runs forward, but "1990/91:no.2-1991:no.1" does.
+fn End.is_before(self, other: End) -> Bool {
+  if @unit != other.unit or @is_split != other.is_split {
+    return @unit < other.unit or @last_unit() < other.last_unit()
   }
 
+  (some(own), some(others)) = (@issues, other.issues) else return false
+  own.first < others.first or own.last < others.last
+}
+
+fn Range.span(self) -> Span {
+  end = @last else End { unit: open_end }
+  if end.is_before(@first) { fail Problem.backwards }
   Span {
-    first,
-    last,
+    first: Place { unit: @first.unit, issue: @first.issues?.first else 1 },
+    last: Place { unit: end.last_unit(), issue: end.issues?.last else max_number },
     partial_at_start: @first.partial_units(),
     partial_at_end: end.partial_units(),
   }

@@ -109,6 +109,8 @@ test "a split year makes both years partial, but not their volume" {
     ("v.3(winter 1990/91)-v.19(2006/07:winter)", "v3~-19~y1990~~-2007~~"),
     ("no.5(1990/91)-", "n0:5-y1990~~:5-"),
     ("v.7:no.1, no.3-4 (1994/95)", "v7-7:1 v7:3-7:4y1994~~:3-1995~~:4"),
+    ("v.2:no.2(1992/93)-v.3:no.1(1993)", "v2:2-3:1y1992~~:2-1993:1"),
+    ("v.2:no.4(1992)-v.3:no.1(1992/93)", "v2:4-3:1y1992:4-1993~~:1"),
     ("1990/91:no.2-4", "y1990~~:2-1991~~:4"),
   ] {
     expect meaning(statement) == expected
@@ -192,6 +194,7 @@ test "what is broken or could be taken in two ways is flagged where it shows" {
     ("1990/91/92", 7, :unexpected),
     ("no.99/00", 6, :unexpected),
     ("1990/91-1990", 0, :backwards),
+    ("1990/91:no.4-2", 0, :backwards),
     ("1991-1990/91", 0, :backwards),
     ("v.3-19(2006/07)", 0, :unclear_years),
     ("v.3-6, 8-19 (1990/91-2006/07)", 7, :unclear_list),
