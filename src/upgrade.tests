@@ -7,7 +7,7 @@ import server/store
 import ./article_request { Article, ArticleRequest, Status, Turn }
 import ./citation { Citation }
 import ./main
-import ./record { Record, Statement }
+import ./record { Gap, Record, Statement }
 import ./scenes { join, journal, log_in, place_of }
 
 with scenarios
@@ -26,19 +26,32 @@ OldState is saved_state.Stored {
 
 const old_database = saved_state.Database<OldState>.new()
 
-fn save_old_rows(elm_holds: Statement, oak_holds: Statement, status: Status) {
+// Starts the server on these records of the journal, by library, and Ash's requests, by id.
+fn with_old_rows(records: [(Text, Record)], requests: [(Text, Citation, Status)], scene: fn()) {
+  scenarios.run(
+    () => {
+      save_old_rows(records, requests) catch e { panic("they weren't saved: {e}") }
+      main.main()
+    },
+    settings: ["ADMIN_NAME=admin", "ADMIN_PASSWORD=admin password"],
+    scene,
+  )
+}
+
+fn save_old_rows(records: [(Text, Record)], requests: [(Text, Citation, Status)]) {
   with saved_state.Store = old_database.open() {
     old_database.change(rules.no_caller(), (state, tx) => {
-      state.records.put((journal, "elm"), Record { statement: elm_holds })
-      state.records.put((journal, "oak"), Record { statement: oak_holds })
-      state.requests.put("old", ArticleRequest {
-        borrower: "ash",
-        issn: journal,
-        cited: Citation { volume: 7 },
-        article: Article { title: "On shelves" },
-        made_at: tx.now,
-        status,
-      })
+      for (library, record) in records { state.records.put((journal, library), record) }
+      for (id, cited, status) in requests {
+        state.requests.put(id, ArticleRequest {
+          borrower: "ash",
+          issn: journal,
+          cited,
+          article: Article { title: "On shelves" },
+          made_at: tx.now,
+          status,
+        })
+      }
     })
 
     old_database.close()
@@ -47,12 +60,9 @@ fn save_old_rows(elm_holds: Statement, oak_holds: Statement, status: Status) {
 
 // Checks where Ash's saved request for v.7 is, once the server has started.
 fn expect_place(elm_holds: Statement, oak_holds: Statement, status: Status, expected: Str) {
-  scenarios.run(
-    () => {
-      save_old_rows(elm_holds, oak_holds, status) catch e { panic("they weren't saved: {e}") }
-      main.main()
-    },
-    settings: ["ADMIN_NAME=admin", "ADMIN_PASSWORD=admin password"],
+  with_old_rows(
+    [("elm", Record { statement: elm_holds }), ("oak", Record { statement: oak_holds })],
+    [("old", Citation { volume: 7 }, status)],
     () => {
       expect place_of(join(log_in("admin"), "ash"), "old") == expected
     },
@@ -63,6 +73,23 @@ const elms_turn = Turn { lender: "elm", lapses_at: Moment.epoch() + 100 * 365 * 
 
 test "an offer that was made on a guess at a statement moves on" {
   expect_place("volumes 3 to", "v.3-19?", :offered(elms_turn), "offered oak")
+}
+
+test "a saved statement that used to be flagged gets offers, except for its gap" {
+  gap = Gap { id: "gap", cited: Citation { volume: 4 }, reported_at: Moment.epoch() }
+  with_old_rows(
+    [("elm", Record { statement: "v.3-present", gaps: [gap] })],
+    [("four", Citation { volume: 4 }, :waiting), ("nine", Citation { volume: 9 }, :waiting)],
+    () => {
+      admin = log_in("admin")
+      ash = join(admin, "ash")
+      expect place_of(ash, "nine") == "offered elm" and place_of(ash, "four") == "waiting"
+
+      listed = join(admin, "elm").get("/corrections")
+      expect not listed.contains("unreadable")
+      expect listed.text_at("holdings.0.suggested_statement") == "v.3-present; lacks v.4"
+    },
+  )
 }
 
 // From the worst holder of v.7 to the best.
