@@ -122,6 +122,7 @@ pub fn Holdings.names_series(self) -> Bool { @held.any(run => run.series is not 
 
 // The citation with the series that it takes at this library. Runs are compared with that.
 pub fn Holdings.with_series(self, cited: Citation) -> Citation {
+  claim result == @taken(cited)
   claim result == Citation { ..cited, series: result.series }
   claim if cited.series is not none { result == cited }
   claim if cited.series is none {
@@ -204,7 +205,7 @@ pub Coverage is Json
 pub fn Holdings.coverage(self, given: Citation) -> Coverage {
   claim (result is not :absent) == @may_have(given)
   claim (result is :definite) == @surely_has(given)
-  spec wanted = @with_series(given)
+  spec wanted = @taken(given)
 
   // A holder lists at least one issue of what's cited, and doesn't say that it lacks a cited issue
   // of that series.
@@ -246,7 +247,10 @@ pub fn Holdings.coverage(self, given: Citation) -> Coverage {
   cited = @with_series(given)
   if not @held.any(run => run.reaches(cited)) { return :absent }
   series = @series_of(cited)
-  if @lacks_in(series, cited) { return :absent }
+  if @lacking.any(run => run.overlap(cited) is :whole and series.may_have_run(run)) {
+    return :absent
+  }
+
   is_definite = @held.any(run => run.has_all_of(cited))
     and @lacking.all(run => run.overlap(cited) is :apart or not series.may_have_run(run))
     and @maybe_lacking.all(run => run.overlap(cited) is :apart or not series.may_have_run(run))
@@ -259,7 +263,7 @@ pub fn Holdings.coverage(self, given: Citation) -> Coverage {
 pub fn Holdings.rules_out(self, cited: Citation) -> Bool {
   claim if result { @coverage(cited) is :absent }
   claim result
-    == (@owns_up_to(@with_series(cited), other: self) or @held.all(run => run.leaves_out(cited)))
+    == (@owns_up_to(@taken(cited), other: Holdings {}) or @held.all(run => run.leaves_out(cited)))
 
   @names_gap(@with_series(cited)) or @held.all(run => run.overlap(cited) is :apart)
 }
@@ -276,18 +280,25 @@ pub fn Holdings.finds_by_number(self, given: Citation) -> Bool {
   @held.all(run => run.numbers is not none or not run.reaches(cited))
 }
 
-// Whether the statement names all of a gap as lacking, in each series that it may be in. The gap
-// has to come from `with_series`. One that's dated a year outside a run still hides that run's
-// volume, so it counts as being in that series.
-pub fn Holdings.names_gap(self, gap: Citation) -> Bool {
-  claim result == @owns_up_to(gap, other: self)
+// Whether the statement names all of a gap as lacking, in each series that it may be in. The runs
+// of another statement may show those too. The gap has to come from `with_series`. One that's dated
+// a year outside a run still hides that run's volume, so it counts as being in that series.
+pub fn Holdings.names_gap(self, gap: Citation, other: Holdings = Holdings {}) -> Bool {
+  claim result == @owns_up_to(gap, other)
 
-  series = @series_of(gap, leeway: 1)
-  if not @lacks_in(series, gap) { return false }
-  if gap.series is not none { return true }
-  covering = @lacking.filter(run => run.overlap(gap) is :whole and series.may_have_run(run))
-  covering.any(lacks => lacks.series is none)
-    or @held.all(run => not run.is_near(gap) or covering.any(lacks => lacks.series == run.series))
+  (series, also) = (@series_of(gap, leeway: 1), other.series_of(gap, leeway: 1))
+  covering = @lacking.filter(
+    run => run.overlap(gap) is :whole and series.may_have_run(run) and also.may_have_run(run)
+  )
+  if covering.is_empty() { return false }
+  gap.series is not none
+    or covering.any(lacks => lacks.series is none)
+    or (@is_each_series_in(covering, gap) and other.is_each_series_in(covering, gap))
+}
+
+// Whether there's a `lacks` for the series of each held run that may have the gap.
+fn Holdings.is_each_series_in(self, covering: [Run], gap: Citation) -> Bool {
+  @held.all(run => not run.is_near(gap) or covering.any(lacks => lacks.series == run.series))
 }
 
 // Whether the gap may be in this run, if its year may be one off.
@@ -299,23 +310,33 @@ fn Run.is_near(self, gap: Citation) -> Bool {
   @overlap(gap) is not :apart
 }
 
-fn Holdings.lacks_in(self, series: Series, cited: Citation) -> Bool {
-  @lacking.any(run => run.overlap(cited) is :whole and series.may_have_run(run))
-}
-
 // The rest is for claims. It says what holdings mean an issue at a time, and calls none of the code
-// above but `with_series`, whose own claims say just what it returns.
+// above.
+
+// What's cited, with the series that it takes from the runs that date it.
+pub spec fn Holdings.taken(self, cited: Citation) -> Citation {
+  opaque
+  if cited.series is none
+      and @held.first_where(run => run.dates(cited)) is some(first)
+      and every run in @held {
+        if run.dates(cited) { run.series == first.series }
+      } {
+    Citation { ..cited, series: first.series }
+  } else {
+    cited
+  }
+}
 
 // A run has some of what's cited in a year that fits, and no `lacks` takes all of it away.
 pub spec fn Holdings.may_have(self, given: Citation) -> Bool {
-  cited = @with_series(given)
+  cited = @taken(given)
   @held.any(run => run.lists_some_of(cited) and run.fits_year_of(cited))
     and not @says_it_lacks(cited)
 }
 
 // A run has all of what's cited in a year that fits, and nothing lacking or doubted could be in it.
 pub spec fn Holdings.surely_has(self, given: Citation) -> Bool {
-  cited = @with_series(given)
+  cited = @taken(given)
   @held.any(
     run => run.lists_all_of(cited)
       and run.fits_year_of(cited)
@@ -367,7 +388,7 @@ spec fn Run.dates(self, cited: Citation) -> Bool {
 }
 
 pub spec fn Holdings.has_only_by_number(self, given: Citation) -> Bool {
-  cited = @with_series(given)
+  cited = @taken(given)
   every run in @held {
     if run.lists_some_of(cited) and run.fits_year_of(cited) { run.numbers is not none }
   }
@@ -402,10 +423,10 @@ spec fn Holdings.is_lacks_of(self, lacks: Run, gap: Citation, other: Holdings) -
 // An earlier statement owned up to it, whichever of the two gives it its series. This one includes
 // it, and has no new `lacks` that may be the same in other terms.
 pub spec fn Holdings.puts_back(self, cited: Citation, earlier: Holdings) -> Bool {
-  earlier.owns_up_to(earlier.with_series(cited), other: self)
-    and earlier.owns_up_to(@with_series(cited), other: self)
+  earlier.owns_up_to(earlier.taken(cited), other: self)
+    and earlier.owns_up_to(@taken(cited), other: self)
     and @may_have(cited)
-    and @lacking.all(run => not run.may_reword(@with_series(cited)) or earlier.lacking.has(run))
+    and @lacking.all(run => not run.may_reword(@taken(cited)) or earlier.lacking.has(run))
 }
 
 // The two can't be compared, or the run is a part that may be just the cited issue.

@@ -29,10 +29,7 @@ pub proof fn no_offer_does_harm(state: State, id: Text) {
       and stated.may_have(request.cited)
       and every gap in record.gaps {
         if gap.cited.covers(request.cited) {
-          stated.puts_in_other_series(
-            stated.with_series(gap.cited),
-            stated.with_series(request.cited),
-          )
+          stated.puts_in_other_series(stated.taken(gap.cited), stated.taken(request.cited))
         }
       }
   }

@@ -1,7 +1,7 @@
 // One library's record of one journal.
 import error
 import ./citation { Citation }
-import ./holdings { Holdings }
+import ./holdings { Holdings, Run }
 import ./shorthand
 import ./tokens { Unreadable }
 
@@ -56,7 +56,7 @@ pub fn Record.correct(edit self, statement: Statement) {
   claim every gap in @gaps { (old @gaps).has(gap) }
   claim every gap in old @gaps {
     @gaps.has(gap)
-      or ((old self).holdings() is some(was) and was.says_it_lacks(was.with_series(gap.cited)))
+      or ((old self).holdings() is some(was) and was.says_it_lacks(was.taken(gap.cited)))
   }
 
   // An edit closes a gap only if it can be read, and would make the library a holder of the issue.
@@ -73,16 +73,17 @@ pub fn Record.correct(edit self, statement: Statement) {
   @statement = statement
   if earlier is some(was) and @holdings() is some(now) {
     new_lacks = now.lacking.filter(run => not was.lacking.has(run))
-
-    // Either statement's runs may show that an old `lacks` was for another series.
-    old_lacks = Holdings { held: was.held + now.held, lacking: was.lacking }
-    @gaps.retain(gap => {
-      (before, after) = (was.with_series(gap.cited), now.with_series(gap.cited))
-      was_named = old_lacks.names_gap(before) and (after == before or old_lacks.names_gap(after))
-      may_be_reworded = new_lacks.any(run => run.may_be_other_terms_for(after))
-      not was_named or now.coverage(gap.cited) is :absent or may_be_reworded
-    })
+    @gaps.retain(gap => not is_put_back(gap.cited, was, now, new_lacks))
   }
+}
+
+fn is_put_back(gap: Citation, was: Holdings, now: Holdings, new_lacks: [Run]) -> Bool {
+  // Either statement's runs may show that an old `lacks` was for another series.
+  (before, after) = (was.with_series(gap), now.with_series(gap))
+  was.names_gap(before, other: now)
+    and (after == before or was.names_gap(after, other: now))
+    and now.coverage(gap) is not :absent
+    and not new_lacks.any(run => run.may_be_other_terms_for(after))
 }
 
 pub fn Record.has_gap(self, cited: Citation) -> Bool { @gaps.any(gap => gap.cited == cited) }

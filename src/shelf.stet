@@ -80,7 +80,7 @@ pub spec fn Shelf.of(library: Text, record: Record) -> Shelf {
 
 // The citation with the series that it takes from a statement, if that can be read.
 pub spec fn taken(holdings: Holdings?, cited: Citation) -> Citation {
-  if holdings is some(stated) { stated.with_series(cited) } else { cited }
+  if holdings is some(stated) { stated.taken(cited) } else { cited }
 }
 
 pub spec fn Shelf.may_have(self, cited: Citation) -> Bool {
@@ -95,7 +95,7 @@ pub spec fn Shelf.surely_has(self, cited: Citation) -> Bool {
 }
 
 pub spec fn Shelf.is_other_series(self, gap: Citation, cited: Citation) -> Bool {
-  @holdings is some(stated) and stated.puts_in_other_series(gap, stated.with_series(cited))
+  @holdings is some(stated) and stated.puts_in_other_series(gap, stated.taken(cited))
 }
 
 // A gap in the same series covers the citation, or covers its number alone where that's how the

@@ -95,6 +95,8 @@ pub fn split(statement: Str) -> List<Token> {
 
   var tokens = List<Token>(), offset = statement.skip(0, blanks)
   while offset < statement.size {
+    invariant tokens.size <= offset <= statement.size  // which shows that there's room
+
     previous = tokens.last()?.kind
     (kind, size) = first_token(statement[offset..], previous) catch problem {
       fail Unreadable { offset, problem }
