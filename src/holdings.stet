@@ -465,6 +465,8 @@ spec fn Run.lists_some_of(self, cited: Citation) -> Bool {
 }
 
 spec fn Run.lists_all_of(self, cited: Citation) -> Bool {
+  claim if result { @lists(cited, cited.issue else 1) }
+
   not @is_partial_for(cited) and every issue: Int {
     if may_mean(cited, issue) { @lists(cited, issue) }
   }

@@ -1,6 +1,6 @@
 // One library's record of one journal.
 import error
-import ./citation { Citation }
+import ./citation { Citation, differ }
 import ./holdings { Holdings, Run }
 import ./shorthand
 import ./tokens { Unreadable }
@@ -62,6 +62,13 @@ pub fn Record.correct(edit self, statement: Statement) {
   // An edit closes a gap only if it can be read, and would make the library a holder of the issue.
   claim every gap in old @gaps {
     @gaps.has(gap) or (@holdings() is some(now) and now.may_have(gap.cited))
+  }
+
+  // Removing what's lacking in other series than a gap's never closes it.
+  claim if (old self).holdings() is some(was) {
+    every gap in old @gaps {
+      @gaps.has(gap) or was.lacking.any(run => not differ(run.series, gap.cited.series))
+    }
   }
 
   // If both statements can be read, the gaps that close are just those that are put back.

@@ -1,6 +1,6 @@
 // What's known about one library's shelf of one journal.
 import ./citation { Citation, differ }
-import ./holdings { Coverage, Holdings }
+import ./holdings { Coverage, Holdings, Run }
 import ./record { Record }
 
 // It has no holdings if its statement can't be read. Each gap has the series that it takes there.
@@ -72,6 +72,49 @@ pub fn Shelf.coverage(self, cited: Citation) -> Coverage {
 }
 
 // The rest is for claims.
+
+// Rule 11 of NOTES.md. Two shelves that differ only in other series than a request's give it the
+// same answer, so nothing there can win a library the request or cost it the request.
+pub proof fn other_series_have_no_effect(a: Shelf, b: Shelf, cited: Citation) {
+  require cited.series is not none, a.is_within(b, cited.series), b.is_within(a, cited.series)
+  claim a.coverage(cited) == b.coverage(cited)
+
+  answers_carry_over(a, b, cited)
+  answers_carry_over(b, a, cited)
+}
+
+proof fn answers_carry_over(a: Shelf, b: Shelf, cited: Citation) {
+  require cited.series is not none, a.is_within(b, cited.series), b.is_within(a, cited.series)
+  claim if a.may_have(cited) { b.may_have(cited) }
+  claim if a.surely_has(cited) { b.surely_has(cited) }
+
+  (some(own), some(others)) = (a.holdings, b.holdings) else return
+  prove own.taken(cited) == cited and others.taken(cited) == cited
+  prove every from: Int {
+    every to: Int {
+      own.sets_apart(cited, from, to, leeway: 0) == others.sets_apart(cited, from, to, leeway: 0)
+    }
+  }
+
+  prove own.has_only_by_number(cited) == others.has_only_by_number(cited)
+  prove own.may_have(cited) == others.may_have(cited)
+  prove own.surely_has(cited) == others.surely_has(cited)
+  prove a.has_reported(cited) == b.has_reported(cited)
+}
+
+// Both can be read, and the other has all of this one's runs and gaps that may be in this series.
+spec fn Shelf.is_within(self, other: Shelf, series: Int?) -> Bool {
+  (some(own), some(others)) = (@holdings, other.holdings) else return false
+  are_within(own.held, others.held, series)
+    and are_within(own.doubted, others.doubted, series)
+    and are_within(own.lacking, others.lacking, series)
+    and are_within(own.maybe_lacking, others.maybe_lacking, series)
+    and every gap in @gaps { differ(gap.series, series) or other.gaps.has(gap) }
+}
+
+spec fn are_within(runs: [Run], others: [Run], series: Int?) -> Bool {
+  every run in runs { differ(run.series, series) or others.has(run) }
+}
 
 pub spec fn Shelf.of(library: Text, record: Record) -> Shelf {
   holdings = record.holdings()
