@@ -98,6 +98,7 @@ fn route_journal(edit state: State, issn: Str, now: Moment) {
   // Counting every holder's requests again for each move would take most of the time.
   var balances = Map.of(shelves, shelf => (shelf.library, state.balance(shelf.library)))
   for done, (id, stored) in unclaimed {
+    // Each request that's been reached is in a right place, and none has done more than move.
     invariant only_moves(old state, state)
     invariant every key: Text {
       if state.requests.row(key) is some(saved) {

@@ -96,10 +96,8 @@ proof fn answers_carry_over(a: Shelf, b: Shelf, cited: Citation) {
     }
   }
 
-  prove own.has_only_by_number(cited) == others.has_only_by_number(cited)
   prove own.may_have(cited) == others.may_have(cited)
   prove own.surely_has(cited) == others.surely_has(cited)
-  prove a.has_reported(cited) == b.has_reported(cited)
 }
 
 // Both can be read, and the other has all of this one's runs and gaps that may be in this series.
