@@ -287,18 +287,34 @@ pub fn Holdings.names_gap(self, gap: Citation, other: Holdings = Holdings {}) ->
   claim result == @owns_up_to(gap, other)
 
   (series, also) = (@series_of(gap, leeway: 1), other.series_of(gap, leeway: 1))
-  covering = @lacking.filter(
-    run => run.overlap(gap) is :whole and series.may_have_run(run) and also.may_have_run(run)
-  )
-  if covering.is_empty() { return false }
-  gap.series is not none
-    or covering.any(lacks => lacks.series is none)
-    or (@is_each_series_in(covering, gap) and other.is_each_series_in(covering, gap))
+  var lacking_in = Set<SeriesNumber>()
+  for done, run in @lacking {
+    invariant every i in 0..done {
+      if @is_lacks_of(@lacking[i], gap, other) {
+        gap.series is none and @lacking[i].series is some(number) and lacking_in.has(number)
+      }
+    }
+
+    invariant every number in lacking_in {
+      any i in 0..done {
+        @is_lacks_of(@lacking[i], gap, other) and @lacking[i].series == number
+      }
+    }
+
+    if run.overlap(gap) is :whole and series.may_have_run(run) and also.may_have_run(run) {
+      if gap.series is not none { return true }
+      lacking_in.add(run.series else return true)
+    }
+  }
+
+  not lacking_in.is_empty()
+    and @may_have_only_in(lacking_in, gap)
+    and other.may_have_only_in(lacking_in, gap)
 }
 
-// Whether there's a `lacks` for the series of each held run that may have the gap.
-fn Holdings.is_each_series_in(self, covering: [Run], gap: Citation) -> Bool {
-  @held.all(run => not run.is_near(gap) or covering.any(lacks => lacks.series == run.series))
+// Whether each held run that may have the gap is in one of these series.
+fn Holdings.may_have_only_in(self, numbers: Set<SeriesNumber>, gap: Citation) -> Bool {
+  @held.all(run => not run.is_near(gap) or (run.series is some(number) and numbers.has(number)))
 }
 
 // Whether the gap may be in this run, if its year may be one off.

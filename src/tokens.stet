@@ -52,13 +52,6 @@ table kind_of(word: Str) -> Kind? {
   "v" or "vol" or "vols" or "volume" or "volumes" => :volume
   "no" or "nos" or "issue" or "issues" => :issue
   "lacks" or "lacking" or "missing" or "wanting" or "except" => :lacks
-  "ser" or "series"                    => :series
-  "n.s"                                => :new_series
-  "january" or "february" or "march" or "april" or "may" or "june" or "july" => :month
-  "august" or "september" or "october" or "november" or "december" => :month
-  "jan" or "feb" or "mar" or "apr" or "jun" or "jul" => :month
-  "aug" or "sep" or "sept" or "oct" or "nov" or "dec" => :month
-  "spring" or "summer" or "fall" or "autumn" or "winter" => :month
   "-" or "–"                           => :dash
   "to"                                 => :to
   "present" or "current" or "date"     => :present
@@ -74,6 +67,13 @@ table kind_of(word: Str) -> Kind? {
   "]"                                  => :close_bracket
   "with"                               => :with_word
   "none"                               => :nothing
+  "ser" or "series"                    => :series
+  "n.s"                                => :new_series
+  "january" or "february" or "march" or "april" or "may" or "june" or "july" => :month
+  "august" or "september" or "october" or "november" or "december" => :month
+  "jan" or "feb" or "mar" or "apr" or "jun" or "jul" => :month
+  "aug" or "sep" or "sept" or "oct" or "nov" or "dec" => :month
+  "spring" or "summer" or "fall" or "autumn" or "winter" => :month
   else                                 => none
 }
 
@@ -137,7 +137,7 @@ fn first_token(text: Str, previous: Kind?) -> (Kind, Int) {
   }
 
   is_word = text[0].is_letter()
-  size = if text.first_bytes(3).equals_no_case_ascii("n.s") {
+  size = if is_word and text.first_bytes(3).equals_no_case_ascii("n.s") {
     text.skip(2, letters)
   } else if is_word {
     text.skip(0, letters)
@@ -147,6 +147,9 @@ fn first_token(text: Str, previous: Kind?) -> (Kind, Int) {
     1
   }
 
-  kind = kind_of(text.first_bytes(size).lower_ascii()) else fail Problem.unknown_word
+  // Most tokens are marks, and lowering one would allocate.
+  written = text.first_bytes(size)
+  known = if is_word { kind_of(written.lower_ascii()) } else { kind_of(written) }
+  kind = known else fail Problem.unknown_word
   (kind, if is_word and text.get(size) == '.' { size + 1 } else { size })
 }

@@ -119,6 +119,14 @@ fn main() {
   definite: List<Row> = [Row { issn: journal, statement: "v.1-" }]
   timed("moving them all to a definite holder", () => load(admin, "lib1", definite))
   if in_hand(admin).max() != 1_000 { panic("the definite holder didn't get every request") }
+
+  // Each gap is in either series, and has to be compared with the runs and the `lacks` of both.
+  named =
+    "v.1-" + ",1".repeat(980) + "; n.s. v.1 lacks v.1" + ",1".repeat(980) + "; lacks ser.1:v.1"
+  timed("the longest named series", () => load(admin, "lib1", [
+    Row { issn: journal, statement: named },
+  ]))
+  load(admin, "lib1", definite)
   timed("moving them all on for one more gap", () => report_gap(lender, 97, 1))
 
   _ = exec.stop(server, :kill, 0s)
