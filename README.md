@@ -38,8 +38,9 @@ call $eve /corrections    # suggests "v.3-19 lacks v.7; lacks v.9:no.2"
 ## Routes
 
 Bodies are JSON, and a field marked ? is optional. A *citation* has one or more of `volume`, `issue`
-and `year`. "Staff" is anyone who works at a library, and the three duties are `borrowing`,
-`lending` and `cataloging`. Lists of holdings and requests take `limit`, and a page's `next` as `from`.
+and `year`, and may add a `series` from 1 to 99. "Staff" is anyone who works at a library, and the
+three duties are `borrowing`, `lending` and `cataloging`. Lists of holdings and requests take `limit`,
+and a page's `next` as `from`.
 
 | Route | Who | What it does |
 |-|-|-|
@@ -51,7 +52,7 @@ and `year`. "Staff" is anyone who works at a library, and the three duties are `
 | `DELETE /libraries/:library/staff/:id` | consortium | Removes an account |
 | `POST /libraries/:library/holdings` | consortium | Loads `{holdings: [{issn, title?, statement}]}`, and returns those `flagged` as unreadable |
 | `GET /me` | staff | Their library and duties |
-| `GET /journals/:issn/holders?volume=&issue=&year=` | staff | Who has it, and how surely |
+| `GET /journals/:issn/holders?volume=&issue=&year=&series=` | staff | Who has it, and how surely |
 | `GET /holdings`, `GET /holdings/:issn` | staff | Their library's records |
 | `GET /requests?status=`, `GET /requests/:id` | staff | Their library's requests, newest first |
 | `GET /lending?status=` | staff | What's `offered` to them (the default), `claimed` or `filled`, oldest first |
@@ -61,7 +62,7 @@ and `year`. "Staff" is anyone who works at a library, and the three duties are `
 | `POST /requests/:id/retry` | borrowing | If it's `waiting`, asks again those who declined or didn't answer |
 | `POST /requests/:id/claim`, `…/decline` | lending | Takes it, or passes it on |
 | `POST /requests/:id/fill` | lending | `{note?}`, once it's claimed and sent |
-| `POST /requests/:id/missing` | lending | Records the gap, and passes it on. `{volume?, issue?, year?}` adds what the citation left out |
+| `POST /requests/:id/missing` | lending | Records the gap, and passes it on. `{volume?, issue?, year?, series?}` adds what the citation left out |
 | `POST /holdings/:issn/gaps` | lending | Records `{citation}` as missing, without a request |
 | `PUT /holdings/:issn` | cataloging | Saves `{statement, title?}`, such as the suggested one |
 | `DELETE /holdings/:issn/gaps/:id` | cataloging | Says that the issue has been found |
@@ -78,31 +79,53 @@ the credit. If it declines, reports the issue missing or lets the claim lapse, t
 
 | To say | Write |
 |-|-|
-| Volumes | `v.3-19`, `v.3-6, 8-19`, `vols. 3 to 19`, or `v.3-` if it's still received |
-| Issues | `v.7:no.2-4, no.6`, `v.3:no.2-v.19:no.4`, or `no.1-250` if they're numbered straight through |
-| Years | `1990-2006`, `1994:no.2`, `v.3(1990)-v.19(2006)`, `v.3-19 (1990-2006)` |
+| Volumes | `v.3-19`, `v.3-6, 8-19`, `vols. 3 to 19`, or `1(1950)-45(1994)` if it has years |
+| That it's still received | `v.3-`, `v.3-present`, `v.3-current`, `v.3 to date` |
+| Issues | `v.7:no.2-4, no.6`, `v.7:no.3/4`, `v.3:no.2-v.19:no.4`, or `no.1-250` if they're numbered straight through |
+| Years | `1990-2006`, `1950-94`, `1994:no.2`, `v.3(1990)-v.19(2006)`, `v.3-19 (1990-2006)` |
+| Part of a volume or a year | `v.[3]-19`, `v.3(June 1990)-`, `1950:Jan.-1994:spring/summer` |
+| Split years | `1990/91`, `1990/1991`, `v.3(1990/91)-v.12(1999/00)` |
 | What's missing | `v.3-19 lacks v.7, v.9:no.2; v.21-`, `volumes 3 to 19 with volume 7 missing` |
-| Two series | `v.1(1950)-v.30(1979); v.1(1980)-v.20(1999) lacks v.5(1984)` |
-| That one run is uncertain | `v.1-2?`, `v.1-2 incomplete`, `v.3-19 lacks v.7?` |
+| Named series | `v.1-30; ser.2:v.1-20 lacks v.5`, `v.1-30; series 2, v.1-20`, `v.1-30; n.s. v.1-20` |
+| Two series, by their years | `v.1(1950)-v.30(1979); v.1(1980)-v.20(1999) lacks v.5(1984)` |
+| That one run is uncertain | `v.1-2?`, `v.1-2 incomplete`, `v.1-2 (incomplete)`, `[v.1-2]`, `v.3-19 lacks v.7?` |
 | Nothing | `none` |
 
-`missing`, `lacking`, `wanting` and `except` mean `lacks`, whose list ends at a semicolon. Anything
-else is flagged with its place and a reason, as is whatever could be read in two ways, such as `3-19`,
-`v.7, no.2`, `v.3-1990`, `v.7:1994`, `no.1,200`, `v.3-6, 8-19 (1990-2006)` or
-`v.3-6; v.8-19 (1990-2006)`. A flagged statement is kept, but none of it is used.
+`missing`, `lacking`, `wanting` and `except` mean `lacks`, whose list ends at a semicolon. A closing
+period is ignored. Anything else is flagged with its place and a reason, as is whatever could be read
+in two ways, such as `3-19`, `2001-05`, `v.7, no.2`, `v.7:no.3/5`, `v.3-1990`, `v.7:1994`, `no.1,200`,
+`v.3-6, 8-19 (1990-2006)` or `v.3-6; v.8-19 (1990-2006)`. A flagged statement is kept, but none of it
+is used.
 
-Where volumes or numbers start again, years tell the series apart. The library above is a definite
-holder of v.5(1954), but no holder of v.5 with no year, or of v.5(1985), which may be a year off. A
-reported gap works in the same way. So give each series its years, and cite the year in requests and
-reports.
+Brackets around an end's volume make that volume and its year *partial*. So does a month or a season,
+unless the end has an issue number. Both years of a split year are partial, but not its volume. A
+library is only an uncertain holder of what it holds or lacks in part. So `v.3(1990/91)-v.19(2006/07)`
+is a definite holder of v.3(1990), and an uncertain one of just 1990.
+
+A series' name holds until a semicolon or another name. Whatever is unnamed before the first named
+held run is series 1. After that, each held run needs a name, and a `lacks` without one has no series.
+A request or a gap without a series takes the one whose runs have its year. If it can't, a run in a
+named series makes an uncertain holder unless both give years, and a `lacks` in any series counts.
+
+Where no series is named, years tell them apart. `v.1(1950)-v.30(1979); v.1(1980)-v.20(1999) lacks
+v.5(1984)` is a definite holder of v.5(1954), but no holder of v.5 with no year, or of v.5(1985), which
+may be a year off. A reported gap works in the same way. So give each series its name and its years,
+and cite either in requests and reports.
 
 ## Limits
 
+- **Other forms are still flagged,** such as days (`1950:Jan.5`), parts (`v.7:pt.2`) and supplements
+  (`v.1-45 + suppl.`). The library gets no offers for that journal until its cataloger rewrites them.
+- **`n.s.` always counts as series 2,** even if the journal has started again more than once. The
+  cataloger can write `ser.3`.
 - **A gap can't always be compared with a request.** One at v.7:no.2 may or may not be 1994:no.2, so
   the library is still asked for that, as an uncertain holder. A lender can prevent it by giving both
   the volume and the year in the report.
 - **A missing volume stops requests for just its year.** With a gap or a `lacks` at v.11(1994), a
   library isn't asked for 1994, even if that year has other volumes. The borrower can cite the volume.
+- **Years alone don't keep a `?` or an undated gap to one series.** With no names, a `?` on one
+  series' held run makes the other's same volumes uncertain. A gap with no year hides both, and either
+  one's `lacks` takes it off the list of corrections. The cataloger can name the series.
 - **`?` and `incomplete` mark only the one run that they follow.** `v.3-6, 8-19 incomplete` is
   definite for v.3-6. The cataloger can mark each run, as in `v.3-6?, 8-19?`.
 
@@ -113,9 +136,9 @@ sign-in that says who a caller is.
 
 **Proved of the saved data,** for every route and job:
 - An offer is with another library whose statement can be read, lists at least part of what's cited
-  in a year that fits, and doesn't name it as lacking. That library has no reported gap that covers
-  it (rules 1 and 3). Neither counts a `lacks` or a gap that the statement's years put in another
-  series.
+  in a year and a series that fit, and doesn't name all of it as lacking. That library has no reported
+  gap that covers it (rules 1 and 3). Neither counts a `lacks` or a gap that's in another series, by
+  its name or by the statement's years.
 - An uncertain holder has an offer only if no definite one could be asked, and a request waits only
   if nobody could be (2 and 6). A library that declined it or let it lapse can't be asked until the
   borrower retries.
@@ -133,9 +156,11 @@ the server starts, and that's only tested.
 
 **Proved of single functions.** That the routes call these, and with what, is only tested:
 - Once a statement has been read, just when its library is a definite holder, an uncertain one or
-  neither, given its gaps. A definite one lists every issue that the citation could mean, and lacks
-  or doubts none of them in that series. A gap that covers a citation is set aside only if both give
-  a year, and those are more than one apart.
+  neither, given its gaps. A definite one lists every issue that the citation could mean, in a volume
+  or a year that isn't partial, and lacks or doubts none of them in that series (10). A gap that covers
+  a citation is set aside only if the two have different series, or years more than one apart.
+- Which series a citation takes from a statement. If a request names one, no held run, `?`, `lacks` or
+  gap in another series changes a library's answer to it (11).
 - Every statement is either read or flagged, and none can crash the reader or make it hang (4).
 - A new offer goes to the lowest balance of the best holders, by the balances that the routing is
   given (5). An offer that's in a right place stays there.
@@ -143,8 +168,10 @@ the server starts, and that's only tested.
   filled, in its lender's name (8 and 9).
 - A load leaves a record's gaps alone. A cataloger's edit closes just the gaps that it puts back, and
   none unless the new statement includes the issue. Removing a `lacks` that either statement puts in
-  another series closes nothing.
-- A report is refused as being about another issue only if it contradicts its request.
+  another series closes nothing. Nor does removing one series' `lacks`, if the gap may be in a held
+  series that had none.
+- A report is refused as being about another issue only if it contradicts its request, or the series
+  that the request takes at that library.
 - A library's two lists have only its own requests, or those that are with it. Reading any other
   request by id gets the same answer as if it didn't exist.
 
@@ -153,10 +180,12 @@ that each unclaimed request is with a best holder (by the routing's own test), a
 unclaimed requests.
 
 **Only tested:**
-- What a statement means, and which are flagged (4). Drawn statements are compared with a model that
-  counts issues one by one. None has come from a real catalog.
+- What a statement means, including which ends are partial and which series each run is in, and which
+  statements are flagged (4, 10 and 11). Drawn statements are compared with models that count issues
+  one by one. None has come from a real catalog.
   A list's years, a year after a colon and a thousands comma are drawn too, and have to be flagged or
   read rightly.
+- That the older forms mean what they did (12). Their tests and models expect the same answers.
 - That the rule on series tells real ones apart, and which records are on the list of corrections.
   Journals with two series are drawn, with each gap and `lacks` known to be in one of them.
 - Counting balances and breaking ties (5), suggestions, and that lapses happen on time. Generated
