@@ -22,8 +22,8 @@
 10. We're never a definite holder of something that our statement gives only in part.
 11. We're never offered a request in one named series because we hold another, or passed over because
     we lack it in another.
-12. A statement that was read before catalogs' own forms were gives the same answers as it did then, to
-    every request that names no series.
+12. A statement that an earlier version could read gives the same answers as it did then, to every
+    request that names no series.
 
 ## Other rules
 - A journal is known only by its ISSN, written as 0028-0836 with the right check digit.
@@ -38,6 +38,7 @@
   they're an issue, so `1950:no.2-94` is all in 1950.
 - An end is partial if its volume is in brackets, or its year has a month or a season and it has no
   issue number. Both years of a split year are partial, even with an issue number, but not its volume.
+- Two months with a slash are both in the year that's given, even in `1950:Dec./Jan.`.
 - Where a request is matched by a partial volume or year, a held run makes an uncertain holder, and a
   `lacks` counts as if it had a `?`. Another run that has all of it still makes a definite holder.
 - A comma between one or two digits and three more may mark thousands, so even a terse `v.1-3,105`

@@ -160,7 +160,8 @@ the server starts, and that's only tested.
   or a year that isn't partial, and lacks or doubts none of them in that series (10). A gap that covers
   a citation is set aside only if the two have different series, or years more than one apart.
 - Which series a citation takes from a statement. If a request names one, no held run, `?`, `lacks` or
-  gap in another series changes a library's answer to it (11).
+  gap in another series changes a library's answer to it (11), except that dated runs decide which
+  series a gap takes.
 - Every statement is either read or flagged, and none can crash the reader or make it hang (4).
 - A new offer goes to the lowest balance of the best holders, by the balances that the routing is
   given (5). An offer that's in a right place stays there.
