@@ -1,10 +1,7 @@
 # Notes
 
 ## Open questions about the spec
-- **Should a suggestion name a series that its gap only takes from its year?** Today it doesn't. With
-  `v.1(1950)-v.30(1979); n.s. v.1(1980)-v.20(1999)`, a gap at v.5(1954) leaves series 2 alone. But the
-  suggested `lacks v.5(1954)` has no series, so once it's saved it stops a request for v.5 in series 2
-  that gives no year. The cataloger can write `lacks ser.1:v.5(1954)`.
+None.
 
 ## Rules that must always hold
 1. My library is offered a request only if our holdings include it or are marked uncertain.
@@ -24,6 +21,9 @@
     we lack it in another.
 12. A statement that an earlier version could read gives the same answers as it did then, to every
     request that names no series.
+13. Once a journal is off our holdings, we get no offers for it until it's put back.
+14. Taking a journal off never costs us a request that we've claimed, or the credit for filling it.
+15. Saving a suggestion never stops a request in another series than the one that its gap has or takes.
 
 ## Other rules
 - A journal is known only by its ISSN, written as 0028-0836 with the right check digit.
@@ -87,13 +87,21 @@
   that covered it. It stays if that statement can't be read, doesn't include the issue as it was
   reported, or has a new `lacks` that may be the same one in other terms, as 1994 may be v.7, or
   1994:spring may be 1994:no.2.
+- A suggestion names the series that its gap has, or takes from its year. The gap itself is shown as
+  it was reported.
 - A suggestion leaves out gaps that don't fit in a statement, and one that's only a number unless
   every run is numbered straight through. Those stay on the list of corrections.
 - Accepting a suggestion takes a gap off the list of corrections but keeps it, so it's back on the
   list if a later load includes the issue.
 - A consortium's load never closes a gap.
 - A load replaces the statements that it names and leaves the rest. One that repeats the last loaded
-  statement doesn't undo a cataloger's edit. A bad or repeated ISSN refuses the whole load.
+  statement doesn't undo a cataloger's edit, even the one that put the journal back. But a journal
+  that's off comes back with whatever is loaded. A bad or repeated ISSN refuses the whole load.
+- A journal that's taken off keeps its gaps out of sight, and comes back with them (rule 3). The save
+  that puts it back closes none, since the cataloger couldn't see the `lacks` that it replaces.
+- While a journal is off, reporting or closing a gap in its record gets a 404. A claimed request for it
+  shows its coverage as `absent`, and can still be reported missing. That report is read by the
+  statement that was taken off, and records its gap without putting the journal back.
 - An unreadable statement replaces a readable one, and the library gets no offers for that journal.
 - A request is seen only by its borrower and by the library that has it or filled it.
 - To change someone's duties or replace a lost password, the consortium removes and adds the account.
