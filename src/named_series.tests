@@ -92,3 +92,24 @@ test "one series' `lacks` neither corrects nor closes a gap that may be in eithe
     expect correct(elm, undated).int_at("gaps.size") == 1
   })
 }
+
+test "the suggestion for a gap that takes a series leaves the other series alone" {
+  with_server(() => {
+    Partners { ash, elm, .. } = partners(dated, "none")
+    id = ask(ash, `{"volume":5,"series":2}`).text_at("id")
+    gap = `{"volume":5,"year":1954}`
+    report(elm, gap)
+    listed = elm.get("/corrections")
+    expect listed.json_at("holdings.0.gaps.0.citation") == gap
+
+    suggestion = listed.text_at("holdings.0.suggested_statement")
+    expect suggestion == "{dated}; lacks ser.1:v.5(1954)"
+    expect correct(elm, suggestion).json_at("gaps.0.citation") == gap
+    expect elm.get("/corrections").int_at("holdings.size") == 0
+    expect_standing(ash, "elm", "definite", ["series=2&volume=5"])
+    expect_standing(ash, "elm", "absent", ["series=1&volume=5", "volume=5"])
+    expect place_of(ash, id) == "offered elm"
+
+    expect correct(elm, dated).int_at("gaps.size") == 0
+  })
+}

@@ -227,7 +227,8 @@ pub fn PlainRecord.suggestion(self) -> Stated? {
   if @stated.base is :nothing | :garbled or to_add.is_empty() { return none }
   Stated {
     ..@stated,
-    remarks: @stated.remarks + to_add.map(cited => Remark { cited, is_lacking: true }),
+    remarks: @stated.remarks
+      + to_add.map(cited => Remark { cited: @stated.taken(cited), is_lacking: true }),
   }
 }
 

@@ -18,7 +18,9 @@ pub fn corrected_statement(record: Record) -> Statement? {
   var added = ""
   for gap in record.gaps {
     if holdings.rules_out(gap.cited) { continue }
-    clause = "; lacks {write(gap.cited, holdings) else continue}"
+
+    // A `lacks` takes no series from its year, so it has to name the one that the gap takes.
+    clause = "; lacks {write(holdings.with_series(gap.cited), holdings) else continue}"
     if stated.size + added.size + clause.size <= max_statement_bytes { added.add(clause) }
   }
 

@@ -1,4 +1,6 @@
+import ./citation { Number, SeriesNumber, Year }
 import ./record { Gap }
+import ./shelf { Shelf }
 
 fn with_gaps(statement: Statement, missing: [Citation]) -> Record {
   Record {
@@ -35,11 +37,74 @@ test "a suggestion numbers issues as the statement does" {
   expect suggested("no.1-250", missing) == "no.1-250; lacks no.45(1994)"
 }
 
-test "a suggestion names the series that each gap was reported with" {
+test "a suggestion names the series that each gap was reported with, or takes from its year" {
   missing = [Citation { year: 1994, issue: 45, series: 2 }, Citation { year: 1995, issue: 50 }]
-  expect suggested("n.s. 1990-", missing) == "n.s. 1990-; lacks ser.2:1994:no.45; lacks 1995:no.50"
+  expect suggested("n.s. 1990-", missing)
+    == "n.s. 1990-; lacks ser.2:1994:no.45; lacks ser.2:1995:no.50"
   expect suggested("no.1-250", missing) == "no.1-250; lacks ser.2:no.45(1994); lacks no.50(1995)"
   expect suggested("ser.3:no.1-250", missing) == "ser.3:no.1-250; lacks no.50(1995)"
+  expect suggested("ser.3:no.1-250 (1990-2006)", missing)
+    == "ser.3:no.1-250 (1990-2006); lacks ser.3:no.50(1995)"
+}
+
+test "a suggestion names no series unless its gap's year picks out a named one" {
+  named = "v.1(1950)-v.30(1979); n.s. v.1(1980)-v.20(1999)"
+  unnamed = "v.1(1950)-v.30(1979); v.1(1980)-v.20(1999)"
+  expect suggested(Statement(named), [Citation { volume: 5, year: 1984 }])
+    == "{named}; lacks ser.2:v.5(1984)"
+  expect suggested(Statement(named), [Citation { volume: 5 }]) == "{named}; lacks v.5"
+  expect suggested(Statement(unnamed), [Citation { volume: 5, year: 1954 }])
+    == "{unnamed}; lacks v.5(1954)"
+
+  // Both series have 1979.
+  expect suggested("1950-1979; n.s. 1979-", [Citation { year: 1979 }])
+    == "1950-1979; n.s. 1979-; lacks 1979"
+}
+
+// Every way to cite v.5 or no.5, in and around the years of two series.
+fn citations_of_five() -> List<Citation> {
+  units: List<(Number?, Number?)> = [(5, none), (5, 5), (none, 5), (none, none)]
+  years: List<Year?> = [none, 1949, 1954, 1979, 1980, 1984, 2199]
+  all_series: List<SeriesNumber?> = [none, 1, 2, 3]
+  var found = List<Citation>()
+  for (volume, issue) in units {
+    for year in years {
+      if volume is none and issue is none and year is none { continue }
+      for series in all_series { found.push(Citation { volume, issue, year, series }) }
+    }
+  }
+
+  found
+}
+
+test "saving a suggestion corrects its gap, and changes no answer in another series" {
+  statement = Statement(
+    each(
+      "v.1(1950)-v.30(1979); n.s. v.1(1980)-v.20(1999)",
+      "v.1(1950)-v.30(1979); n.s. v.1-20",
+      "v.1-30; n.s. v.1(1980)- lacks v.7.",
+      "v.1(1950)-v.30(1979); v.1(1980)-v.20(1999)",
+      "1950-1979?; n.s. 1979-1983; ser.3:1984-",
+      "no.1(1950)-no.60(1979); n.s. no.1(1980)-",
+      "no.1(1950)-no.60(1979); n.s. v.1(1980)-",
+    )
+  )
+  holdings = Record { statement }.holdings() else panic("it's unreadable")
+  citations = citations_of_five()
+  for gap in citations {
+    var record = with_gaps(statement, [gap])
+    before = Shelf("elm", record)
+    record.correct(corrected_statement(record) else continue)
+    expect record.has_gap(gap) and not needs_correction(record)
+
+    after = Shelf("elm", record)
+    series = holdings.with_series(gap).series else continue
+    for cited in citations {
+      if holdings.with_series(cited).series is some(other) and other != series {
+        expect (gap, cited, after.coverage(cited)) == (gap, cited, before.coverage(cited))
+      }
+    }
+  }
 }
 
 test "a record stays on the list if there's nothing to suggest" {
