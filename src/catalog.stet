@@ -1,4 +1,4 @@
-// The routes that load, show and edit holdings.
+// The routes that load, show, edit and take off holdings.
 import error
 import json { Json }
 import server/http { Request, Response, SignedIn, Staff }
@@ -14,7 +14,11 @@ import ./state { database, Name }
 pub fn add_routes(edit router: http.Router<Text>) {
   router.read("GET /holdings", list)
   router.read("GET /holdings/:issn", show)
-  router.with(queue.slow, group => group.write("PUT /holdings/:issn", save_statement))
+  router.with(queue.slow, group => {
+    group.write("PUT /holdings/:issn", save_statement)
+    group.write("DELETE /libraries/:library/holdings/:issn", take_off)
+  })
+
   router.with(http.Options { ..queue.slow, max_body: 8_000_000 }, group => {
     group.write("POST /libraries/:library/holdings", load_statements)
   })
@@ -53,6 +57,15 @@ fn load_statements(admin: Staff<Text>, request: Request, library: Str, sent: Loa
   })
 }
 
+fn take_off(admin: Staff<Text>, request: Request, library: Str, issn: Issn) -> Response {
+  database.write(request, admin, (state, tx) => {
+    var record = error.found(state.listed_record(issn, library))
+    record.take_off()
+    queue.save_record(edit state, issn, library, record, tx.now)
+    http.empty(204)
+  })
+}
+
 data Correction is Json { title: Name?, statement: Statement }
 
 fn save_statement(
@@ -74,7 +87,7 @@ fn save_statement(
 fn show(caller: SignedIn<Text>, request: Request, issn: Issn) -> RecordView {
   database.read(request, state => {
     library = access.desk(state, caller.id).library
-    view(issn, error.found(state.records.get((issn, library))))
+    view(issn, error.found(state.listed_record(issn, library)))
   })
 }
 

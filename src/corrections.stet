@@ -26,7 +26,7 @@ fn list(caller: SignedIn<Text>, request: Request, paging: Paging) -> RecordPage 
 fn close_gap(caller: SignedIn<Text>, request: Request, issn: Issn, id: Str) -> Response {
   database.write(request, caller, (state, tx) => {
     library = access.desk_for(state, tx.user_id, :cataloging).library
-    var record = error.found(state.records.get((issn, library)))
+    var record = error.found(state.listed_record(issn, library))
     _ = record.gaps.remove(error.found(record.gaps.find_where(gap => gap.id == id)))
     queue.save_record(edit state, issn, library, record, tx.now)
     http.json_of(200, view(issn, record))

@@ -89,7 +89,7 @@ fn report_for_request(
     var found = access.request_to_lend(state, tx.user_id, id)
     library = access.desk(state, tx.user_id).library
     var record = state.records.get((found.issn, library)) else panic("a lender has a record")
-    holdings = record.holdings()
+    holdings = record.as_stated()  // even if the journal has been taken off since it was claimed
     series = found.cited.series else holdings?.with_series(found.cited).series
     missing = what_is_missing(found.cited, series, details, holds_by_number(holdings, found.cited))
     found.pass_on(:missing(missing), tx.now)
@@ -110,7 +110,7 @@ fn report_from_shelf(
 ) -> Response {
   database.write(request, caller, (state, tx) => {
     library = access.desk_for(state, tx.user_id, :lending).library
-    var record = error.found(state.records.get((issn, library)))
+    var record = error.found(state.listed_record(issn, library))
     record.report(new_gap(edit tx, sent.citation))
     queue.save_record(edit state, issn, library, record, tx.now)
     http.empty(204)

@@ -15,16 +15,23 @@ const max_gaps = 1_000
 pub data Gap { id: Text, cited: Citation, reported_at: Moment }
 
 // The statement is kept as it was written, and is read each time that it's needed. `last_loaded` is
-// what the consortium last sent, which the library's cataloger may have changed since.
+// what the consortium last sent, which the library's cataloger may have changed since. A record
+// outlasts its journal being taken off, so that its gaps are there if the journal is put back.
 pub data Record {
   title: Text = "",
   statement: Statement,
   last_loaded: Statement? = none,
   gaps: List<Gap> = [],
+  is_taken_off: Bool = false,
+}
+
+// It's none if the journal has been taken off, or its statement can't be read.
+pub fn Record.holdings(self) -> Holdings? {
+  if @is_taken_off { none } else { @as_stated() }
 }
 
 // It's none if the statement can't be read. No statement can crash the reader or make it hang.
-pub fn Record.holdings(self) -> Holdings? {
+pub fn Record.as_stated(self) -> Holdings? {
   claim never panics
   claim terminates
 
@@ -32,27 +39,39 @@ pub fn Record.holdings(self) -> Holdings? {
 }
 
 pub fn Record.flag(self) -> Unreadable? {
-  claim (result is none) == (@holdings() is not none)
+  claim (result is none) == (@as_stated() is not none)
 
   _ = shorthand.read(@statement) catch unreadable { return unreadable }
   none
 }
 
-// Takes a statement from the consortium. Loading the same one again doesn't undo a correction.
+// The statement stays too, since a request that was claimed under it may yet be reported missing.
+pub fn Record.take_off(edit self) {
+  claim self == Record { ..old self, title: "", is_taken_off: true }
+
+  @title = ""
+  @is_taken_off = true
+}
+
+// Takes a statement from the consortium. Loading the same one again doesn't undo a correction,
+// unless the journal is off.
 pub fn Record.load(edit self, statement: Statement) {
   claim @gaps == old @gaps
-  claim @last_loaded == statement
-  claim @statement == if old @last_loaded == statement { old @statement } else { statement }
+  claim @last_loaded == statement and not @is_taken_off
+  spec is_repeat = (old @last_loaded) == statement and not (old @is_taken_off)
+  claim @statement == if is_repeat { old @statement } else { statement }
 
-  if @last_loaded == statement { return }
+  if @last_loaded == statement and not @is_taken_off { return }
   @last_loaded = statement
   @statement = statement
+  @is_taken_off = false
 }
 
 // Takes a statement from the library's own cataloger. If it puts back something that the last one
 // named as lacking, that closes its gap. No other edit does, so a slip can't erase a shelf check.
 pub fn Record.correct(edit self, statement: Statement) {
-  claim self == Record { ..old self, statement, gaps: @gaps }
+  claim self == Record { ..old self, statement, gaps: @gaps, is_taken_off: false }
+  claim if old @is_taken_off { @gaps == old @gaps }
   claim every gap in @gaps { (old @gaps).has(gap) }
   claim every gap in old @gaps {
     @gaps.has(gap)
@@ -78,6 +97,7 @@ pub fn Record.correct(edit self, statement: Statement) {
 
   earlier = @holdings()
   @statement = statement
+  @is_taken_off = false
   if earlier is some(was) and @holdings() is some(now) {
     new_lacks = now.lacking.filter(run => not was.lacking.has(run))
     @gaps.retain(gap => not is_put_back(gap.cited, was, now, new_lacks))

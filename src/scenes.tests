@@ -39,6 +39,10 @@ pub fn load(admin: TestClient, library: Str, statement: Str) -> Reply {
   reply
 }
 
+pub fn take_off(client: TestClient, library: Str) -> Reply {
+  client.delete("/libraries/{library}/holdings/{journal}")
+}
+
 pub fn correct(cataloger: TestClient, statement: Str) -> Reply {
   cataloger.put("/holdings/{journal}", json.object().put("statement", statement).finish())
 }

@@ -3,7 +3,8 @@ import ./citation { Citation, differ }
 import ./holdings { Coverage, Holdings, Run }
 import ./record { Record }
 
-// It has no holdings if its statement can't be read. Each gap has the series that it takes there.
+// It has no holdings if the journal has been taken off, or its statement can't be read. Each gap
+// has the series that it takes there.
 pub data Shelf { library: Text, holdings: Holdings?, gaps: List<Citation> }
 
 pub fn Shelf.new(library: Str, record: Record) -> Shelf {

@@ -31,6 +31,7 @@ pub data RecordIndexes { library: store.Index<Text>, to_correct: store.Index<Tex
 
 pub RecordIndexes is store.Indexes<(Text, Text), Record> {
   fn add_keys(edit self, key: (Text, Text), record: Record) {
+    if record.is_taken_off { return }
     (_, library) = key
     @library.add(library)
     if suggestions.needs_correction(record) { @to_correct.add(library) }
@@ -84,6 +85,12 @@ pub fn State.acts_for(self, user_id: Str, library: Str, duty: Duty) -> Bool {
       and any held in staffer.duties { held == duty })
 
   @staff.get(user_id) is some(staffer) and staffer.library == library and staffer.duties.has(duty)
+}
+
+// A library's record of a journal, unless that has been taken off its holdings.
+pub fn State.listed_record(self, issn: Str, library: Str) -> Record? {
+  record = try @records.get((issn, library))
+  if record.is_taken_off { none } else { record }
 }
 
 // A shelf for each library that has a record of the journal, in the order of their codes.
