@@ -6,7 +6,7 @@ import server/request_search
 import server/scenarios { Reply, TestClient, anonymous }
 import server/two_worlds
 import ./scenes {
-  Partners, act, add_library, ask, hire, journal, log_in, partners, place_of, with_server,
+  Partners, act, add_library, ask, hire, journal, log_in, partners, place_of, take_off, with_server,
 }
 
 with scenarios
@@ -56,6 +56,39 @@ test "a request that's made during a report never stays with the library that re
     }))
 
     expect place_of(ash, replies[0].text_at("id")) == "offered oak"
+  })
+}
+
+test "whatever fails, a journal is taken off and its offer moves, or neither" {
+  with_server(() => {
+    Partners { admin, ash, elm, .. } = partners("v.3-19", "v.3-19?")
+    id = ask(ash, issue).text_at("id")
+    reply = simulate(() => take_off(with_key(admin, "off"), "elm"))
+
+    is_off = elm.get("/holdings/{journal}").status() == 404
+    if reply.end is :status(204) { expect is_off }
+    expect place_of(ash, id) == if is_off { "offered oak" } else { "offered elm" }
+    expect take_off(with_key(admin, "off"), "elm").status() == 204
+    expect place_of(ash, id) == "offered oak"
+  })
+}
+
+test "as a journal is taken off, a claim either stands or is refused, and a new request moves on" {
+  with_server(() => {
+    Partners { admin, ash, elm, .. } = partners("v.3-19", "v.3-19?")
+    id = ask(ash, issue).text_at("id")
+    replies = simulate(only: [], () => tasks.map_index(3, i => match i {
+      0 => take_off(admin, "elm")
+      1 => act(elm, id, "claim")
+      else => ask(ash, issue)
+    }))
+
+    expect replies[0].status() == 204 and place_of(ash, replies[2].text_at("id")) == "offered oak"
+    if replies[1].status() == 200 {
+      expect act(elm, id, "fill").status() == 200 and place_of(ash, id) == "filled elm"
+    } else {
+      expect replies[1].status() == 404 and place_of(ash, id) == "offered oak"
+    }
   })
 }
 

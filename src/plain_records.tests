@@ -34,7 +34,13 @@ pub table Base | words: Str {
 // It's lacking, or else held with a doubt.
 pub data Remark { cited: Citation, is_lacking: Bool }
 pub data Stated { base: Base, remarks: List<Remark> = [] }
-pub data PlainRecord { stated: Stated, last_loaded: Stated? = none, gaps: List<Citation> = [] }
+
+pub data PlainRecord {
+  stated: Stated,
+  last_loaded: Stated? = none,
+  gaps: List<Citation> = [],
+  is_off: Bool = false,
+}
 
 fn Base.is_named(self) -> Bool { self is :named | :named_dated }
 
@@ -139,6 +145,7 @@ fn Stated.lacks(self, wanted: Citation) -> Bool {
 
 // 2 for a definite holder, 1 for an uncertain one, and 0 for neither.
 pub fn PlainRecord.rank(self, asked: Citation) -> Int {
+  if @is_off { return 0 }
   (wanted, gaps) = (@stated.taken(asked), @gaps.map(gap => @stated.taken(gap)))
   if @stated.lacks(wanted) or gaps.any(gap => @stated.loss(gap, wanted) is :all_of_it) { return 0 }
   is_in_run = match @stated.base {
@@ -170,7 +177,9 @@ pub fn PlainRecord.rank(self, asked: Citation) -> Int {
 }
 
 pub fn PlainRecord.load(edit self, stated: Stated) {
-  if @last_loaded != stated { (@stated, @last_loaded) = (stated, stated) }
+  if @is_off or @last_loaded != stated {
+    (@stated, @last_loaded, @is_off) = (stated, stated, false)
+  }
 }
 
 // The series of the held runs that may have a gap. It's none for a run that doesn't name one.
@@ -204,6 +213,7 @@ fn Stated.owns_up(self, gap: Citation, other: Stated) -> Bool {
 pub fn PlainRecord.correct(edit self, stated: Stated) {
   earlier = copy @stated
   @stated = stated
+  if replace(edit @is_off, false) { return }
   new_lacks = stated.remarks.filter(remark => remark.is_lacking and not earlier.remarks.has(remark))
   @gaps.retain(
     gap => not earlier.owns_up(earlier.taken(gap), stated)

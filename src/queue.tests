@@ -103,9 +103,9 @@ fn Model.in_hand(self, choice: u8) -> (Int, Int)? {
   (index, try asked.lender)
 }
 
-// One of the records that fit.
+// One of the records that fit, and haven't been taken off.
 fn Model.pick_record(self, choice: u8, fits: fn(PlainRecord) -> Bool) -> Key? {
-  found = @records.keys().filter(key => fits(@records[key]))
+  found = @records.keys().filter(key => not @records[key].is_off and fits(@records[key]))
   if found.is_empty() { none } else { found[choice % found.size] }
 }
 
@@ -129,6 +129,27 @@ fn Model.correct(edit self, key: Key, stated: Stated) {
 fn Model.add_gap(edit self, key: Key, gap: Citation) {
   _ = @records[key].gaps.push_unique(gap)
   @compare_record(key)
+}
+
+// Takes a journal off, or if it's off already, may put it back with the last statement loaded.
+fn Model.take_off(edit self, edit rng: random.Rng) {
+  // Few requests are claimed at any time, so half of these look for the lender of one.
+  claimed = @pick(u8(rng.below(256)), asked => asked.stage == "claimed")
+  key = if rng.below(2) == 0 and claimed is some((_, asked)) and asked.lender is some(lender) {
+    (lender, asked.journal)
+  } else {
+    (rng.below(4), random_journal(edit rng))
+  }
+
+  was_on = @records.get(key)?.is_off == false
+  expect @admin.delete("/libraries/{codes[key.0]}/holdings/{issns[key.1]}").status()
+    == if was_on { 204 } else { 404 }
+  if was_on {
+    @records[key].is_off = true
+    @compare_record(key)
+  } else if @records.get(key)?.last_loaded is some(stated) {
+    @load(key, stated)
+  }
 }
 
 fn Model.change_a_record(edit self, edit rng: random.Rng) {
@@ -248,11 +269,12 @@ fn Model.act_as_lender(edit self, edit rng: random.Rng) {
 }
 
 fn Model.take_step(edit self, edit rng: random.Rng) {
-  match rng.below(24) {
+  match rng.below(26) {
     0..=8 => @change_a_record(edit rng)
     9..=14 => @act_as_borrower(edit rng)
     15..=20 => @act_as_lender(edit rng)
-    21..=22 => {
+    21..=22 => @take_off(edit rng)
+    23..=24 => {
       wait(85h)  // too short for a request to lapse twice
       @lapse(Clock.now())
 
@@ -274,6 +296,13 @@ fn random_journal(edit rng: random.Rng) -> Int {
 
 fn Model.compare_record(self, key: Key) {
   (record, issn) = (@records[key], issns[key.1])
+  expect @staff[key.0].get("/holdings").contains(issn) != record.is_off
+  if record.is_off {
+    expect @staff[key.0].get("/holdings/{issn}").status() == 404
+    expect not @staff[key.0].get("/corrections").contains(issn)
+    return
+  }
+
   shown = json.parse(@staff[key.0].get("/holdings/{issn}").body)
   expect shown.at("statement").text() == record.stated.text()
   expect shown.at("gaps").items().map(gap => gap.at("citation").decode<Citation>()) == record.gaps
@@ -320,7 +349,7 @@ test "every request is where the model says" (seed: u64) {
   with_server(() => {
     admin = log_in("admin")
     var model = Model { admin, staff: codes.map(code => join(admin, code)) }, rng = random.new(seed)
-    for _ in 0..120 {
+    for _ in 0..130 {
       began = Clock.now()
       model.take_step(edit rng)
       model.settle()

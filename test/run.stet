@@ -127,6 +127,13 @@ fn main() {
     Row { issn: journal, statement: named },
   ]))
   load(admin, "lib1", definite)
+  timed("moving them all on by taking the journal off", () => {
+    _ = admin.request("/libraries/lib1/holdings/{journal}", web.Request { method: "DELETE" })
+  })
+
+  if in_hand(admin).max() != 6 { panic("the requests didn't move on evenly") }
+  load(admin, "lib1", definite)
+  if in_hand(admin).max() != 1_000 { panic("the requests didn't come back with the journal") }
   timed("moving them all on for one more gap", () => report_gap(lender, 97, 1))
 
   _ = exec.stop(server, :kill, 0s)
