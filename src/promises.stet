@@ -1,4 +1,4 @@
-// Where a request may be, by rules 1, 2, 3 and 6 of NOTES.md. It's only for proofs, and calls
+// Where a request may be, by rules 1, 2, 3, 6 and 13 of NOTES.md. It's only for proofs, and calls
 // nothing in routing.stet, so a slip there can't change it. `State.rules` has every route and job
 // prove that it leaves `are_kept` true.
 import ./article_request { ArticleRequest }
@@ -18,13 +18,15 @@ pub spec fn are_kept(state: State) -> Bool {
 
 pub proof fn new_state_keeps_them() { claim are_kept(State {}) }
 
-// No saved offer is to the borrower itself, rests on a statement that can't be read or doesn't
-// include it, or is for something that its lender has reported missing in the same series.
+// No saved offer is to the borrower itself, is for a journal that has been taken off, rests on a
+// statement that can't be read or doesn't include it, or is for something that its lender has
+// reported missing in the same series.
 pub proof fn no_offer_does_harm(state: State, id: Text) {
   require are_kept(state)
   claim if state.requests.row(id) is some(request) and request.status is :offered(turn) {
     turn.lender != request.borrower
       and state.records.row((request.issn, turn.lender)) is some(record)
+      and not record.is_taken_off
       and record.holdings() is some(stated)
       and stated.may_have(request.cited)
       and every gap in record.gaps {

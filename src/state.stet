@@ -198,6 +198,21 @@ pub State is saved_state.Stored {
     kept_by_owner = tx.keeps_rule("only its library or the consortium changes a record", by_owner)
     proved require kept_by_owner
 
+    is_rightly_listed = records.all_changes(before.records, ((_, library), old_row, new_row) => {
+      match (old_row?.is_taken_off, new_row?.is_taken_off) {
+        (some(false), none) | (none | some(false), some(true)) => is_consortium
+        (some(true), some(false)) =>
+          is_consortium or before.acts_for(tx.user_id, library, :cataloging)
+        else => true
+      }
+    })
+
+    kept_is_rightly_listed = tx.keeps_rule(
+      "only the consortium takes a journal off, and only it or the cataloger puts it back",
+      is_rightly_listed,
+    )
+    proved require kept_is_rightly_listed
+
     gaps_are_kept = records.all_changes(before.records, ((_, library), old_row, new_row) => {
       earlier = old_row else return true
       before.acts_for(tx.user_id, library, :cataloging)

@@ -5,6 +5,7 @@ import ./citation { Citation }
 import ./record { Gap, Statement }
 
 const issn = "0028-0836"
+const dropped = "0036-8075"  // a journal that has been taken off Oak's holdings
 
 fn turn(lender: Str) -> Turn { Turn { lender, lapses_at: Moment.epoch() + 96h } }
 
@@ -33,6 +34,7 @@ fn sample() -> State {
   lost = Gap { id: "gap", cited: Citation { volume: 9 }, reported_at: Moment.epoch() }
   state.records.put((issn, "elm"), Record { statement: "v.3-19", gaps: [lost] })
   state.records.put((issn, "oak"), Record { statement: "v.3-19?" })
+  state.records.put((dropped, "oak"), Record { statement: "v.1-", is_taken_off: true })
   state.requests.put("offered", request(7, :offered(turn("elm"))))
   state.requests.put("claimed", request(7, :claimed(turn("elm"))))
   state.requests.put("canceled", request(7, :canceled))
@@ -93,6 +95,35 @@ test "only its cataloger or the consortium changes a statement" {
   for user_id in ["", "elm lending", "oak cataloging"] {
     expect not may_restate(user_id, "elm", "v.3-20")
   }
+}
+
+test "only the consortium takes a journal off, and only it or the cataloger puts it back" {
+  user_id = each("admin", "oak cataloging", "oak lending", "elm cataloging")
+  take_off_is_allowed = is_allowed(user_id, state => {
+    _ = state.records.update((issn, "oak"), record => record.take_off())
+  })
+
+  expect take_off_is_allowed == (user_id == "admin")
+  expect not is_allowed("oak cataloging", state => state.records.remove((issn, "oak")))
+  expect is_allowed(user_id, state => state.records.put((dropped, "oak"), Record {
+    statement: "v.1-",
+  })) == (user_id is "admin" | "oak cataloging")
+}
+
+test "a journal can't be taken off and leave its offers, or take a claim with it" {
+  (moves_offer, moves_claim) = (each(true, false), each(true, false))
+  is_taken_off = is_allowed("admin", state => {
+    _ = state.records.update((issn, "elm"), record => record.take_off())
+    if moves_offer {
+      state.requests.put("offered", request(7, :offered(turn("oak"))))
+    }
+
+    if moves_claim {
+      state.requests.put("claimed", request(7, :offered(turn("oak"))))
+    }
+  })
+
+  expect is_taken_off == (moves_offer and not moves_claim)
 }
 
 test "only its library's cataloger closes a gap" {
