@@ -51,6 +51,7 @@ and a page's `next` as `from`.
 | `GET`, `POST /libraries/:library/staff` | consortium | Lists staff, or adds `{name, password, duties}` |
 | `DELETE /libraries/:library/staff/:id` | consortium | Removes an account |
 | `POST /libraries/:library/holdings` | consortium | Loads `{holdings: [{issn, title?, statement}]}`, and returns those `flagged` as unreadable |
+| `DELETE /libraries/:library/holdings/:issn` | consortium | Takes a journal off that library's holdings |
 | `GET /me` | staff | Their library and duties |
 | `GET /journals/:issn/holders?volume=&issue=&year=&series=` | staff | Who has it, and how surely |
 | `GET /holdings`, `GET /holdings/:issn` | staff | Their library's records |
@@ -74,6 +75,10 @@ A lender may already have sent what it has claimed. So after a cancel, a claimed
 status and its deadline, and shows `"cancel_requested": true`. The lender can still fill it and get
 the credit. If it declines, reports the issue missing or lets the claim lapse, the request is
 `canceled`, and nobody else is asked.
+
+A journal that's taken off leaves its library's holdings, its corrections and the lookups. Its offers
+there move on, which isn't a decline, but a claimed request stays. A load or a cataloger's save puts
+it back with the statement that it gives, and without the old title. Reported gaps come back with it.
 
 ## The shorthand
 
@@ -106,6 +111,7 @@ A series' name holds until a semicolon or another name. Whatever is unnamed befo
 held run is series 1. After that, each held run needs a name, and a `lacks` without one has no series.
 A request or a gap without a series takes the one whose runs have its year. If it can't, a run in a
 named series makes an uncertain holder unless both give years, and a `lacks` in any series counts.
+A suggestion names the series that its gap has or takes, as in `; lacks ser.1:v.5(1954)`.
 
 Where no series is named, years tell them apart. `v.1(1950)-v.30(1979); v.1(1980)-v.20(1999) lacks
 v.5(1984)` is a definite holder of v.5(1954), but no holder of v.5 with no year, or of v.5(1985), which
@@ -139,20 +145,23 @@ sign-in that says who a caller is.
   in a year and a series that fit, and doesn't name all of it as lacking. That library has no reported
   gap that covers it (rules 1 and 3). Neither counts a `lacks` or a gap that's in another series, by
   its name or by the statement's years.
+- No offer is with a library whose record of the journal is marked as taken off. Only the consortium
+  can mark it so, and only the consortium or the library's cataloger can put it back (13).
 - An uncertain holder has an offer only if no definite one could be asked, and a request waits only
   if nobody could be (2 and 6). A library that declined it or let it lapse can't be asked until the
   borrower retries.
 - Passing a request on as missing records its gap, and only the library's cataloger closes a gap (3).
 - A request is never lost or turned into another, and never changes once it's filled or canceled (6).
 - A claim keeps its lender and its deadline until that library fills it or passes it on, or its time
-  is up (8). Once it's marked `cancel_requested`, it can only become filled or canceled (9).
+  is up, even if its journal is taken off (8 and 14). Once it's marked `cancel_requested`, it can only
+  become filled or canceled (9).
 - Only its borrower makes, cancels or retries a request. Only the library that it's with claims it,
   fills it or passes it on, unless its time is up. Only its library or the consortium changes a
   record, and only the consortium manages libraries and staff (7).
 
-The first two (src/promises.stet) hold of a new store and are kept by every change. They start from
-what the reader makes of each statement. Requests that an older version saved are routed again as
-the server starts, and that's only tested.
+Those on where a request is offered or waits (src/promises.stet) hold of a new store and are kept by
+every change. They start from what the reader makes of each statement. Requests that an older version
+saved are routed again as the server starts, and that's only tested.
 
 **Proved of single functions.** That the routes call these, and with what, is only tested:
 - Once a statement has been read, just when its library is a definite holder, an uncertain one or
@@ -171,14 +180,16 @@ the server starts, and that's only tested.
   none unless the new statement includes the issue. Removing a `lacks` that either statement puts in
   another series closes nothing. Nor does removing one series' `lacks`, if the gap may be in a held
   series that had none.
+- Taking a journal off marks its record and clears its title, and changes nothing else in it. A load or
+  an edit then puts it back, with the statement that's given and all of its gaps.
 - A report is refused as being about another issue only if it contradicts its request, or the series
   that the request takes at that library.
 - A library's two lists have only its own requests, or those that are with it. Reading any other
   request by id gets the same answer as if it didn't exist.
 
 **Checked on every change,** which isn't saved if it fails: the last four rules on saved data again,
-that each unclaimed request is with a best holder (by the routing's own test), and the limit of 1,000
-unclaimed requests.
+who takes a journal off or puts it back, that each unclaimed request is with a best holder (by the
+routing's own test), and the limit of 1,000 unclaimed requests.
 
 **Only tested:**
 - What a statement means, including which ends are partial and which series each run is in, and which
@@ -191,6 +202,10 @@ unclaimed requests.
   Journals with two series are drawn, with each gap and `lacks` known to be in one of them.
 - Counting balances and breaking ties (5), suggestions, and that lapses happen on time. Generated
   weeks at four libraries are compared with a plain model of their records, offers and balances.
+- That a saved suggestion leaves other series alone (15). Seven statements are tried with about a
+  hundred citations, each as the gap and as the request.
+- That a journal that's off is in none of its library's lists, and that the lender of a claimed request
+  for it can still fill it, get the credit, or pass it on (14).
 - That valid requests are accepted, and that no other reply gives away an article or a lender's note.
   Balances do show every partner that a library has one more request in hand.
 - Surviving crashes and races. test/run.stet also runs the built server with 200 holders and 1,000
