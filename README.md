@@ -204,8 +204,8 @@ routing's own test), and the limit of 1,000 unclaimed requests.
   weeks at four libraries are compared with a plain model of their records, offers and balances.
 - That a saved suggestion leaves other series alone (15). Seven statements are tried with about a
   hundred citations, each as the gap and as the request.
-- That a journal that's off is in none of its library's lists, and that the lender of a claimed request
-  for it can still fill it, get the credit, or pass it on (14).
+- That a journal that's off is out of its library's holdings, its corrections and the lookups, and that
+  the lender of a claimed request for it can still fill it, get the credit, or pass it on (14).
 - That valid requests are accepted, and that no other reply gives away an article or a lender's note.
   Balances do show every partner that a library has one more request in hand.
 - Surviving crashes and races. test/run.stet also runs the built server with 200 holders and 1,000

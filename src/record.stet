@@ -27,6 +27,9 @@ pub data Record {
 
 // It's none if the journal has been taken off, or its statement can't be read.
 pub fn Record.holdings(self) -> Holdings? {
+  claim never panics
+  claim terminates
+
   if @is_taken_off { none } else { @as_stated() }
 }
 

@@ -91,6 +91,8 @@ proof fn answers_carry_over(a: Shelf, b: Shelf, cited: Citation) {
 
   (some(own), some(others)) = (a.holdings, b.holdings) else return
   prove own.taken(cited) == cited and others.taken(cited) == cited
+
+  // The two statements set the same years apart, and so give the same answers.
   prove every from: Int {
     every to: Int {
       own.sets_apart(cited, from, to, leeway: 0) == others.sets_apart(cited, from, to, leeway: 0)
