@@ -138,18 +138,19 @@ and cite either in requests and reports.
 ## What's proved, and what's tested
 
 The rules are numbered as in NOTES.md. The proofs take the store's own code on trust, and the
-sign-in that says who a caller is.
+sign-in that says who a caller is. They also start from what the service reads a statement to mean.
+That it reads statements rightly, and flags the unclear ones, is only tested.
 
 **Proved of the saved data,** for every route and job:
-- An offer is with another library whose statement can be read, lists at least part of what's cited
-  in a year and a series that fit, and doesn't name all of it as lacking. That library has no reported
-  gap that covers it (rules 1 and 3). Neither counts a `lacks` or a gap that's in another series, by
-  its name or by the statement's years.
+- A request is offered only to another library whose statement can be read, and lists at least part
+  of what's cited, in a year and a series that fit (rule 1).
+- It's never offered to a library that has a `lacks` or a reported gap for all of what's cited, unless
+  that's in another series, by its name or by the statement's years (1 and 3).
 - No offer is with a library whose record of the journal is marked as taken off. Only the consortium
   can mark it so, and only the consortium or the library's cataloger can put it back (13).
 - An uncertain holder has an offer only if no definite one could be asked, and a request waits only
   if nobody could be (2 and 6). A library that declined it or let it lapse can't be asked until the
-  borrower retries.
+  borrower retries. One that reported it missing can't be asked until it holds what it reported.
 - Passing a request on as missing records its gap, and only the library's cataloger closes a gap (3).
 - A request is never lost or turned into another, and never changes once it's filled or canceled (6).
 - A claim keeps its lender and its deadline until that library fills it or passes it on, or its time
@@ -159,37 +160,41 @@ sign-in that says who a caller is.
   fills it or passes it on, unless its time is up. Only its library or the consortium changes a
   record, and only the consortium manages libraries and staff (7).
 
-Those on where a request is offered or waits (src/promises.stet) hold of a new store and are kept by
-every change. They start from what the reader makes of each statement. Requests that an older version
-saved are routed again as the server starts, and that's only tested.
+The rules on where a request is offered or waits (src/promises.stet) are proved for data that this
+version wrote. Requests that an older version saved are routed again as the server starts, and that's
+only tested.
 
 **Proved of single functions.** That the routes call these, and with what, is only tested:
-- Once a statement has been read, just when its library is a definite holder, an uncertain one or
-  neither, given its gaps. A definite one lists every issue that the citation could mean, in a volume
-  or a year that isn't partial, and lacks or doubts none of them in that series (10). A gap that covers
-  a citation is set aside only if the two have different series, or years more than one apart.
-- Which series a citation takes from a statement. If a request names one, no held run, `?`, `lacks` or
-  gap in another series changes a library's answer to it (11), except that dated runs decide which
-  series a gap takes.
-- Every statement is either read or flagged, and none can crash the reader or make it hang (4).
+- A library is a definite holder, an uncertain one or neither, just as its statement and gaps say. A
+  definite one lists every issue that the citation could mean, in a volume or a year that isn't
+  partial, and lacks or doubts none of them in that series (10).
+- A gap that covers a citation is ignored only if the two have different series, or years more than
+  one apart.
+- A citation with no series takes one only if all the dated runs that include it name that one.
+- If a request names a series, no held run, `?`, `lacks` or gap in another named series changes a
+  library's answer to it (11). A `lacks` or a gap with no series may still count against it. And the
+  dated runs of any series may decide which one a gap takes.
+- Every statement is either read or flagged, and none can crash the reader or make it hang.
 - A new offer goes to the lowest balance of the best holders, by the balances that the routing is
   given (5). An offer that's in a right place stays there.
 - A cancel marks a claimed request, and closes a waiting or offered one. Any claimed request can be
   filled, in its lender's name (8 and 9).
-- A load leaves a record's gaps alone. A cataloger's edit closes just the gaps that it puts back, and
-  none unless the new statement includes the issue. Removing a `lacks` that either statement puts in
-  another series closes nothing. Nor does removing one series' `lacks`, if the gap may be in a held
-  series that had none.
+- A load leaves a record's gaps alone. A cataloger's edit closes a gap only if the old statement named
+  all of it as lacking, in each held series that it may be in, and the new one makes the library a
+  holder of it. An uncertain holder is enough, so it isn't proved that a gap outlasts a rewording of
+  its `lacks`. Changing `lacks v.7` to `lacks v.7?` or `lacks v.7:no.1-12` closes a gap at v.7.
 - Taking a journal off marks its record and clears its title, and changes nothing else in it. A load or
   an edit then puts it back, with the statement that's given and all of its gaps.
 - A report is refused as being about another issue only if it contradicts its request, or the series
   that the request takes at that library.
-- A library's two lists have only its own requests, or those that are with it. Reading any other
-  request by id gets the same answer as if it didn't exist.
+- `GET /requests` lists only a library's own requests, and `GET /lending` only those that are with it.
+  Reading any other request by id gets the same answer as if it didn't exist.
 
-**Checked on every change,** which isn't saved if it fails: the last four rules on saved data again,
-who takes a journal off or puts it back, that each unclaimed request is with a best holder (by the
-routing's own test), and the limit of 1,000 unclaimed requests.
+**Checked on every change,** which isn't saved if a check fails:
+- The proved rules on who may change what, on recording and keeping gaps, and on claimed, filled and
+  canceled requests.
+- Each unclaimed request is with a best holder, by the routing's own test.
+- A library with 1,000 unclaimed requests can't add another.
 
 **Only tested:**
 - What a statement means, including which ends are partial and which series each run is in, and which
