@@ -1,6 +1,7 @@
 import server/scenarios
 import ./scenes {
-  Partners, act, ask, correct, hire, journal, load, partners, place_of, with_server,
+  Partners, act, ask, correct, find_gap, hire, journal, load, partners, place_of, standing,
+  suggested, with_server,
 }
 
 with scenarios
@@ -77,5 +78,45 @@ test "a gap outlasts a statement that leaves its issue out in other terms" {
     for statement in ["v.3-19 lacks v.7", rewritten] { _ = correct(elm, statement) }
     _ = load(admin, "elm", "v.3-20")
     expect place_of(ash, id) == "waiting"
+  })
+}
+
+test "a gap outlasts a rewording of its `lacks`" {
+  with_server(() => {
+    Partners { admin, ash, elm, .. } = partners("1990-2006", "none")
+    id = ask(ash, `{"year":1994}`).text_at("id")
+    _ = act(elm, id, "missing")
+    expect suggested(elm) == "1990-2006; lacks 1994"
+    for statement in ["1990-2006; lacks 1994", "1990-2006; lacks 1994:Jan.-1994:Dec."] {
+      expect correct(elm, statement).int_at("gaps.size") == 1 and place_of(ash, id) == "waiting"
+    }
+
+    _ = load(admin, "elm", "1990-2007")
+    expect standing(ash, "elm", "year=1994") == "absent"
+    expect suggested(elm) == "1990-2007; lacks 1994"
+  })
+}
+
+test "gaps outlast an out-of-date suggestion, until each is said to be found" {
+  with_server(() => {
+    Partners { ash, elm, .. } = partners("v.3-19", "none")
+    (nine, five) = (ask(ash, `{"volume":9}`).text_at("id"), ask(ash, `{"volume":5}`).text_at("id"))
+    for id in [nine, five] { _ = act(elm, id, "missing") }
+    newer = suggested(elm)
+    expect newer == "v.3-19; lacks v.9; lacks v.5"
+    _ = correct(elm, newer)
+    expect correct(elm, "v.3-19; lacks v.9").int_at("gaps.size") == 2
+    expect place_of(ash, nine) == "waiting" and place_of(ash, five) == "waiting"
+    expect suggested(elm) == newer
+
+    find_gap(elm, index: 1)
+    expect place_of(ash, five) == "offered elm"
+    expect ash.get("/requests/{five}").text_at("coverage") == "definite"
+    expect elm.get("/corrections").int_at("holdings.size") == 0
+
+    _ = correct(elm, "v.3-19")
+    expect place_of(ash, nine) == "waiting" and suggested(elm) == "v.3-19; lacks v.9"
+    find_gap(elm)
+    expect place_of(ash, nine) == "offered elm"
   })
 }

@@ -85,6 +85,17 @@ pub fn report(lender: TestClient, citation: Str) {
   expect lender.post("/holdings/{journal}/gaps", `{"citation":` + citation + `}`).status() == 204
 }
 
+// Says that the record's oldest gap, or a later one, has been found.
+pub fn find_gap(cataloger: TestClient, index: Int = 0) {
+  id = cataloger.get("/holdings/{journal}").text_at("gaps.{index}.id")
+  expect cataloger.delete("/holdings/{journal}/gaps/{id}").status() == 200
+}
+
+// The suggestion for the first record on the list of corrections.
+pub fn suggested(cataloger: TestClient) -> Text {
+  cataloger.get("/corrections").text_at("holdings.0.suggested_statement")
+}
+
 pub data Partners { admin: TestClient, ash: TestClient, elm: TestClient, oak: TestClient }
 
 // Ash holds nothing, and Elm and Oak have these statements.
