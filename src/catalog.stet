@@ -45,7 +45,12 @@ fn load_statements(admin: Staff<Text>, request: Request, library: Str, sent: Loa
   database.write(request, admin, (state, tx) => {
     if not state.libraries.has(library) { fail error.not_found() }
     var flagged = List<RecordView>()
+    spec earlier = state.records
     for row in sent.holdings {
+      invariant every key: (Text, Text) {
+        if earlier.row(key) is some(was) { state.records.row(key)?.gaps == was.gaps }
+      }
+
       var record = state.records.get((row.issn, library)) else Record { statement: row.statement }
       record.load(row.statement)
       if row.title is some(title) { record.title = title }

@@ -74,7 +74,7 @@ pub fn Record.load(edit self, statement: Statement) {
 // named as lacking, that closes its gap. No other edit does, so a slip can't erase a shelf check.
 pub fn Record.correct(edit self, statement: Statement) {
   claim self == Record { ..old self, statement, gaps: @gaps, is_taken_off: false }
-  claim if old @is_taken_off { @gaps == old @gaps }
+  claim @gaps == old @gaps
   claim every gap in @gaps { (old @gaps).has(gap) }
   claim every gap in old @gaps {
     @gaps.has(gap)

@@ -222,6 +222,16 @@ pub State is saved_state.Stored {
     kept_gaps_are_kept = tx.keeps_rule("only its library's cataloger closes a gap", gaps_are_kept)
     proved require kept_gaps_are_kept
 
+    // Saying that an issue is found closes its one gap, and does nothing else to the record.
+    is_closed_alone = records.all_changes(before.records, (_, old_row, new_row) => {
+      (some(was), some(now)) = (old_row, new_row) else return true
+      (now == Record { ..was, gaps: now.gaps } and now.gaps.size == was.gaps.size - 1)
+        or was.gaps.all(gap => now.has_gap(gap.cited))
+    })
+
+    kept_is_closed_alone = tx.keeps_rule("a gap is closed only by itself", is_closed_alone)
+    proved require kept_is_closed_alone
+
     closed_is_final = requests.all_old_rows(
       before.requests,
       request => request.status is not :filled(_) | :canceled,

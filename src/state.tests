@@ -133,6 +133,16 @@ test "only its library's cataloger closes a gap" {
   expect is_closed == (user_id == "elm cataloging")
 }
 
+test "a gap is closed only by itself" {
+  saved = each(
+    Record { statement: "v.3-20" },
+    Record { statement: "v.3-19", title: "Nature" },
+    Record { statement: "v.3-19", last_loaded: "v.3-19" },
+  )
+  expect broken_rule("elm cataloging", state => state.records.put((issn, "elm"), saved))
+    == "a gap is closed only by itself"
+}
+
 test "a request is claimed and then filled, by the library that it's with" {
   filled = Status.filled(Delivery { lender: "elm", at: Moment.epoch(), note: none })
   expect may_set("elm lending", "offered", :claimed(turn("elm")))
