@@ -6,8 +6,8 @@ None.
 ## Rules that must always hold
 1. My library is offered a request only if our holdings include it or are marked uncertain.
 2. My request never goes to an uncertain holder while a definite one could be asked.
-3. Once we've reported an issue missing, we aren't asked for it again until we correct the record,
-   but we're still asked for the other series.
+3. Once we've reported an issue missing, its gap stays until our cataloger says that it's found. Until
+   then we aren't asked for it again, but we're still asked for the other series.
 4. Shorthand that can't be read is flagged, and nothing is offered on a guess at what it means.
 5. Of equally good holders, the one that has given least for what it has received is asked.
 6. My request is with one lender at a time, is filled once at most, and never waits while a holder
@@ -75,30 +75,23 @@ None.
   one from each.
 - Otherwise it goes by its volume or its straight-through number before its year. So one at
   v.7(1994) or no.45(1994) also holds for a request that dates it to 1995, or gives no year.
-- A `lacks` for one series doesn't take the other's gap off the list of corrections, and removing it
-  doesn't close that gap, whether the old statement or the new one tells them apart. For this, a gap
+- A `lacks` for one series doesn't take the other's gap off the list of corrections. For this, a gap
   that's dated a year outside a run is in that run's series. One with no year and no series is
   corrected by any `lacks` of it that has no series.
 - If a gap has no series, and each `lacks` of it has one, every held series that may have the gap needs
   its own `lacks`. A run with no series may be in any, so it needs a `lacks` that has none.
 - A library that reported a request's issue missing may have that request again once the gap is
   closed and its statement includes what it reported. A retry doesn't bring that about.
-- A gap closes when the cataloger says that it's found, or saves a statement without the `lacks`
-  that covered it. It stays if that statement can't be read, doesn't include the issue as it was
-  reported, or has a new `lacks` that may be the same one in other terms, as 1994 may be v.7, or
-  1994:spring may be 1994:no.2.
 - A suggestion names the series that its gap has, or takes from its year. The gap itself is shown as
   it was reported.
 - A suggestion leaves out gaps that don't fit in a statement, and one that's only a number unless
   every run is numbered straight through. Those stay on the list of corrections.
 - Accepting a suggestion takes a gap off the list of corrections but keeps it, so it's back on the
-  list if a later load includes the issue.
-- A consortium's load never closes a gap.
+  list if a later load or save doesn't rule it out.
 - A load replaces the statements that it names and leaves the rest. One that repeats the last loaded
   statement doesn't undo a cataloger's edit, even the one that put the journal back. But a journal
   that's off comes back with whatever is loaded. A bad or repeated ISSN refuses the whole load.
-- A journal that's taken off keeps its gaps out of sight, and comes back with them (rule 3). The save
-  that puts it back closes none, since the cataloger couldn't see the `lacks` that it replaces.
+- A journal that's taken off keeps its gaps out of sight, and comes back with them (rule 3).
 - While a journal is off, reporting or closing a gap in its record gets a 404. A claimed request for it
   shows its coverage as `absent`, and can still be reported missing. That report is read by the
   statement that was taken off, and records its gap without putting the journal back.

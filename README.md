@@ -76,6 +76,13 @@ status and its deadline, and shows `"cancel_requested": true`. The lender can st
 the credit. If it declines, reports the issue missing or lets the claim lapse, the request is
 `canceled`, and nobody else is asked.
 
+No save or load closes a gap. **To put an issue back,** a cataloger does two things, in either order:
+1. Says that it's found, with `DELETE /holdings/:issn/gaps/:id`. `GET /holdings/:issn` shows the ids.
+2. Saves the statement without its `lacks` for that issue, if it has one.
+
+While a statement doesn't rule out one of its gaps, the record is on the list of corrections. So if
+the `lacks` goes first, the list suggests it again until the issue is said to be found.
+
 A journal that's taken off leaves its library's holdings, its corrections and the lookups. Its offers
 there move on, which isn't a decline, but a claimed request stays. A load or a cataloger's save puts
 it back with the statement that it gives, and without the old title. Reported gaps come back with it.
@@ -151,7 +158,8 @@ That it reads statements rightly, and flags the unclear ones, is only tested.
 - An uncertain holder has an offer only if no definite one could be asked, and a request waits only
   if nobody could be (2 and 6). A library that declined it or let it lapse can't be asked until the
   borrower retries. One that reported it missing can't be asked until it holds what it reported.
-- Passing a request on as missing records its gap, and only the library's cataloger closes a gap (3).
+- Passing a request on as missing records its gap. Only the library's cataloger closes a gap, one at a
+  time, and never in a change that alters the statement or the title (3).
 - A request is never lost or turned into another, and never changes once it's filled or canceled (6).
 - A claim keeps its lender and its deadline until that library fills it or passes it on, or its time
   is up, even if its journal is taken off (8 and 14). Once it's marked `cancel_requested`, it can only
@@ -179,10 +187,7 @@ only tested.
   given (5). An offer that's in a right place stays there.
 - A cancel marks a claimed request, and closes a waiting or offered one. Any claimed request can be
   filled, in its lender's name (8 and 9).
-- A load leaves a record's gaps alone. A cataloger's edit closes a gap only if the old statement named
-  all of it as lacking, in each held series that it may be in, and the new one makes the library a
-  holder of it. An uncertain holder is enough, so it isn't proved that a gap outlasts a rewording of
-  its `lacks`. Changing `lacks v.7` to `lacks v.7?` or `lacks v.7:no.1-12` closes a gap at v.7.
+- A load or a cataloger's edit leaves a record's gaps alone, whatever the two statements say (3).
 - Taking a journal off marks its record and clears its title, and changes nothing else in it. A load or
   an edit then puts it back, with the statement that's given and all of its gaps.
 - A report is refused as being about another issue only if it contradicts its request, or the series

@@ -27,7 +27,8 @@ test "a cataloger accepts a suggestion, and puts the issue back once it's replac
     _ = correct(elm, elm.get("/corrections").text_at("holdings.0.suggested_statement"))
     expect place_of(ash, id) == "waiting"
 
-    expect correct(elm, "v.3-20").int_at("gaps.size") == 0
+    expect correct(elm, "v.3-20").int_at("gaps.size") == 1 and place_of(ash, id) == "waiting"
+    find_gap(elm)
     expect place_of(ash, id) == "offered elm"
   })
 }

@@ -1,6 +1,7 @@
 import server/scenarios { kill, start }
 import ./scenes {
-  Partners, act, add_library, ask, correct, hire, journal, load, partners, place_of, with_server,
+  Partners, act, add_library, ask, correct, find_gap, hire, journal, load, partners, place_of,
+  with_server,
 }
 
 with scenarios
@@ -133,7 +134,8 @@ test "whatever a report adds, its library isn't asked for the issue until it's p
     for asked in ids { expect place_of(ash, asked) == "waiting" }
 
     _ = correct(elm, elm.get("/corrections").text_at("holdings.0.suggested_statement"))
-    expect correct(elm, statement).int_at("gaps.size") == 0
+    expect correct(elm, statement).int_at("gaps.size") == 1
+    find_gap(elm)
     for asked in ids { expect place_of(ash, asked) == "offered elm" }
   })
 }

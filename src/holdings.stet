@@ -69,15 +69,6 @@ pub fn Run.overlap(self, cited: Citation) -> Overlap {
   :unknown
 }
 
-// Whether a `lacks` may name a gap in a way that can't be seen, as 1994 may be v.7, and 1994:spring
-// may be 1994:no.2.
-pub fn Run.may_be_other_terms_for(self, gap: Citation) -> Bool {
-  claim result == @may_reword(gap)
-
-  overlap = @overlap(gap)
-  overlap is :unknown or (overlap is :part and gap.issue is not none)
-}
-
 // Whether two runs surely have an issue in common.
 pub fn Run.meets(self, other: Run) -> Bool {
   if @is_outside(other.series) { return false }
@@ -262,8 +253,7 @@ pub fn Holdings.coverage(self, given: Citation) -> Coverage {
 // which may only mean that the two can't be compared.
 pub fn Holdings.rules_out(self, cited: Citation) -> Bool {
   claim if result { @coverage(cited) is :absent }
-  claim result
-    == (@owns_up_to(@taken(cited), other: Holdings {}) or @held.all(run => run.leaves_out(cited)))
+  claim result == (@owns_up_to(@taken(cited)) or @held.all(run => run.leaves_out(cited)))
 
   @names_gap(@with_series(cited)) or @held.all(run => run.overlap(cited) is :apart)
 }
@@ -280,36 +270,34 @@ pub fn Holdings.finds_by_number(self, given: Citation) -> Bool {
   @held.all(run => run.numbers is not none or not run.reaches(cited))
 }
 
-// Whether the statement names all of a gap as lacking, in each series that it may be in. The runs
-// of another statement may show those too. The gap has to come from `with_series`. One that's dated
-// a year outside a run still hides that run's volume, so it counts as being in that series.
-pub fn Holdings.names_gap(self, gap: Citation, other: Holdings = Holdings {}) -> Bool {
-  claim result == @owns_up_to(gap, other)
+// Whether the statement names all of a gap as lacking, in each series that it may be in. The gap
+// has to come from `with_series`. One that's dated a year outside a run still hides that run's
+// volume, so it counts as being in that series.
+fn Holdings.names_gap(self, gap: Citation) -> Bool {
+  claim result == @owns_up_to(gap)
 
-  (series, also) = (@series_of(gap, leeway: 1), other.series_of(gap, leeway: 1))
+  series = @series_of(gap, leeway: 1)
   var lacking_in = Set<SeriesNumber>()
   for done, run in @lacking {
     invariant every i in 0..done {
-      if @is_lacks_of(@lacking[i], gap, other) {
+      if @is_lacks_of(@lacking[i], gap) {
         gap.series is none and @lacking[i].series is some(number) and lacking_in.has(number)
       }
     }
 
     invariant every number in lacking_in {
       any i in 0..done {
-        @is_lacks_of(@lacking[i], gap, other) and @lacking[i].series == number
+        @is_lacks_of(@lacking[i], gap) and @lacking[i].series == number
       }
     }
 
-    if run.overlap(gap) is :whole and series.may_have_run(run) and also.may_have_run(run) {
+    if run.overlap(gap) is :whole and series.may_have_run(run) {
       if gap.series is not none { return true }
       lacking_in.add(run.series else return true)
     }
   }
 
-  not lacking_in.is_empty()
-    and @may_have_only_in(lacking_in, gap)
-    and other.may_have_only_in(lacking_in, gap)
+  not lacking_in.is_empty() and @may_have_only_in(lacking_in, gap)
 }
 
 // Whether each held run that may have the gap is in one of these series.
@@ -363,7 +351,7 @@ pub spec fn Holdings.surely_has(self, given: Citation) -> Bool {
     and @doubted.all(run => run.leaves_out(cited))
 }
 
-pub spec fn Holdings.says_it_lacks(self, cited: Citation) -> Bool {
+spec fn Holdings.says_it_lacks(self, cited: Citation) -> Bool {
   @lacking.any(run => run.lists_all_of(cited) and not @is_other_series(run, cited, leeway: 0))
 }
 
@@ -410,45 +398,25 @@ pub spec fn Holdings.has_only_by_number(self, given: Citation) -> Bool {
   }
 }
 
-// A `lacks` has all of the gap, and neither this statement nor the other puts it in another series.
-// If the gap has no series, that goes for the series of each of their runs that may have it.
-pub spec fn Holdings.owns_up_to(self, gap: Citation, other: Holdings) -> Bool {
-  @lacking.any(lacks => @is_lacks_of(lacks, gap, other))
-    and (gap.series is not none
-      or (@held.all(run => @owns_up_for(run, gap, other))
-        and other.held.all(run => @owns_up_for(run, gap, other))))
+// A `lacks` has all of the gap, and the statement doesn't put it in another series. If the gap has
+// no series, that goes for the series of each run that may have it.
+spec fn Holdings.owns_up_to(self, gap: Citation) -> Bool {
+  @lacking.any(lacks => @is_lacks_of(lacks, gap))
+    and (gap.series is not none or @held.all(run => @owns_up_for(run, gap)))
 }
 
-spec fn Holdings.owns_up_for(self, run: Run, gap: Citation, other: Holdings) -> Bool {
+spec fn Holdings.owns_up_for(self, run: Run, gap: Citation) -> Bool {
   run.leaves_out(gap)
     or (run.years is some(span)
       and gap.year is some(year)
       and not (span.first.unit - 1 <= year <= span.last.unit + 1))
     or @lacking.any(
-      lacks => @is_lacks_of(lacks, gap, other)
-        and (lacks.series is none or lacks.series == run.series)
+      lacks => @is_lacks_of(lacks, gap) and (lacks.series is none or lacks.series == run.series)
     )
 }
 
-spec fn Holdings.is_lacks_of(self, lacks: Run, gap: Citation, other: Holdings) -> Bool {
-  lacks.lists_all_of(gap)
-    and not @is_other_series(lacks, gap, leeway: 1)
-    and not other.is_other_series(lacks, gap, leeway: 1)
-}
-
-// An earlier statement owned up to it, whichever of the two gives it its series. This one includes
-// it, and has no new `lacks` that may be the same in other terms.
-pub spec fn Holdings.puts_back(self, cited: Citation, earlier: Holdings) -> Bool {
-  earlier.owns_up_to(earlier.taken(cited), other: self)
-    and earlier.owns_up_to(@taken(cited), other: self)
-    and @may_have(cited)
-    and @lacking.all(run => not run.may_reword(@taken(cited)) or earlier.lacking.has(run))
-}
-
-// The two can't be compared, or the run is a part that may be just the cited issue.
-spec fn Run.may_reword(self, cited: Citation) -> Bool {
-  not @is_comparable_with(cited)
-    or (cited.issue is some(issue) and @lists(cited, issue) and @is_partial_for(cited))
+spec fn Holdings.is_lacks_of(self, lacks: Run, gap: Citation) -> Bool {
+  lacks.lists_all_of(gap) and not @is_other_series(lacks, gap, leeway: 1)
 }
 
 spec fn may_mean(cited: Citation, issue: Int) -> Bool {

@@ -50,7 +50,7 @@ test "a report makes a gap in its request's series, and can't name another" {
     expect suggestion == "v.1-30; ser.2:v.1-20; lacks ser.2:v.5:no.2"
     expect correct(elm, suggestion).int_at("gaps.size") == 1
     expect elm.get("/corrections").int_at("holdings.size") == 0
-    expect correct(elm, undated).int_at("gaps.size") == 0
+    expect correct(elm, undated).int_at("gaps.size") == 1
   })
 }
 
@@ -110,6 +110,6 @@ test "the suggestion for a gap that takes a series leaves the other series alone
     expect_standing(ash, "elm", "absent", ["series=1&volume=5", "volume=5"])
     expect place_of(ash, id) == "offered elm"
 
-    expect correct(elm, dated).int_at("gaps.size") == 0
+    expect correct(elm, dated).int_at("gaps.size") == 1
   })
 }

@@ -196,32 +196,17 @@ fn Stated.held_series(self, gap: Citation) -> List<SeriesNumber?> {
   if is_far { [] } else { [none] }
 }
 
-// Whether it lacks a gap in every series that it or the other statement may have that gap in.
-fn Stated.owns_up(self, gap: Citation, other: Stated) -> Bool {
-  lacks = @remarks.filter(
-    remark => remark.is_lacking
-      and @loss(remark.cited, gap) is :all_of_it
-      and not other.tells_apart(remark.cited, gap)
-  )
-  needed = if gap.series is none { @held_series(gap) + other.held_series(gap) } else { [] }
+// Whether it lacks a gap in every series that it may have that gap in.
+fn Stated.owns_up(self, gap: Citation) -> Bool {
+  lacks = @remarks.filter(remark => remark.is_lacking and @loss(remark.cited, gap) is :all_of_it)
+  needed = if gap.series is none { @held_series(gap) } else { [] }
   not lacks.is_empty()
     and needed.all(
       series => lacks.any(remark => remark.cited.series is none or remark.cited.series == series)
     )
 }
 
-pub fn PlainRecord.correct(edit self, stated: Stated) {
-  earlier = copy @stated
-  @stated = stated
-  if replace(edit @is_off, false) { return }
-  new_lacks = stated.remarks.filter(remark => remark.is_lacking and not earlier.remarks.has(remark))
-  @gaps.retain(
-    gap => not earlier.owns_up(earlier.taken(gap), stated)
-      or not earlier.owns_up(stated.taken(gap), stated)
-      or PlainRecord { stated }.rank(gap) == 0
-      or new_lacks.any(remark => share(remark.cited, stated.taken(gap)) is :unknown)
-  )
-}
+pub fn PlainRecord.correct(edit self, stated: Stated) { (@stated, @is_off) = (stated, false) }
 
 // Whether the gap can only be compared with the long run by year, and is in no run.
 fn Stated.leaves_out(self, gap: Citation) -> Bool {
@@ -231,9 +216,8 @@ fn Stated.leaves_out(self, gap: Citation) -> Bool {
 }
 
 pub fn PlainRecord.suggestion(self) -> Stated? {
-  to_add = @gaps.filter(
-    gap => not @stated.owns_up(@stated.taken(gap), @stated) and not @stated.leaves_out(gap)
-  )
+  to_add =
+    @gaps.filter(gap => not @stated.owns_up(@stated.taken(gap)) and not @stated.leaves_out(gap))
   if @stated.base is :nothing | :garbled or to_add.is_empty() { return none }
   Stated {
     ..@stated,

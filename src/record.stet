@@ -1,7 +1,7 @@
 // One library's record of one journal.
 import error
-import ./citation { Citation, differ }
-import ./holdings { Holdings, Run }
+import ./citation { Citation }
+import ./holdings { Holdings }
 import ./shorthand
 import ./tokens { Unreadable }
 
@@ -70,50 +70,13 @@ pub fn Record.load(edit self, statement: Statement) {
   @is_taken_off = false
 }
 
-// Takes a statement from the library's own cataloger. If it puts back something that the last one
-// named as lacking, that closes its gap. No other edit does, so a slip can't erase a shelf check.
+// Takes a statement from the library's own cataloger. It closes no gap, since a statement can't
+// show whether they mean that an issue is back.
 pub fn Record.correct(edit self, statement: Statement) {
-  claim self == Record { ..old self, statement, gaps: @gaps, is_taken_off: false }
-  claim @gaps == old @gaps
-  claim every gap in @gaps { (old @gaps).has(gap) }
-  claim every gap in old @gaps {
-    @gaps.has(gap)
-      or ((old self).holdings() is some(was) and was.says_it_lacks(was.taken(gap.cited)))
-  }
+  claim self == Record { ..old self, statement, is_taken_off: false }
 
-  // An edit closes a gap only if it can be read, and would make the library a holder of the issue.
-  claim every gap in old @gaps {
-    @gaps.has(gap) or (@holdings() is some(now) and now.may_have(gap.cited))
-  }
-
-  // Removing what's lacking in other series than a gap's never closes it.
-  claim if (old self).holdings() is some(was) {
-    every gap in old @gaps {
-      @gaps.has(gap) or was.lacking.any(run => not differ(run.series, gap.cited.series))
-    }
-  }
-
-  // If both statements can be read, the gaps that close are just those that are put back.
-  claim if (old self).holdings() is some(was) and @holdings() is some(now) {
-    every gap in old @gaps { @gaps.has(gap) != now.puts_back(gap.cited, was) }
-  }
-
-  earlier = @holdings()
   @statement = statement
   @is_taken_off = false
-  if earlier is some(was) and @holdings() is some(now) {
-    new_lacks = now.lacking.filter(run => not was.lacking.has(run))
-    @gaps.retain(gap => not is_put_back(gap.cited, was, now, new_lacks))
-  }
-}
-
-fn is_put_back(gap: Citation, was: Holdings, now: Holdings, new_lacks: [Run]) -> Bool {
-  // Either statement's runs may show that an old `lacks` was for another series.
-  (before, after) = (was.with_series(gap), now.with_series(gap))
-  was.names_gap(before, other: now)
-    and (after == before or was.names_gap(after, other: now))
-    and now.coverage(gap) is not :absent
-    and not new_lacks.any(run => run.may_be_other_terms_for(after))
 }
 
 pub fn Record.has_gap(self, cited: Citation) -> Bool { @gaps.any(gap => gap.cited == cited) }

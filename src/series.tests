@@ -140,7 +140,7 @@ test "a loss takes away its own volume, and another series' only if it gives no 
   }
 }
 
-test "only a `lacks` in its own series corrects a gap, or closes it on being removed" (
+test "only a `lacks` in its own series corrects a gap, and removing it closes none" (
   drawn: Journal,
   unit: Unit,
   gap_slip: Slip,
@@ -160,6 +160,5 @@ test "only a `lacks` in its own series corrects a gap, or closes it on being rem
   keeps_lacks = each(false, true)
   var record = drawn.record(earlier, [gap, lacks])
   record.correct(drawn.record(Series.all, if keeps_lacks { [lacks] } else { [] }).statement)
-  is_in_run = 1 <= unit + gap_slip <= 3
-  expect record.gaps.is_empty() == (gap_in == lacks_in and not keeps_lacks and is_in_run)
+  expect record.gaps == both.gaps
 }

@@ -61,6 +61,36 @@ test "a suggestion names no series unless its gap's year picks out a named one" 
     == "1950-1979; n.s. 1979-; lacks 1979"
 }
 
+test "a partial `lacks` doesn't correct a gap, as one with a doubt doesn't" {
+  statement = Statement(each("1990-2006 lacks 1994:spring", "1990-2006 lacks 1994?"))
+  expect needs_correction(with_gaps(statement, [Citation { year: 1994 }]))
+}
+
+test "one series' `lacks` doesn't correct a gap that may be in another" {
+  (undated, dated) = ("v.1-30; n.s. v.1-20", "v.1(1950)-v.30(1979); n.s. v.1(1980)-v.20(1999)")
+  volume = Citation { volume: 5 }
+  (second, of_1954) = (Citation { ..volume, series: 2 }, Citation { ..volume, year: 1954 })
+
+  // The gap, the statement, and whether it's on the list.
+  cases: List<(Citation, Text, Bool)> = [
+    (second, "{undated} lacks v.5", false),
+    (second, "{undated}; lacks v.5", false),
+    (second, "{undated}; lacks ser.1:v.5", true),
+    (volume, "{undated} lacks v.5", true),
+    (volume, "n.s. v.1-20 lacks v.5", false),
+    (volume, "{undated} lacks v.5; lacks ser.1:v.5", false),
+    (volume, "v.1-30 lacks ser.2:v.5", true),
+    (Citation { volume: 25 }, "{undated}; lacks ser.1:v.25", false),
+    (of_1954, "{dated}; lacks ser.1:v.5", false),
+    (of_1954, "{dated} lacks v.5", true),
+  ]
+
+  for (gap, statement, expected) in cases {
+    expect (gap, statement, needs_correction(with_gaps(Statement(statement), [gap])))
+      == (gap, statement, expected)
+  }
+}
+
 // Every way to cite v.5 or no.5, in and around the years of two series.
 fn citations_of_five() -> List<Citation> {
   units: List<(Number?, Number?)> = [(5, none), (5, 5), (none, 5), (none, none)]
