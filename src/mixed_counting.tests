@@ -47,3 +47,88 @@ test "they're read if both have years, they're in different series, or one is a 
   )
   expect problem_of(statement) is none
 }
+
+// ## Drawn statements
+
+// Each run gets its own digit for the #, so that no two overlap.
+table Form      | way: Str | has_years: Bool | words: Str {
+  volume        | "volume" | false           | "v.#7"
+  issue         | "volume" | false           | "v.#7:no.2-4"
+  dated_volumes | "volume" | true            | "v.#3(19#0)-v.#7(19#4)"
+  dated_issue   | "volume" | true            | "v.#7:no.2(19#4)"
+  numbers       | "number" | false           | "no.#1-#9"
+  dated_numbers | "number" | true            | "no.#1(19#0)-no.#9(19#4)"
+  years         | "year"   | true            | "19#0-19#6"
+  year_issue    | "year"   | true            | "19#4:no.2"
+}
+
+// What comes before a run, unless it's the first. Each `lacks` is of something that no run has.
+table Joint    | words: Str {
+  comma        | ", "
+  semicolon    | "; "
+  lacks_volume | " lacks v.99; "
+  lacks_year   | "; lacks 2099; "
+}
+
+type Series = Int where 1 <= it <= 3
+data Held { joint: Joint, series: Series, form: Form, is_doubted: Bool }
+type HeldRuns = List<Held> where 1 <= it.size <= 5
+
+// Runs in series 1 go without its name until another has been named.
+fn is_named(runs: [Held], index: Int) -> Bool { runs[..index + 1].any(run => run.series > 1) }
+
+fn write(runs: [Held]) -> Text {
+  var statement = ""
+  for index, run in runs {
+    if index > 0 { statement.add(run.joint.words) }
+    if is_named(runs, index) { statement.add("ser.{run.series}:") }
+    statement.add(run.form.words.replace("#", "{index + 1}"))
+    if run.is_doubted { statement.add("?") }
+  }
+
+  statement
+}
+
+// Issues after another kind of run are unclear in themselves, as is a year that ends a list of
+// volumes or numbers.
+fn has_unclear_number(runs: [Held]) -> Bool {
+  for index in 1..runs.size {
+    (run, earlier) = (runs[index], runs[..index])
+    if run.form.way == "number" and earlier.any(other => other.form.way != "number") { return true }
+    is_in_list = run.joint is :comma and not is_named(runs, index)
+    if is_in_list and run.form.way == "year" and runs[index - 1].form.way != "year" { return true }
+  }
+
+  false
+}
+
+fn expect_no_guess(runs: [Held]) {
+  is_a_guess = runs.any(
+    a => runs.any(b => a.series == b.series and a.form.way != b.form.way and not a.form.has_years)
+  )
+  expected: Text? = if has_unclear_number(runs) {
+    "unclear_number"
+  } else if is_a_guess {
+    "mixed_counting"
+  } else {
+    none
+  }
+
+  statement = write(runs)
+  expect (statement, problem_of(statement)) == (statement, expected)
+}
+
+test "a statement is read only if years line up its ways of counting" (runs: HeldRuns) {
+  expect_no_guess(runs)
+}
+
+test "any two runs need years to line them up, in any order and whatever comes between" {
+  first = Held { joint: :comma, series: 1, form: each(Form.all), is_doubted: false }
+  joint = each(Joint.all)
+  for form in Form.all {
+    last = Held { ..first, joint, form }
+    expect_no_guess([first, last])
+    expect_no_guess([first, Held { ..last, series: 2 }])
+    expect_no_guess([first, Held { ..first, joint: :semicolon, series: 2 }, last])
+  }
+}
