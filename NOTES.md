@@ -20,10 +20,11 @@ None.
 11. We're never offered a request in one named series because we hold another, or passed over because
     we lack it in another.
 12. A statement that an earlier version could read gives the same answers as it did then, to every
-    request that names no series.
+    request that names no series. The exception is one that mixes ways of counting without years.
 13. Once a journal is off our holdings, we get no offers for it until it's put back.
 14. Taking a journal off never costs us a request that we've claimed, or the credit for filling it.
 15. Saving a suggestion never stops a request in another series than the one that its gap has or takes.
+16. We're never a definite holder on a guess at how our volumes, numbers and years line up.
 
 ## Other rules
 - A journal is known only by its ISSN, written as 0028-0836 with the right check digit.
@@ -47,6 +48,8 @@ None.
   comma, a semicolon or a `lacks` comes between. A year at each end, as in `v.8(1995)-v.19(2006)`,
   is read. Years on a `lacks` are flagged only after an undated run in the same `lacks`. A split
   year counts as one year, and a series' name between the runs makes no difference.
+- A statement that mixes ways of counting is flagged at the later of the first two runs that don't
+  line up, unless it has another fault. A run with a `?` is a held run for this too.
 - A series' name begins a new list, so `v.1-30, n.s. 1-20` is flagged until it has its `v.`. In a list
   of what's lacking, a name has to be that of a held series: `v.1-30 lacks v.9, n.s. v.1-20` is flagged.
 - A request or a gap with a year and no series takes the series of the library's held runs that have

@@ -109,6 +109,11 @@ in two ways, such as `3-19`, `2001-05`, `v.7, no.2`, `v.7:no.3/5`, `v.3-1990`, `
 `v.3-6, 8-19 (1990-2006)` or `v.3-6; v.8-19 (1990-2006)`. A flagged statement is kept, but none of it
 is used.
 
+A held run counts by volume, by straight-through number or by year alone. If two held runs count in
+different ways, both need years, unless they're in different named series. So `1994, v.7:no.2`,
+`no.2, v.7` and `no.1-60; v.16-30` are flagged, and `1950-1979; v.31(1980)-v.50(1999)` is read. A
+`lacks` may count in any way, as in `v.3-19 lacks 1994`.
+
 Brackets around an end's volume make that volume and its year *partial*. So does a month or a season,
 unless the end has an issue number. Both years of a split year are partial, but not its volume. A
 library is only an uncertain holder of what it holds or lacks in part. So `v.3(1990/91)-v.19(2006/07)`
@@ -203,10 +208,10 @@ only tested.
 
 **Only tested:**
 - What a statement means, including which ends are partial and which series each run is in, and which
-  statements are flagged (4, 10 and 11). Drawn statements are compared with models that count issues
+  statements are flagged (4, 10, 11 and 16). Drawn statements are compared with models that count issues
   one by one. None has come from a real catalog.
   A list's years, a year after a colon and a thousands comma are drawn too, and have to be flagged or
-  read rightly.
+  read rightly. So are runs that count in different ways, in any order and series.
 - That the older forms mean what they did (12). Their tests and models expect the same answers.
 - That the rule on series tells real ones apart, and which records are on the list of corrections.
   Journals with two series are drawn, with each gap and `lacks` known to be in one of them.

@@ -71,7 +71,7 @@ test "an unreadable statement is on the list until it's rewritten" {
 }
 
 test "a gap outlasts a statement that leaves its issue out in other terms" {
-  rewritten = each("1990-1993, 1995-2006", "v.3-6, 8-19; 2010-")
+  rewritten = each("1990-1993, 1995-2006", "v.3-6 (1990-1993), 8-19 (1995-2006); 2010-")
   with_server(() => {
     Partners { admin, ash, elm, .. } = partners("v.3-19", "none")
     id = ask(ash, issue).text_at("id")

@@ -84,7 +84,7 @@ test "a report on an unclaimed request moves it once, to the lowest balance" {
 }
 
 test "a gap in issues numbered straight through holds whatever year a request gives" {
-  statement = each("no.1-250", "no.1-250 (1990-2006)", "no.1-250; v.1-5")
+  statement = each("no.1-250", "no.1-250 (1990-2006)", "no.1-250 (1990-2006); v.1(2007)-")
   with_server(() => {
     Partners { ash, elm, .. } = partners(statement, "none")
     id = ask(ash, `{"issue":45}`).text_at("id")
@@ -95,7 +95,7 @@ test "a gap in issues numbered straight through holds whatever year a request gi
 }
 
 test "a gap in one year's issues leaves another year's alone" {
-  statement = each("1990-2006", "no.1-12; 1990-2006")
+  statement = each("1990-2006", "no.1-12 (1994-1995); 1990-2006")
   with_server(() => {
     Partners { ash, elm, .. } = partners(statement, "none")
     _ = act(elm, ask(ash, `{"issue":2,"year":1994}`).text_at("id"), "missing")

@@ -102,7 +102,21 @@ fn has_unclear_number(runs: [Held]) -> Bool {
   false
 }
 
-fn expect_no_guess(runs: [Held]) {
+// After a comma, "v.7:no.2, no.6" has no straight-through number, so that takes a semicolon.
+fn tidied(drawn: [Held]) -> List<Held> {
+  var runs = copy drawn
+  for index in 1..runs.size {
+    follows_issue = runs[index - 1].form is :issue | :dated_issue | :year_issue
+    if follows_issue and runs[index].form.way == "number" and runs[index].joint is :comma {
+      runs[index].joint = :semicolon
+    }
+  }
+
+  runs
+}
+
+fn expect_no_guess(drawn: [Held]) {
+  runs = tidied(drawn)
   is_a_guess = runs.any(
     a => runs.any(b => a.series == b.series and a.form.way != b.form.way and not a.form.has_years)
   )

@@ -29,7 +29,8 @@ fn Edge.can_show_mark(self, terms: Terms) -> Bool {
   }
 }
 
-// What's held comes first. It's all named or else none is, and each run goes forward.
+// What's held comes first. It's all named or else none is, and each run goes forward. Held volumes
+// have their years if their series has a run of years alone, or the statement would be flagged.
 fn tidied(drawn: [Stretch]) -> List<Stretch> {
   var stretches = copy drawn
   if not stretches[0].is_held() { stretches[0].role = :held }
@@ -41,6 +42,13 @@ fn tidied(drawn: [Stretch]) -> List<Stretch> {
     if not stretch.first.can_show_mark(stretch.terms) { stretch.first.mark = :plain }
     if not stretch.last.can_show_mark(stretch.terms) { stretch.last.mark = :plain }
     if stretch.last.volume <= stretch.first.volume { stretch.last = stretch.first }
+  }
+
+  by_year = stretches.filter(run => run.is_held() and run.terms is :years).map(run => run.series)
+  for edit stretch in stretches {
+    if stretch.is_held() and stretch.terms is :volumes and by_year.has(stretch.series) {
+      stretch.terms = :both
+    }
   }
 
   stretches.sorted_by(stretch => not stretch.is_held())

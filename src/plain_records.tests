@@ -78,6 +78,18 @@ pub fn Stated.text(self) -> Text {
   statement
 }
 
+// It's flagged if it's garbled, or if one series has a held run of years alone and another of
+// volumes with no years.
+pub fn Stated.is_flagged(self) -> Bool {
+  held = @remarks.filter(remark => not remark.is_lacking).map(remark => @written(remark))
+  all_series: List<SeriesNumber?> = [none, 1, 2]
+  @base is :garbled or all_series.any(series => {
+    runs = held.filter(run => run.series == series and not is_numbered(run))
+    (@base is :years or runs.any(run => run.volume is none))
+      and (@base is :volumes | :named or runs.any(run => run.year is none))
+  })
+}
+
 // How much of `wanted` is in `part`. Nobody works out a year from a volume.
 type Share = nothing | unknown | some_of_it | all_of_it
 
@@ -145,7 +157,7 @@ fn Stated.lacks(self, wanted: Citation) -> Bool {
 
 // 2 for a definite holder, 1 for an uncertain one, and 0 for neither.
 pub fn PlainRecord.rank(self, asked: Citation) -> Int {
-  if @is_off { return 0 }
+  if @is_off or @stated.is_flagged() { return 0 }
   (wanted, gaps) = (@stated.taken(asked), @gaps.map(gap => @stated.taken(gap)))
   if @stated.lacks(wanted) or gaps.any(gap => @stated.loss(gap, wanted) is :all_of_it) { return 0 }
   is_in_run = match @stated.base {
@@ -218,7 +230,7 @@ fn Stated.leaves_out(self, gap: Citation) -> Bool {
 pub fn PlainRecord.suggestion(self) -> Stated? {
   to_add =
     @gaps.filter(gap => not @stated.owns_up(@stated.taken(gap)) and not @stated.leaves_out(gap))
-  if @stated.base is :nothing | :garbled or to_add.is_empty() { return none }
+  if @stated.base is :nothing or @stated.is_flagged() or to_add.is_empty() { return none }
   Stated {
     ..@stated,
     remarks: @stated.remarks

@@ -308,7 +308,7 @@ fn Model.compare_record(self, key: Key) {
   expect shown.at("gaps").items().map(gap => gap.at("citation").decode<Citation>()) == record.gaps
   expect shown.at("suggested_statement").opt_text() == record.suggestion()?.text()
 
-  is_listed = record.stated.base is :garbled or record.suggestion() is not none
+  is_listed = record.stated.is_flagged() or record.suggestion() is not none
   expect @staff[key.0].get("/corrections").contains(issn) == is_listed
 }
 

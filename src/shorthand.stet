@@ -20,7 +20,24 @@ pub fn read(statement: Str) -> Holdings fails Unreadable {
   }
 
   if reader.peek() is not :end { fail reader.trouble(:unexpected) }
+  if reader.mixed_at is some(offset) { fail Unreadable { offset, problem: :mixed_counting } }
   reader.holdings
+}
+
+// How a held run counts. One with no name is in series 1 if any other has a name.
+data Counting { series: SeriesNumber, scale: Scale, has_years: Bool }
+
+// Adds a held run's way of counting to the earlier runs', and returns whether it lines up with
+// them. Without years on both, "1994, v.7" may be two runs, or one that's described twice.
+fn lines_up(edit countings: List<Counting>, scale: Scale, run: Run) -> Bool {
+  own = Counting { series: run.series else 1, scale, has_years: run.years is not none }
+  if countings.has(own) { return true }
+  countings.push(own)
+  countings.all(
+    other => other.series != own.series
+      or other.scale == scale
+      or (other.has_years and own.has_years)
+  )
 }
 
 type Reader {
@@ -28,13 +45,16 @@ type Reader {
   position: Int = 0,
   holdings: Holdings = Holdings {},
   has_read_lacking: Bool = false,
-  series: SeriesNumber? = none,  // the last one named since a semicolon
+  series: SeriesNumber? = none,    // the last one named since a semicolon
+  countings: List<Counting> = [],  // each way that the held runs count, once
+  mixed_at: Int? = none,           // the first held run that doesn't line up with an earlier one
 }
   // It only moves forward, and never past the :end.
   claim 0 <= @position < @tokens.size and @tokens[@tokens.size - 1].kind is :end
   claim every method { @tokens == old @tokens and @position >= old @position }
   // Each run takes a token, so its lists can't fill up.
   claim max(@holdings.held.size, @holdings.doubted.size) <= @position
+  claim @countings.size <= @holdings.held.size
   claim max(@holdings.lacking.size, @holdings.maybe_lacking.size) <= @position
 
 fn Reader.peek(self, ahead: u8 = 0) -> Kind { @tokens.get(@position + ahead)?.kind else :end }
@@ -168,6 +188,9 @@ fn Reader.read_runs(edit self, are_lacking: Bool) {
     if not are_lacking {
       @holdings.held.push(run)
       if is_doubted { @holdings.doubted.push(run) }
+      if @mixed_at is none and not lines_up(edit @countings, range.scale, run) {
+        @mixed_at = offset
+      }
     } else if is_doubted {
       @holdings.maybe_lacking.push(run)
     } else {

@@ -142,7 +142,7 @@ test "a catalog's form means what its plain one does" {
     ("v.3 to date.", "v.3-"),
     ("v.3(1990)-present", "v.3(1990)-"),
     ("v.3-present (1990 to date)", "v.3(1990)-"),
-    ("no.1-present; 1990-present", "no.1-; 1990-"),
+    ("no.1-present; n.s. 1990-present", "no.1-; n.s. 1990-"),
     ("v.3-19. ", "v.3-19"),
     ("v.3-19 (1990-2006)?.", "v.3-19 (1990-2006)?"),
     ("v.3-.", "v.3-"),
@@ -287,6 +287,7 @@ test "what is broken or could be taken in two ways is flagged where it shows" {
     ("v.1-30, n.s. 1-20", 13, :unclear_number),
     ("v.7:no.2, n.s. no.4", 15, :unclear_number),
     ("v.1-30; n.s. v.1-20 (1980-1999)", 13, :unclear_list),
+    ("1990-2006; v.3-6, 8-19; 2010", 11, :mixed_counting),
   ]
 
   for (statement, offset, problem) in cases {

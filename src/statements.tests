@@ -178,7 +178,14 @@ fn first_problem(stretches: [Stretch]) -> Problem? {
     }
   }
 
-  none
+  if mixes_counting(stretches) { :mixed_counting } else { none }
+}
+
+// Nothing shows how years alone line up with volumes that have none.
+fn mixes_counting(stretches: [Stretch]) -> Bool {
+  [Terms.volumes, Terms.years].all(
+    terms => stretches.any(stretch => stretch.is_held() and stretch.terms == terms)
+  )
 }
 
 // `wanted` has each issue that a citation in these terms could mean.
@@ -225,8 +232,7 @@ fn expect_meaning(statement: Str, holdings: Holdings, stretches: [Stretch], base
   }
 }
 
-test "a statement means just what was drawn, or is flagged if that's unclear" (drawn: Stretches) {
-  stretches = tidied(drawn)
+fn expect_as_drawn(stretches: [Stretch]) {
   statement = write(
     stretches,
     index => stretches[index].run_text(
@@ -240,6 +246,19 @@ test "a statement means just what was drawn, or is flagged if that's unclear" (d
 
   expect first_problem(stretches) is none
   expect_meaning(statement, holdings, stretches)
+}
+
+test "a statement means just what was drawn, or is flagged if that's unclear" (drawn: Stretches) {
+  var stretches = tidied(drawn)
+  expect_as_drawn(stretches)
+
+  // One that mixes its counting is tried again, with the years that the advice asks for.
+  if not mixes_counting(stretches) { return }
+  for edit stretch in stretches {
+    if stretch.is_held() and stretch.terms is :volumes { stretch.terms = :both }
+  }
+
+  expect_as_drawn(stretches)
 }
 
 const bad_runs = [

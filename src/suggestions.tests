@@ -152,7 +152,8 @@ test "any gap in a run of volumes gets a suggestion that no longer includes it" 
 
 test "a gap that can't be written doesn't take away the suggestion for the others" {
   missing = [Citation { issue: 45 }, Citation { volume: 3, issue: 1 }]
-  expect suggested("no.1-250; v.1-5", missing) == "no.1-250; v.1-5; lacks v.3:no.1"
+  statement = Statement("no.1-250 (1990-2006); v.1-5 (2007-2011)")
+  expect suggested(statement, missing) == "{statement}; lacks v.3:no.1"
 }
 
 test "a suggestion takes out each gap that it could by itself, until the statement is full" (
@@ -160,7 +161,14 @@ test "a suggestion takes out each gap that it could by itself, until the stateme
 ) {
   nearly_full = "v.1-" + ",v.1".repeat(990)
   statement = Statement(
-    each("v.1-", "1600-", "no.1-", "no.1-250; v.1(1600)-", "v.1-; n.s. v.1(1600)-.", nearly_full)
+    each(
+      "v.1-",
+      "1600-",
+      "no.1-",
+      "no.1-250 (1600-1650); v.1(1600)-",
+      "v.1-; n.s. v.1(1600)-.",
+      nearly_full,
+    )
   )
   correctable = missing.filter(cited => suggested(statement, [cited]) is not none)
   suggestion = suggested(statement, missing)

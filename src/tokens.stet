@@ -14,6 +14,7 @@ pub table Problem | advice: Str {
   unclear_years   | "These years don't match the two ends of the run."
   unclear_gap     | "This could be held or lacking. List all that's held first, and then what's lacking."
   unclear_series  | "This could be in any series. Name its own, as in ser.2:v.7-20."
+  mixed_counting  | "These runs count in different ways. Give each its years, as in v.3-6 (1990-1993), or join them, as in v.7:no.2(1994)."
 }
 
 // Why a statement can't be read, and how many bytes into it that shows.

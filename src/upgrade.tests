@@ -75,6 +75,21 @@ test "an offer that was made on a guess at a statement moves on" {
   expect_place("volumes 3 to", "v.3-19?", :offered(elms_turn), "offered oak")
 }
 
+test "a saved statement that mixes its counting loses its offer, but not its claim" {
+  (status, expected) =
+    each((Status.offered(elms_turn), "offered oak"), (Status.claimed(elms_turn), "claimed elm"))
+  with_old_rows(
+    [("elm", Record { statement: "no.2, v.7" }), ("oak", Record { statement: "v.1-50?" })],
+    [("old", Citation { volume: 7, issue: 3 }, status)],
+    () => {
+      admin = log_in("admin")
+      expect place_of(join(admin, "ash"), "old") == expected
+      expect join(admin, "elm").get("/corrections").text_at("holdings.0.unreadable.problem")
+        == "mixed_counting"
+    },
+  )
+}
+
 test "a saved statement that used to be flagged gets offers, except for its gap" {
   gap = Gap { id: "gap", cited: Citation { volume: 4 }, reported_at: Moment.epoch() }
   with_old_rows(
