@@ -1,5 +1,8 @@
 // A journal may number its issues both within each volume and straight through.
 import server/scenarios
+import ./citation { Citation, Number, Year }
+import ./record { Gap, Record, Statement }
+import ./shelf { Shelf }
 import ./scenes { Partners, ask, expect_standing, load, partners, report, suggested, with_server }
 
 const numbered = "no.1(1950)-no.60(1964)"
@@ -46,4 +49,76 @@ test "a gap in one numbering may be any issue of its year in the other" with sce
     expect_standing(ash, "oak", "uncertain", ["issue=42&year=1961", "issue=42"])
     expect_standing(ash, "oak", "definite", ["issue=26&year=1957", "volume=12&issue=3&year=1961"])
   })
+}
+
+// ## Drawn shelves
+// These know which issue each citation really is. There's a volume of four issues each year, so
+// no.5(1951) is v.2:no.1(1951).
+
+type Issue = Int where 1 <= it <= 16
+
+fn year_of(issue: Int) -> Year { Year(1950 + (issue - 1) / 4) }
+
+fn by_number(issue: Int) -> Citation { Citation { issue: Number(issue), year: year_of(issue) } }
+
+fn by_volume(issue: Int) -> Citation {
+  Citation {
+    volume: Number(1 + (issue - 1) / 4),
+    issue: Number(1 + (issue - 1) % 4),
+    year: year_of(issue),
+  }
+}
+
+data Stretch { first: Issue, last: Issue } where first <= last
+
+fn Stretch.has(self, issue: Int) -> Bool { @first <= issue <= @last }
+
+fn Stretch.text(self) -> Text {
+  "no.{@first}({year_of(@first)})-no.{@last}({year_of(@last)})"
+}
+
+type Stretches = List<Stretch> where it.size <= 2
+
+fn shelf_of(held: Stretch, lacking: [Stretch], gaps: [Citation]) -> Shelf {
+  statement = held.text() + lacking.map(run => "; lacks {run.text()}").join("")
+  Shelf("elm", Record {
+    statement: Statement(statement),
+    gaps: gaps.map(cited => Gap { id: "", cited, reported_at: Moment.epoch() }),
+  })
+}
+
+test "a definite holder has the issue, however it's cited or was reported" (
+  held: Stretch,
+  lacking: Stretches,
+  lost: Issue,
+) {
+  gap = each(by_number(lost), Citation { issue: lost }, by_volume(lost))
+  shelf = shelf_of(held, lacking, [gap])
+  for issue in 1..=16 {
+    is_there = held.has(issue) and issue != lost and not lacking.any(run => run.has(issue))
+    for cited in [by_number(issue), Citation { issue: Number(issue) }, by_volume(issue)] {
+      expect is_there or (cited, shelf.coverage(cited)) != (cited, :definite)
+    }
+  }
+}
+
+test "an issue gets its volume's answer, unless a `lacks` has its number and its year" (
+  held: Stretch,
+  lacking: Stretches,
+) {
+  shelf = shelf_of(held, lacking, [])
+  for issue in 1..=16 {
+    (volume, year) = (Citation { ..by_volume(issue), issue: none }, year_of(issue))
+    if held.has(issue) and not lacking.any(run => run.has(issue)) {
+      expect (volume, shelf.coverage(volume)) != (volume, :absent)
+    }
+
+    for number in 1..=16 {
+      cited = Citation { ..volume, issue: Number(number) }
+      is_stopped =
+        lacking.any(run => run.has(number) and year_of(run.first) <= year <= year_of(run.last))
+      expect (cited, shelf.coverage(cited))
+        == (cited, if is_stopped { :absent } else { shelf.coverage(volume) })
+    }
+  }
 }
