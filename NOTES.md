@@ -1,7 +1,10 @@
 # Notes
 
 ## Open questions about the spec
-None.
+- Should a `lacks` within a volume put its year's straight-through numbers in doubt? Today
+  `no.1(1950)-no.60(1964) lacks v.12:no.2(1961)` is a definite holder of no.42(1961), which may be that
+  issue. Rule 16 says that it shouldn't be, but rule 12 keeps that answer. A reported gap at
+  v.12:no.2(1961) does make the library an uncertain holder.
 
 ## Rules that must always hold
 1. My library is offered a request only if our holdings include it or are marked uncertain.
@@ -20,7 +23,8 @@ None.
 11. We're never offered a request in one named series because we hold another, or passed over because
     we lack it in another.
 12. A statement that an earlier version could read gives the same answers as it did then, to every
-    request that names no series. The exception is one that mixes ways of counting without years.
+    request that names no series. The exceptions are one that mixes ways of counting without years,
+    and a straight-through run's answer to a citation with a volume.
 13. Once a journal is off our holdings, we get no offers for it until it's put back.
 14. Taking a journal off never costs us a request that we've claimed, or the credit for filling it.
 15. Saving a suggestion never stops a request in another series than the one that its gap has or takes.
@@ -68,7 +72,11 @@ None.
 - A report may add a series, but not another than the one that its request takes at that library.
 - If a request is for a straight-through number, its gap is at that number, and leaves out a volume
   that the report adds.
-- A gap that can't be compared with a request makes its library an uncertain holder.
+- A gap that can't be compared with a request makes its library an uncertain holder. Where a held
+  straight-through run may have the request, and only one of the two gives a volume, their issue
+  numbers don't set them apart. So a gap at no.42(1961) may be v.12:no.2(1961), and the reverse.
+- A straight-through `lacks` with a `?`, a split year or no years never stops a citation with a volume
+  by its number.
 - A gap or a `lacks` at v.11(1994) stops a request for just 1994, even if that year has several
   volumes.
 - If a request and a gap or a `lacks` each have a series, that alone says whether it's the same one.

@@ -114,6 +114,11 @@ different ways, both need years, unless they're in different named series. So `1
 `no.2, v.7` and `no.1-60; v.16-30` are flagged, and `1950-1979; v.31(1980)-v.50(1999)` is read. A
 `lacks` may count in any way, as in `v.3-19 lacks 1994`.
 
+If a citation gives a volume, a straight-through run matches it by its year, as if it gave no issue. So
+`no.41(1961)-no.60(1964)` is a definite holder of v.13:no.2(1962), and an uncertain one of
+v.12:no.2(1961). But `lacks no.41(1961)-no.44(1961)` does stop v.12:no.42(1961), since it has both that
+number and that year.
+
 Brackets around an end's volume make that volume and its year *partial*. So does a month or a season,
 unless the end has an issue number. Both years of a split year are partial, but not its volume. A
 library is only an uncertain holder of what it holds or lacks in part. So `v.3(1990/91)-v.19(2006/07)`
@@ -136,6 +141,12 @@ and cite either in requests and reports.
   (`v.1-45 + suppl.`). The library gets no offers for that journal until its cataloger rewrites them.
 - **`n.s.` always counts as series 2,** even if the journal has started again more than once. The
   cataloger can write `ser.3`.
+- **An issue with no volume is taken as a straight-through number,** by a run that has those. So
+  `no.41(1961)-no.60(1964)` is no holder of 1961:no.2, even if that means the year's second issue. The
+  borrower can cite the volume.
+- **A `lacks` within a volume isn't matched to a straight-through number.**
+  `no.1(1950)-no.60(1964) lacks v.12:no.2(1961)` is a definite holder of no.42(1961), which may be that
+  issue. The cataloger can write the `lacks` by its number, or a lender can report the gap.
 - **A gap can't always be compared with a request.** One at v.7:no.2 may or may not be 1994:no.2, so
   the library is still asked for that, as an uncertain holder. A lender can prevent it by giving both
   the volume and the year in the report.
@@ -212,6 +223,8 @@ only tested.
   one by one. None has come from a real catalog.
   A list's years, a year after a colon and a thousands comma are drawn too, and have to be flagged or
   read rightly. So are runs that count in different ways, in any order and series.
+- That no definite holder rests on taking one numbering for the other (16). Shelves are drawn from a
+  journal with both, in which it's known which issue each citation is.
 - That the older forms mean what they did (12). Their tests and models expect the same answers.
 - That the rule on series tells real ones apart, and which records are on the list of corrections.
   Journals with two series are drawn, with each gap and `lacks` known to be in one of them.

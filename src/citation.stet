@@ -78,6 +78,14 @@ pub fn Citation.is_apart_from(self, other: Citation) -> Bool {
   issues_differ or @shares_unit_with(other) == false
 }
 
+// Whether the two may be one issue, in a journal that's numbered both within each volume and
+// straight through. Only their years can show that v.12:no.2 isn't no.42.
+pub fn Citation.may_renumber(self, other: Citation) -> Bool {
+  claim result == ((@volume is none) != (other.volume is none) and not differ(@year, other.year))
+
+  (@volume is none) != (other.volume is none) and @shares_unit_with(other) != false
+}
+
 spec fn Citation.is_true_of(self, volume: Number, issue: Number, year: Year) -> Bool {
   (@volume is none or @volume == volume)
     and (@issue is none or @issue == issue)

@@ -65,8 +65,22 @@ pub fn Run.overlap(self, cited: Citation) -> Overlap {
     return span.overlap(0, cited.issue)
   }
 
-  if @years is some(span) and cited.year is some(year) { return span.overlap(year, cited.issue) }
+  // Straight-through numbers don't say which of a volume's own issues they are.
+  issue = if @numbers is none { cited.issue } else { none }
+  if @years is some(span) and cited.year is some(year) { return span.overlap(year, issue) }
   :unknown
+}
+
+// Whether a `lacks` of this run takes away all of what's cited. A citation with a volume may still
+// give the straight-through number, and is taken to if the run has both that number and its year.
+fn Run.takes_away(self, cited: Citation) -> Bool {
+  claim result == @stops(cited)
+
+  overlap = @overlap(cited)
+  if overlap is not :part { return overlap is :whole }
+  (some(numbers), some(issue)) = (@numbers, cited.issue) else return false
+  (some(years), some(year)) = (@years, cited.year) else return false
+  numbers.overlap(0, issue) is :whole and years.overlap(year, issue) is :whole
 }
 
 // Whether two runs surely have an issue in common.
@@ -238,9 +252,7 @@ pub fn Holdings.coverage(self, given: Citation) -> Coverage {
   cited = @with_series(given)
   if not @held.any(run => run.reaches(cited)) { return :absent }
   series = @series_of(cited)
-  if @lacking.any(run => run.overlap(cited) is :whole and series.may_have_run(run)) {
-    return :absent
-  }
+  if @lacking.any(run => run.takes_away(cited) and series.may_have_run(run)) { return :absent }
 
   is_definite = @held.any(run => run.has_all_of(cited))
     and @lacking.all(run => run.overlap(cited) is :apart or not series.may_have_run(run))
@@ -270,6 +282,16 @@ pub fn Holdings.finds_by_number(self, given: Citation) -> Bool {
   @held.all(run => run.numbers is not none or not run.reaches(cited))
 }
 
+// Whether a run that's numbered straight through may have what's cited, which has to come from
+// `with_series`.
+pub fn Holdings.may_number(self, cited: Citation) -> Bool {
+  claim result == @may_have_by_number(cited)
+
+  @held.any(
+    run => run.numbers is not none and (run.reaches(cited) or run.overlap(cited) is :unknown)
+  )
+}
+
 // Whether the statement names all of a gap as lacking, in each series that it may be in. The gap
 // has to come from `with_series`. One that's dated a year outside a run still hides that run's
 // volume, so it counts as being in that series.
@@ -291,7 +313,7 @@ fn Holdings.names_gap(self, gap: Citation) -> Bool {
       }
     }
 
-    if run.overlap(gap) is :whole and series.may_have_run(run) {
+    if run.takes_away(gap) and series.may_have_run(run) {
       if gap.series is not none { return true }
       lacking_in.add(run.series else return true)
     }
@@ -352,7 +374,7 @@ pub spec fn Holdings.surely_has(self, given: Citation) -> Bool {
 }
 
 spec fn Holdings.says_it_lacks(self, cited: Citation) -> Bool {
-  @lacking.any(run => run.lists_all_of(cited) and not @is_other_series(run, cited, leeway: 0))
+  @lacking.any(run => run.stops(cited) and not @is_other_series(run, cited, leeway: 0))
 }
 
 // Whether these years of a gap or a `lacks` put it in another series than what's cited.
@@ -398,6 +420,12 @@ pub spec fn Holdings.has_only_by_number(self, given: Citation) -> Bool {
   }
 }
 
+pub spec fn Holdings.may_have_by_number(self, cited: Citation) -> Bool {
+  @held.any(
+    run => run.numbers is not none and not run.leaves_out(cited) and run.fits_year_of(cited)
+  )
+}
+
 // A `lacks` has all of the gap, and the statement doesn't put it in another series. If the gap has
 // no series, that goes for the series of each run that may have it.
 spec fn Holdings.owns_up_to(self, gap: Citation) -> Bool {
@@ -416,14 +444,15 @@ spec fn Holdings.owns_up_for(self, run: Run, gap: Citation) -> Bool {
 }
 
 spec fn Holdings.is_lacks_of(self, lacks: Run, gap: Citation) -> Bool {
-  lacks.lists_all_of(gap) and not @is_other_series(lacks, gap, leeway: 1)
+  lacks.stops(gap) and not @is_other_series(lacks, gap, leeway: 1)
 }
 
 spec fn may_mean(cited: Citation, issue: Int) -> Bool {
   1 <= issue <= max_number and (cited.issue is none or cited.issue == issue)
 }
 
-// Whether the run has this issue of the cited volume or year.
+// Whether the run has this issue of the cited volume or year. Straight-through numbers may be any
+// of a volume's issues, if they're in its year.
 spec fn Run.lists(self, cited: Citation, issue: Int) -> Bool {
   if differ(@series, cited.series) { return false }
   if @volumes is some(span) and cited.volume is some(volume) { return span.has(volume, issue) }
@@ -431,17 +460,36 @@ spec fn Run.lists(self, cited: Citation, issue: Int) -> Bool {
     return span.has(0, issue)
   }
 
-  @years is some(span) and cited.year is some(year) and span.has(year, issue)
+  (some(span), some(year)) = (@years, cited.year) else return false
+  if @is_renumbered_by(cited) { @fits_year_of(cited) } else { span.has(year, issue) }
 }
 
-// Whether the volume, the number or the year that matches what's cited is partial.
+// Whether the volume, the number or the year that matches what's cited is partial. For a volume, so
+// is a year that has only some of its straight-through numbers.
 spec fn Run.is_partial_for(self, cited: Citation) -> Bool {
   if @volumes is some(span) and cited.volume is some(volume) { return span.is_partial_at(volume) }
   if @numbers is some(span) and cited.volume is none and cited.issue is not none {
     return span.is_partial_at(0)
   }
 
-  @years is some(span) and cited.year is some(year) and span.is_partial_at(year)
+  (some(span), some(year)) = (@years, cited.year) else return false
+  span.is_partial_at(year)
+    or (@is_renumbered_by(cited) and not (span.has(year, 1) and span.has(year, max_number)))
+}
+
+spec fn Run.is_renumbered_by(self, cited: Citation) -> Bool {
+  @numbers is not none and cited.volume is not none
+}
+
+// As a `lacks`, it has all of what's cited, or has both its straight-through number and its year.
+spec fn Run.stops(self, cited: Citation) -> Bool {
+  @lists_all_of(cited)
+    or (@lists_some_of(cited)
+      and (@numbers, cited.issue) is (some(numbers), some(issue))
+      and (@years, cited.year) is (some(years), some(year))
+      and numbers.has(0, issue)
+      and years.has(year, issue)
+      and not (numbers.is_partial_at(0) or years.is_partial_at(year)))
 }
 
 spec fn Run.lists_some_of(self, cited: Citation) -> Bool {

@@ -50,7 +50,7 @@ pub fn Shelf.coverage(self, cited: Citation) -> Coverage {
   }
 
   claim if @holdings is some(stated)
-      and @gaps.all(gap => gap.is_apart_from(cited) or @is_other_series(gap, cited))
+      and @gaps.all(gap => @is_elsewhere(gap, cited))
       and not @has_reported(cited) {
     result == stated.coverage(cited)
   }
@@ -58,7 +58,8 @@ pub fn Shelf.coverage(self, cited: Citation) -> Coverage {
   holdings = @holdings else return :absent
   coverage = holdings.coverage(cited)
   if coverage is :absent or @gaps.is_empty() { return coverage }
-  series = holdings.series_of(holdings.with_series(cited))
+  wanted = holdings.with_series(cited)
+  series = holdings.series_of(wanted)
   if @gaps.any(gap => gap.covers(cited) and series.may_have_gap(gap)) { return :absent }
 
   // Where issues are numbered straight through, no.45 is one issue whatever year it's cited under.
@@ -68,7 +69,11 @@ pub fn Shelf.coverage(self, cited: Citation) -> Coverage {
     if is_reported and holdings.finds_by_number(cited) { return :absent }
   }
 
-  is_clear = @gaps.all(gap => gap.is_apart_from(cited) or not series.may_have_gap(gap))
+  is_numbered = holdings.may_number(wanted)
+  is_clear = @gaps.all(
+    gap => (gap.is_apart_from(cited) and not (is_numbered and gap.may_renumber(cited)))
+      or not series.may_have_gap(gap)
+  )
   if is_clear { coverage } else { :uncertain }
 }
 
@@ -135,7 +140,15 @@ pub spec fn Shelf.surely_has(self, cited: Citation) -> Bool {
   @holdings is some(stated)
     and stated.surely_has(cited)
     and not @has_reported(cited)
-    and every gap in @gaps { gap.is_apart_from(cited) or @is_other_series(gap, cited) }
+    and every gap in @gaps { @is_elsewhere(gap, cited) }
+}
+
+// It's in another series, or is another issue however the statement's runs number them.
+spec fn Shelf.is_elsewhere(self, gap: Citation, cited: Citation) -> Bool {
+  may_be_renumbered = gap.may_renumber(cited)
+    and @holdings is some(stated)
+    and stated.may_have_by_number(stated.taken(cited))
+  @is_other_series(gap, cited) or (gap.is_apart_from(cited) and not may_be_renumbered)
 }
 
 pub spec fn Shelf.is_other_series(self, gap: Citation, cited: Citation) -> Bool {

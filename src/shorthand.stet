@@ -30,6 +30,8 @@ data Counting { series: SeriesNumber, scale: Scale, has_years: Bool }
 // Adds a held run's way of counting to the earlier runs', and returns whether it lines up with
 // them. Without years on both, "1994, v.7" may be two runs, or one that's described twice.
 fn lines_up(edit countings: List<Counting>, scale: Scale, run: Run) -> Bool {
+  require countings.size < Size.max_items()
+
   own = Counting { series: run.series else 1, scale, has_years: run.years is not none }
   if countings.has(own) { return true }
   countings.push(own)

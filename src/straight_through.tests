@@ -51,6 +51,12 @@ test "a gap in one numbering may be any issue of its year in the other" with sce
   })
 }
 
+test "a `lacks` with a doubt or a split year doesn't stop even its own number" {
+  lacks = each("no.41(1961)-no.44(1961)?", "no.41(1961/62)-no.44(1961/62)", "no.41-44")
+  shelf = Shelf("elm", Record { statement: Statement("{numbered} lacks {lacks}") })
+  expect shelf.coverage(Citation { volume: 12, issue: 42, year: 1961 }) == :uncertain
+}
+
 // ## Drawn shelves
 // These know which issue each citation really is. There's a volume of four issues each year, so
 // no.5(1951) is v.2:no.1(1951).

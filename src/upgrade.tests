@@ -90,6 +90,17 @@ test "a saved statement that mixes its counting loses its offer, but not its cla
   )
 }
 
+test "a saved offer that took an issue for a straight-through number goes to a surer holder" {
+  numbered = Record { statement: "no.1(1950)-no.60(1964) lacks no.41(1961)-no.44(1961)" }
+  with_old_rows(
+    [("elm", numbered), ("oak", Record { statement: "v.1(1950)-v.15(1964)" })],
+    [("old", Citation { volume: 12, issue: 2, year: 1961 }, :offered(elms_turn))],
+    () => {
+      expect place_of(join(log_in("admin"), "ash"), "old") == "offered oak"
+    },
+  )
+}
+
 test "a saved statement that used to be flagged gets offers, except for its gap" {
   gap = Gap { id: "gap", cited: Citation { volume: 4 }, reported_at: Moment.epoch() }
   with_old_rows(
