@@ -86,7 +86,19 @@ fn Range.in_years(self, dates: Dates) -> Range {
   Range { scale: :years, first: @first.dated(first), last: @last.map(end => end.dated(last)) }
 }
 
+spec fn Date.last_year(self) -> Int {
+  if @is_split { @year + 1 } else { @year }
+}
+
 pub fn to_run(range: Range, dates: Dates?) -> Run {
+  // Whatever its issues, a run to a later volume is refused only if its years go backwards.
+  claim if range.scale is :volumes
+      and range.last is some(last)
+      and last.unit > range.first.unit
+      and dates is some(:between(from, to)) {
+    succeeds == (from.year <= to.year and from.last_year() <= to.last_year())
+  }
+
   var span = range.span(), years: Span? = none
   if dates is some(given) {
     dated = range.in_years(given)
