@@ -5,6 +5,9 @@
   `no.1(1950)-no.60(1964) lacks v.12:no.2(1961)` is a definite holder of no.42(1961), which may be that
   issue. Rule 16 says that it shouldn't be, but rule 12 keeps that answer. A reported gap at
   v.12:no.2(1961) does make the library an uncertain holder.
+- Should an issue number make its year partial in a run of several years too? If a journal has two
+  volumes a year, `v.11:no.4(1994)-v.14(1995)` has v.12:no.2(1994), but is no holder of 1994:no.2. Rule
+  12 keeps that answer.
 
 ## Rules that must always hold
 1. My library is offered a request only if our holdings include it or are marked uncertain.
@@ -24,11 +27,13 @@
     we lack it in another.
 12. A statement that an earlier version could read gives the same answers as it did then, to every
     request that names no series. The exceptions are one that mixes ways of counting without years,
-    and a straight-through run's answer to a citation with a volume.
+    a straight-through run's answer to a citation with a volume, and the year of a run that goes on to
+    a later volume within it.
 13. Once a journal is off our holdings, we get no offers for it until it's put back.
 14. Taking a journal off never costs us a request that we've claimed, or the credit for filling it.
 15. Saving a suggestion never stops a request in another series than the one that its gap has or takes.
 16. We're never a definite holder on a guess at how our volumes, numbers and years line up.
+17. A run that goes forward is never flagged as backwards.
 
 ## Other rules
 - A journal is known only by its ISSN, written as 0028-0836 with the right check digit.
@@ -43,6 +48,8 @@
   they're an issue, so `1950:no.2-94` is all in 1950.
 - An end is partial if its volume is in brackets, or its year has a month or a season and it has no
   issue number. Both years of a split year are partial, even with an issue number, but not its volume.
+- A run is within one year only if both ends give the same year, or the same split year. Brackets and
+  months still make such a run's volumes partial.
 - Two months with a slash are both in the year that's given, even in `1950:Dec./Jan.`.
 - Where a request is matched by a partial volume or year, a held run makes an uncertain holder, and a
   `lacks` counts as if it had a `?`. Another run that has all of it still makes a definite holder.

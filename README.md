@@ -124,6 +124,10 @@ unless the end has an issue number. Both years of a split year are partial, but 
 library is only an uncertain holder of what it holds or lacks in part. So `v.3(1990/91)-v.19(2006/07)`
 is a definite holder of v.3(1990), and an uncertain one of just 1990.
 
+If a run goes on to a later volume within one year, and either end has an issue number, that year is
+partial and its volumes aren't. So `v.11:no.4(1994)-v.12:no.2(1994)` is a definite holder of
+v.11:no.5(1994), and an uncertain one of 1994:no.5.
+
 A series' name holds until a semicolon or another name. Whatever is unnamed before the first named
 held run is series 1. After that, each held run needs a name, and a `lacks` without one has no series.
 A request or a gap without a series takes the one whose runs have its year. If it can't, a run in a
@@ -199,6 +203,8 @@ only tested.
   library's answer to it (11). A `lacks` or a gap with no series may still count against it. And the
   dated runs of any series may decide which one a gap takes.
 - Every statement is either read or flagged, and none can crash the reader or make it hang.
+- A run from one dated volume to a later one is accepted just if its years don't go backwards,
+  whatever its issues (17). Finding its ends in the statement is only tested, as are other runs.
 - A new offer goes to the lowest balance of the best holders, by the balances that the routing is
   given (5). An offer that's in a right place stays there.
 - A cancel marks a claimed request, and closes a waiting or offered one. Any claimed request can be

@@ -86,6 +86,21 @@ fn Range.in_years(self, dates: Dates) -> Range {
   Range { scale: :years, first: @first.dated(first), last: @last.map(end => end.dated(last)) }
 }
 
+// Issue numbers start again with each volume. So if a run goes on to a later volume within one
+// year, they don't say which of that year's issues it has.
+fn Range.renumbers_within(self, dates: Dates) -> Bool {
+  (some(last), :between(from, to)) = (@last, dates) else return false
+  last.unit > @first.unit
+    and (from.year == to.year and from.is_split == to.is_split)
+    and (@first.issues is not none or last.issues is not none)
+}
+
+// Some of this end's year, without saying which issues.
+fn End.part_of_year(self) -> Span {
+  end = End { unit: @unit, is_bracketed: true, is_split: @is_split }
+  Range { scale: :years, first: end, last: end }.span()
+}
+
 spec fn Date.last_year(self) -> Int {
   if @is_split { @year + 1 } else { @year }
 }
@@ -102,7 +117,7 @@ pub fn to_run(range: Range, dates: Dates?) -> Run {
   var span = range.span(), years: Span? = none
   if dates is some(given) {
     dated = range.in_years(given)
-    years = dated.span()
+    years = if range.renumbers_within(given) { dated.first.part_of_year() } else { dated.span() }
 
     // A month makes its end's volume partial too, but a split year doesn't.
     if dated.first.is_partial() { span.partial_at_start = 1 }

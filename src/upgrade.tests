@@ -101,6 +101,18 @@ test "a saved offer that took an issue for a straight-through number goes to a s
   )
 }
 
+test "a saved run that was flagged as backwards gets its request, and leaves the corrections" {
+  with_old_rows(
+    [("elm", Record { statement: "v.11:no.4(1994)-v.12:no.2(1994)" })],
+    [("old", Citation { volume: 11, issue: 5 }, :waiting)],
+    () => {
+      admin = log_in("admin")
+      expect place_of(join(admin, "ash"), "old") == "offered elm"
+      expect join(admin, "elm").get("/corrections").int_at("holdings.size") == 0
+    },
+  )
+}
+
 test "a saved statement that used to be flagged gets offers, except for its gap" {
   gap = Gap { id: "gap", cited: Citation { volume: 4 }, reported_at: Moment.epoch() }
   with_old_rows(
