@@ -107,8 +107,9 @@
 - Accepting a suggestion takes a gap off the list of corrections but keeps it, so it's back on the
   list if a later load or save doesn't rule it out.
 - A load replaces the statements that it names and leaves the rest. One that repeats the last loaded
-  statement doesn't undo a cataloger's edit, even the one that put the journal back. But a journal
+  statement doesn't undo a cataloger's edit of it, even the one that put the journal back. But a journal
   that's off comes back with whatever is loaded. A bad or repeated ISSN refuses the whole load.
+- A title in a load always replaces the cataloger's, even if the load is a repeat.
 - A journal that's taken off keeps its gaps out of sight, and comes back with them (rule 3).
 - While a journal is off, reporting or closing a gap in its record gets a 404. A claimed request for it
   shows its coverage as `absent`, and can still be reported missing. That report is read by the

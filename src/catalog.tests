@@ -60,6 +60,17 @@ test "a cataloger's correction lasts until the consortium loads something new" {
   })
 }
 
+test "a title in a load replaces the cataloger's, even if the statement is a repeat" {
+  with_server(() => {
+    Partners { admin, elm, .. } = partners("v.3-19", "none")
+    saved = elm.put("/holdings/{journal}", `{"statement":"v.3-20","title":"Nature (London)"}`)
+    expect saved.text_at("title") == "Nature (London)"
+    _ = load(admin, "elm", "v.3-19")
+    shown = elm.get("/holdings/{journal}")
+    expect shown.text_at("title") == "Nature" and shown.text_at("statement") == "v.3-20"
+  })
+}
+
 // Elm's statement has to be flagged, and Elm not asked for something that it may not have.
 fn expect_no_guess(statement: Str, citation: Str) {
   with_server(() => {
