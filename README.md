@@ -178,8 +178,8 @@ That it reads statements rightly, and flags the unclear ones, is only tested.
 - An uncertain holder has an offer only if no definite one could be asked, and a request waits only
   if nobody could be (2 and 6). A library that declined it or let it lapse can't be asked until the
   borrower retries. One that reported it missing can't be asked until it holds what it reported.
-- Passing a request on as missing records its gap. Only the library's cataloger closes a gap, one at a
-  time, and never in a change that alters the statement or the title (3).
+- Passing a request on as missing records its gap. Only the library's cataloger closes a gap, and
+  never in a change that alters the statement or the title (3).
 - A request is never lost or turned into another, and never changes once it's filled or canceled (6).
 - A claim keeps its lender and its deadline until that library fills it or passes it on, or its time
   is up, even if its journal is taken off (8 and 14). Once it's marked `cancel_requested`, it can only
@@ -231,7 +231,8 @@ only tested.
   read rightly. So are runs that count in different ways, in any order and series.
 - That no definite holder rests on taking one numbering for the other (16). Shelves are drawn from a
   journal with both, in which it's known which issue each citation is.
-- That the older forms mean what they did (12). Their tests and models expect the same answers.
+- That the older forms mean what they did, apart from rule 12's exceptions. Their tests and models
+  expect the same answers.
 - That the rule on series tells real ones apart, and which records are on the list of corrections.
   Journals with two series are drawn, with each gap and `lacks` known to be in one of them.
 - Counting balances and breaking ties (5), suggestions, and that lapses happen on time. Generated

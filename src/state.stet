@@ -222,11 +222,12 @@ pub State is saved_state.Stored {
     kept_gaps_are_kept = tx.keeps_rule("only its library's cataloger closes a gap", gaps_are_kept)
     proved require kept_gaps_are_kept
 
-    // Saying that an issue is found closes its one gap, and does nothing else to the record.
+    // Saying that an issue is found closes its one gap, and does nothing else to the record. Any
+    // other change can only add gaps, after the ones that were there.
     is_closed_alone = records.all_changes(before.records, (_, old_row, new_row) => {
       (some(was), some(now)) = (old_row, new_row) else return true
-      (now == Record { ..was, gaps: now.gaps } and now.gaps.size == was.gaps.size - 1)
-        or was.gaps.all(gap => now.has_gap(gap.cited))
+      now.gaps.first_items(was.gaps.size) == was.gaps
+        or (now == Record { ..was, gaps: now.gaps } and now.gaps.size == was.gaps.size - 1)
     })
 
     kept_is_closed_alone = tx.keeps_rule("a gap is closed only by itself", is_closed_alone)

@@ -16,6 +16,7 @@ data Load is Json { holdings: List<Row> }
 data Report is Json { loaded: Int, flagged: List<Row> }
 data Citation is Json { volume: Int, issue: Int }
 data Gap is Json { citation: Citation }
+data Saved is Json { gaps: List<Gap>, unreadable: json.Tree? }
 data Total is Json { in_hand: Int }
 data Totals is Json { libraries: List<Total> }
 
@@ -135,6 +136,18 @@ fn main() {
   load(admin, "lib1", definite)
   if in_hand(admin).max() != 1_000 { panic("the requests didn't come back with the journal") }
   timed("moving them all on for one more gap", () => report_gap(lender, 97, 1))
+
+  // Neither the longest save nor the next one closes any of the 1,000 gaps.
+  numbered = "no.1(1950)- lacks no.1(1950)" + ",1".repeat(1_980)
+  timed(
+    "a cataloger's saves",
+    () => for statement in [numbered, "v.1-"] {
+      body = json.object().put("statement", statement).finish()
+      _ = lender.request("/holdings/{journal}", web.Request { method: "PUT", body: :json(body) })
+      saved = lender.get_json<Saved>("/holdings/{journal}")
+      if saved.gaps.size != 1_000 or saved.unreadable is not none { panic("a save went wrong") }
+    },
+  )
 
   _ = exec.stop(server, :kill, 0s)
   timed("a restart", () => server = start())
