@@ -47,6 +47,7 @@ fn load_statements(admin: Staff<Text>, request: Request, library: Str, sent: Loa
     var flagged = List<RecordView>()
     spec earlier = state.records
     for row in sent.holdings {
+      // No row loses a gap, which `State.rules` has to know of the whole load.
       invariant every key: (Text, Text) {
         if earlier.row(key) is some(was) { state.records.row(key)?.gaps == was.gaps }
       }
