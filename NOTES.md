@@ -82,8 +82,8 @@
 - A gap that can't be compared with a request makes its library an uncertain holder. Where a held
   straight-through run may have the request, and only one of the two gives a volume, their issue
   numbers don't set them apart. So a gap at no.42(1961) may be v.12:no.2(1961), and the reverse.
-- A straight-through `lacks` with a `?`, a split year or no years never stops a citation with a volume
-  by its number.
+- A straight-through `lacks` doesn't stop a citation with a volume by its number if it has a `?` or no
+  years, or if the cited year is one that it splits.
 - A gap or a `lacks` at v.11(1994) stops a request for just 1994, even if that year has several
   volumes.
 - If a request and a gap or a `lacks` each have a series, that alone says whether it's the same one.
