@@ -104,35 +104,53 @@ it back with the statement that it gives, and without the old title. Reported ga
 | Nothing | `none` |
 
 `missing`, `lacking`, `wanting` and `except` mean `lacks`, whose list ends at a semicolon. A closing
-period is ignored. Anything else is flagged with its place and a reason, as is whatever could be read
-in two ways, such as `3-19`, `2001-05`, `v.7, no.2`, `v.7:no.3/5`, `v.3-1990`, `v.7:1994`, `no.1,200`,
-`v.3-6, 8-19 (1990-2006)` or `v.3-6; v.8-19 (1990-2006)`. A flagged statement is kept, but none of it
-is used.
+period is ignored. A *run* is one unbroken stretch of a journal, such as `v.3-19`.
+
+### What gets flagged
+
+Anything that isn't part of the shorthand is flagged with its place and a reason. So is whatever could
+be read in two ways, such as `3-19`, `2001-05`, `v.7, no.2`, `v.7:no.3/5`, `v.3-1990`, `v.7:1994`,
+`no.1,200`, `v.3-6, 8-19 (1990-2006)` or `v.3-6; v.8-19 (1990-2006)`. A flagged statement is kept, but
+none of it is used, so the library gets no offers for that journal.
+
+### Mixing volumes, numbers and years
 
 A held run counts by volume, by straight-through number or by year alone. If two held runs count in
 different ways, both need years, unless they're in different named series. So `1994, v.7:no.2`,
 `no.2, v.7` and `no.1-60; v.16-30` are flagged, and `1950-1979; v.31(1980)-v.50(1999)` is read. A
-`lacks` may count in any way, as in `v.3-19 lacks 1994`.
+`lacks` may count in another way than what's held, as in `v.3-19 lacks 1994`.
+
+### Issues that are numbered straight through
 
 If a citation gives a volume, a straight-through run matches it by its year, as if it gave no issue. So
 `no.41(1961)-no.60(1964)` is a definite holder of v.13:no.2(1962), and an uncertain one of
 v.12:no.2(1961). But `lacks no.41(1961)-no.44(1961)` does stop v.12:no.42(1961), since it has both that
 number and that year.
 
+### Brackets, months and split years
+
 Brackets around an end's volume make that volume and its year *partial*. So does a month or a season,
-unless the end has an issue number. Both years of a split year are partial, but not its volume. A
-library is only an uncertain holder of what it holds or lacks in part. So `v.3(1990/91)-v.19(2006/07)`
-is a definite holder of v.3(1990), and an uncertain one of just 1990.
+unless the end has an issue number. Both years of a split year are partial, even with an issue number,
+but its volume isn't. A library is only an uncertain holder of what it holds or lacks in part. So
+`v.3(1990/91)-v.19(2006/07)` is a definite holder of v.3(1990), and an uncertain one of just 1990.
+
+### Several volumes in one year
 
 If a run goes on to a later volume within one year, and either end has an issue number, that year is
 partial and its volumes aren't. So `v.11:no.4(1994)-v.12:no.2(1994)` is a definite holder of
 v.11:no.5(1994), and an uncertain one of 1994:no.5.
 
+### Series with names
+
 A series' name holds until a semicolon or another name. Whatever is unnamed before the first named
 held run is series 1. After that, each held run needs a name, and a `lacks` without one has no series.
-A request or a gap without a series takes the one whose runs have its year. If it can't, a run in a
-named series makes an uncertain holder unless both give years, and a `lacks` in any series counts.
-A suggestion names the series that its gap has or takes, as in `; lacks ser.1:v.5(1954)`.
+
+A request or a gap without a series takes the one whose runs have its year. If it can't, a `lacks` in
+any series counts against it. Where only one of a request and a held run has a series, that run makes
+an uncertain holder at best, unless both give years. A suggestion names the series that its gap has or
+takes, as in `; lacks ser.1:v.5(1954)`.
+
+### Series without names
 
 Where no series is named, years tell them apart. `v.1(1950)-v.30(1979); v.1(1980)-v.20(1999) lacks
 v.5(1984)` is a definite holder of v.5(1954), but no holder of v.5 with no year, or of v.5(1985), which
@@ -141,26 +159,68 @@ and cite either in requests and reports.
 
 ## Limits
 
-- **Other forms are still flagged,** such as days (`1950:Jan.5`), parts (`v.7:pt.2`) and supplements
+### Writing a statement
+
+- **Other forms are flagged,** such as days (`1950:Jan.5`), parts (`v.7:pt.2`) and supplements
   (`v.1-45 + suppl.`). The library gets no offers for that journal until its cataloger rewrites them.
-- **`n.s.` always counts as series 2,** even if the journal has started again more than once. The
-  cataloger can write `ser.3`.
+- **Straight-through numbers after a run of another kind are flagged,** even with years or a series'
+  name, as in `v.1-30; n.s. no.1-20`. The cataloger can put them and their `lacks` first, as in
+  `n.s. no.1-20; ser.1:v.1-30`.
+- **`?` and `incomplete` mark only the one run that they follow.** `v.3-6, 8-19 incomplete` is
+  definite for v.3-6. The cataloger can mark each run, as in `v.3-6?, 8-19?`.
+- **An end with an issue number isn't made partial by its season.** `v.3:no.1(Fall 1990)-` is a
+  definite holder of all 1990. The cataloger can leave out the issue, as in `v.3(Fall 1990)-`.
+- **A dash doesn't make a split year.** `v.3(1990-91)` is a definite holder of all 1991. The cataloger
+  can write `v.3(1990/91)`, which is an uncertain one.
+
+### Volumes, numbers and years
+
 - **An issue with no volume is taken as a straight-through number,** by a run that has those. So
   `no.41(1961)-no.60(1964)` is no holder of 1961:no.2, even if that means the year's second issue. The
   borrower can cite the volume.
 - **A `lacks` within a volume isn't matched to a straight-through number.**
   `no.1(1950)-no.60(1964) lacks v.12:no.2(1961)` is a definite holder of no.42(1961), which may be that
   issue. The cataloger can write the `lacks` by its number, or a lender can report the gap.
-- **A gap can't always be compared with a request.** One at v.7:no.2 may or may not be 1994:no.2, so
-  the library is still asked for that, as an uncertain holder. A lender can prevent it by giving both
-  the volume and the year in the report.
+- **A run of several years takes its ends' issue numbers for their years' own.** With two volumes a
+  year, `v.11:no.4(1994)-v.14(1995)` has v.12:no.2(1994), but is no holder of 1994:no.2. The borrower
+  can cite the volume.
 - **A missing volume stops requests for just its year.** With a gap or a `lacks` at v.11(1994), a
   library isn't asked for 1994, even if that year has other volumes. The borrower can cite the volume.
+
+### Series
+
+- **`n.s.` always counts as series 2,** even if the journal has started again more than once. The
+  cataloger can write `ser.3`.
+- **A `lacks` is in the series that it follows.** In `v.1-30; n.s. v.1-20 lacks v.25`, it's in series 2,
+  even though only series 1 has a v.25. The cataloger can write `lacks ser.1:v.25`.
+- **All the unnamed runs before a name are series 1,** whatever their years. With
+  `v.1(1900)-v.30(1929); v.1(1930)-v.20(1949); ser.3:v.1(1950)-`, a gap at v.5(1934) also hides
+  v.5(1904). The cataloger can name each series.
 - **Years alone don't keep a `?` or an undated gap to one series.** With no names, a `?` on one
   series' held run makes the other's same volumes uncertain. A gap with no year hides both, and either
   one's `lacks` takes it off the list of corrections. The cataloger can name the series.
-- **`?` and `incomplete` mark only the one run that they follow.** `v.3-6, 8-19 incomplete` is
-  definite for v.3-6. The cataloger can mark each run, as in `v.3-6?, 8-19?`.
+
+### Gaps and suggestions
+
+- **A gap can't always be compared with a request.** One at v.7:no.2 may or may not be 1994:no.2, so
+  the library is still asked for that, as an uncertain holder. A lender can prevent it by giving both
+  the volume and the year in the report.
+- **Saving a suggestion can make a library a less sure holder.** With `v.3(1990)-v.19(2006)` and a gap
+  at v.7:no.2, it's a definite holder of 2001:no.3 until it saves `lacks v.7:no.2`, and then an
+  uncertain one. The cataloger can add the year, as in `lacks v.7:no.2(1994)`.
+- **A report with a year that the statement doesn't have keeps its request away.** If a library with
+  `v.3(1990)-v.19(2006)` reports v.19 missing and adds 2007, that request doesn't come back once the
+  issue is found, even after a retry. The borrower can make a new request.
+
+### Loads and lookups
+
+- **A load overwrites a cataloger's work.** A new statement drops a `lacks` that the cataloger wrote
+  with no gap behind it, so have a lender report the gap too. A title in a load replaces the
+  cataloger's, even if the load is a repeat, so the consortium can leave titles out.
+- **A very large load can be refused with `over_cpu`.** That can happen to 1,000 very long statements,
+  for journals with requests and many holders. Nothing is saved, and smaller loads work.
+- **A lookup ignores a name that it doesn't know.** `?vol=25&year=1994` asks only about 1994, so spell
+  out `volume`.
 
 ## What's proved, and what's tested
 
@@ -182,7 +242,7 @@ That it reads statements rightly, and flags the unclear ones, is only tested.
   never in a change that alters the statement or the title (3).
 - A request is never lost or turned into another, and never changes once it's filled or canceled (6).
 - A claim keeps its lender and its deadline until that library fills it or passes it on, or its time
-  is up, even if its journal is taken off (8 and 14). Once it's marked `cancel_requested`, it can only
+  is up, even if its journal is taken off (8). Once it's marked `cancel_requested`, it can only
   become filled or canceled (9).
 - Only its borrower makes, cancels or retries a request. Only the library that it's with claims it,
   fills it or passes it on, unless its time is up. Only its library or the consortium changes a
@@ -231,8 +291,6 @@ only tested.
   read rightly. So are runs that count in different ways, in any order and series.
 - That no definite holder rests on taking one numbering for the other (16). Shelves are drawn from a
   journal with both, in which it's known which issue each citation is.
-- That the older forms mean what they did, apart from rule 12's exceptions. Their tests and models
-  expect the same answers.
 - That the rule on series tells real ones apart, and which records are on the list of corrections.
   Journals with two series are drawn, with each gap and `lacks` known to be in one of them.
 - Counting balances and breaking ties (5), suggestions, and that lapses happen on time. Generated
@@ -240,7 +298,7 @@ only tested.
 - That a saved suggestion leaves other series alone (15). Seven statements are tried with about a
   hundred citations, each as the gap and as the request.
 - That a journal that's off is out of its library's holdings, its corrections and the lookups, and that
-  the lender of a claimed request for it can still fill it, get the credit, or pass it on (14).
+  the lender of a claimed request for it can still fill it, get the credit, or pass it on (8 and 13).
 - That valid requests are accepted, and that no other reply gives away an article or a lender's note.
   Balances do show every partner that a library has one more request in hand.
 - Surviving crashes and races. test/run.stet also runs the built server with 200 holders and 1,000
