@@ -1,7 +1,8 @@
 // Statements as catalogs write them, from the load to the offer.
 import server/scenarios
 import ./scenes {
-  Partners, act, ask, correct, expect_standing, load, partners, place_of, report, with_server,
+  Partners, act, ask, correct, expect_standing, load, partners, place_of, report, suggested,
+  with_server,
 }
 
 with scenarios
@@ -13,7 +14,7 @@ test "a statement with bare volumes and a closing period gets a suggestion that 
     expect_standing(ash, "elm", "absent", ["volume=46"])
 
     report(elm, `{"volume":9}`)
-    suggestion = elm.get("/corrections").text_at("holdings.0.suggested_statement")
+    suggestion = suggested(elm)
     expect suggestion == "1(1950)-45(1994); lacks v.9"
     expect not correct(elm, suggestion).contains("unreadable")
     expect elm.get("/corrections").int_at("holdings.size") == 0

@@ -13,18 +13,17 @@ test "a cataloger accepts a suggestion, and puts the issue back once it's replac
     Partners { admin, ash, elm, oak } = partners("v.3-19", "none")
     id = ask(ash, issue).text_at("id")
     _ = act(elm, id, "missing")
-    listed = elm.get("/corrections")
-    expect listed.json_at("holdings.0.gaps.0.citation") == issue
+    expect elm.get("/corrections").json_at("holdings.0.gaps.0.citation") == issue
     expect oak.get("/corrections").int_at("holdings.size") == 0
 
-    suggestion = listed.text_at("holdings.0.suggested_statement")
+    suggestion = suggested(elm)
     expect suggestion == "v.3-19; lacks v.7:no.2" and correct(elm, suggestion).status() == 200
     expect elm.get("/corrections").int_at("holdings.size") == 0
 
     // A load that doesn't know of the gap puts it back on the list.
     _ = load(admin, "elm", "v.3-20")
     expect place_of(ash, id) == "waiting"
-    _ = correct(elm, elm.get("/corrections").text_at("holdings.0.suggested_statement"))
+    _ = correct(elm, suggested(elm))
     expect place_of(ash, id) == "waiting"
 
     expect correct(elm, "v.3-20").int_at("gaps.size") == 1 and place_of(ash, id) == "waiting"

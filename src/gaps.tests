@@ -1,7 +1,7 @@
 import server/scenarios { kill, start }
 import ./scenes {
   Partners, act, add_library, ask, correct, find_gap, hire, journal, load, partners, place_of,
-  with_server,
+  suggested, with_server,
 }
 
 with scenarios
@@ -133,7 +133,7 @@ test "whatever a report adds, its library isn't asked for the issue until it's p
     ids = [id] + citations.map(citation => ask(ash, citation).text_at("id"))
     for asked in ids { expect place_of(ash, asked) == "waiting" }
 
-    _ = correct(elm, elm.get("/corrections").text_at("holdings.0.suggested_statement"))
+    _ = correct(elm, suggested(elm))
     expect correct(elm, statement).int_at("gaps.size") == 1
     find_gap(elm)
     for asked in ids { expect place_of(ash, asked) == "offered elm" }

@@ -6,7 +6,8 @@ import server/request_search
 import server/scenarios { Reply, TestClient, anonymous }
 import server/two_worlds
 import ./scenes {
-  Partners, act, add_library, ask, hire, journal, log_in, partners, place_of, take_off, with_server,
+  LoadRow, Partners, act, add_library, ask, hire, journal, load_row, log_in, partners, place_of,
+  take_off, with_server,
 }
 
 with scenarios
@@ -98,8 +99,7 @@ fn set_up_customer(name: Str) -> Customer {
   issn = if name == access_test.names[0] { "0036-8075" } else { "0140-6736" }
   (borrower, lender) = (scenes.join(admin, "{name}-east"), scenes.join(admin, "{name}-west"))
   spare = hire(admin, "{name}-west", "{name}-spare", ["lending"])
-  row = json.object().put("issn", issn).put("title", "{name} review").put("statement", "v.1-")
-  _ = admin.post("/libraries/{name}-west/holdings", `{"holdings":[` + row.finish() + `]}`)
+  _ = load_row(admin, "{name}-west", LoadRow { issn, title: "{name} review", statement: "v.1-" })
 
   for volume, steps in [
     [],

@@ -1,12 +1,9 @@
 // Held runs may count by volume, by straight-through number or by year alone. Only years show how
 // two of those ways line up.
 import server/scenarios
-import ./record { Record, Statement }
+import ./samples { problem_of }
 import ./scenes { Partners, ask, partners, with_server }
-
-fn problem_of(statement: Str) -> Text? {
-  Record { statement: Statement(statement) }.flag().map(found => "{found.problem.name}")
-}
+import ./tokens { Problem }
 
 test "years beside a volume, or issues before it, win no offer" with scenarios {
   statement = each("1994, v.7:no.2", "no.2, v.7")
@@ -31,7 +28,7 @@ test "runs that count in different ways are flagged if either has no years" {
     "no.1-60; 1990-2006",
     "v.1-30; ser.1:1980-1999",
   )
-  expect problem_of(statement) == "mixed_counting"
+  expect problem_of(statement) == :mixed_counting
 }
 
 test "they're read if both have years, they're in different series, or one is a `lacks`" {
@@ -120,10 +117,10 @@ fn expect_no_guess(drawn: [Held]) {
   is_a_guess = runs.any(
     a => runs.any(b => a.series == b.series and a.form.way != b.form.way and not a.form.has_years)
   )
-  expected: Text? = if has_unclear_number(runs) {
-    "unclear_number"
+  expected: Problem? = if has_unclear_number(runs) {
+    :unclear_number
   } else if is_a_guess {
-    "mixed_counting"
+    :mixed_counting
   } else {
     none
   }

@@ -1,7 +1,7 @@
 // A statement may name its series, and so may a request or a report.
 import server/scenarios
 import ./scenes {
-  Partners, act, ask, correct, expect_standing, partners, place_of, report, with_server,
+  Partners, act, ask, correct, expect_standing, partners, place_of, report, suggested, with_server,
 }
 
 with scenarios
@@ -46,7 +46,7 @@ test "a report makes a gap in its request's series, and can't name another" {
     expect_standing(ash, "elm", "definite", ["series=1&volume=5&issue=2"])
     expect_standing(ash, "elm", "absent", ["series=2&volume=5&issue=2", "volume=5&issue=2"])
 
-    suggestion = elm.get("/corrections").text_at("holdings.0.suggested_statement")
+    suggestion = suggested(elm)
     expect suggestion == "v.1-30; ser.2:v.1-20; lacks ser.2:v.5:no.2"
     expect correct(elm, suggestion).int_at("gaps.size") == 1
     expect elm.get("/corrections").int_at("holdings.size") == 0
@@ -87,8 +87,7 @@ test "one series' `lacks` neither corrects nor closes a gap that may be in eithe
     expect_standing(ash, "elm", "absent", ["series=1&volume=5", "series=2&volume=5"])
 
     _ = correct(elm, "{undated} lacks v.5")
-    expect elm.get("/corrections").text_at("holdings.0.suggested_statement")
-      == "{undated} lacks v.5; lacks v.5"
+    expect suggested(elm) == "{undated} lacks v.5; lacks v.5"
     expect correct(elm, undated).int_at("gaps.size") == 1
   })
 }
@@ -99,10 +98,9 @@ test "the suggestion for a gap that takes a series leaves the other series alone
     id = ask(ash, `{"volume":5,"series":2}`).text_at("id")
     gap = `{"volume":5,"year":1954}`
     report(elm, gap)
-    listed = elm.get("/corrections")
-    expect listed.json_at("holdings.0.gaps.0.citation") == gap
+    expect elm.get("/corrections").json_at("holdings.0.gaps.0.citation") == gap
 
-    suggestion = listed.text_at("holdings.0.suggested_statement")
+    suggestion = suggested(elm)
     expect suggestion == "{dated}; lacks ser.1:v.5(1954)"
     expect correct(elm, suggestion).json_at("gaps.0.citation") == gap
     expect elm.get("/corrections").int_at("holdings.size") == 0

@@ -8,7 +8,7 @@ import ./citation { Citation }
 import ./plain_records {
   PlainRecord, Stated, issns, random_citation, random_statement, with_details,
 }
-import ./scenes { act, join, log_in, with_server }
+import ./scenes { LoadRow, act, join, load_row, log_in, with_server }
 
 with scenarios
 
@@ -112,9 +112,7 @@ fn Model.pick_record(self, choice: u8, fits: fn(PlainRecord) -> Bool) -> Key? {
 // ## Steps, which are taken in both the model and the server
 
 fn Model.load(edit self, key: Key, stated: Stated) {
-  row = json.object().put("issn", issns[key.1]).put("statement", stated.text()).finish()
-  expect @admin.post("/libraries/{codes[key.0]}/holdings", `{"holdings":[` + row + `]}`).status()
-    == 200
+  _ = load_row(@admin, codes[key.0], LoadRow { issn: issns[key.1], statement: stated.text() })
   @records.get_or_insert(key, PlainRecord { stated }).load(stated)
   @compare_record(key)
 }

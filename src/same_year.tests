@@ -2,6 +2,7 @@
 import server/scenarios
 import ./citation { Citation, Number, Year }
 import ./holdings { Coverage }
+import ./samples { problem_of }
 import ./scenes { Partners, ask, expect_standing, load, partners, with_server }
 import ./shorthand
 import ./tokens { Problem, Unreadable }
@@ -75,11 +76,6 @@ fn edges() -> List<Edge> {
   }
 
   all
-}
-
-fn problem_of(statement: Str) -> Problem? {
-  _ = shorthand.read(statement) catch found { return found.problem }
-  none
 }
 
 test "a run is flagged as backwards just if its volumes, its years or one volume's issues are" {

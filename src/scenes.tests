@@ -1,5 +1,5 @@
 // Helpers for the scenes, which run the real server on a simulated network, disk and clock.
-import json
+import json { Json }
 import server/scenarios { Reply, TestClient, anonymous, as_user }
 import ./main
 
@@ -32,11 +32,21 @@ pub fn join(admin: TestClient, library: Str) -> TestClient {
 // The ISSN of the journal that most scenes are about.
 pub const journal = "0028-0836"
 
-pub fn load(admin: TestClient, library: Str, statement: Str) -> Reply {
-  row = json.object().put("issn", journal).put("title", "Nature").put("statement", statement)
-  reply = admin.post("/libraries/{library}/holdings", `{"holdings":[` + row.finish() + `]}`)
+pub data LoadRow is Json { issn: Text = journal, title: Text? = none, statement: Text }
+
+pub fn send_load(admin: TestClient, library: Str, rows: List<LoadRow>) -> Reply {
+  admin.post("/libraries/{library}/holdings", json.object().put("holdings", rows).finish())
+}
+
+pub fn load_row(admin: TestClient, library: Str, row: LoadRow) -> Reply {
+  reply = send_load(admin, library, [row])
   expect reply.status() == 200
   reply
+}
+
+// Loads a statement for `journal`, with its title.
+pub fn load(admin: TestClient, library: Str, statement: Str) -> Reply {
+  load_row(admin, library, LoadRow { title: "Nature", statement })
 }
 
 pub fn take_off(client: TestClient, library: Str) -> Reply {

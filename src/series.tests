@@ -2,10 +2,13 @@
 import server/scenarios
 import ./citation { Citation, Number, Year }
 import ./holdings { Coverage }
-import ./record { Gap, Record, Statement }
+import ./record { Record }
+import ./samples { with_gaps }
 import ./shelf { Shelf }
 import ./suggestions
-import ./scenes { Partners, act, ask, correct, partners, place_of, report, standing, with_server }
+import ./scenes {
+  Partners, act, ask, correct, partners, place_of, report, standing, suggested, with_server,
+}
 
 with scenarios
 
@@ -30,8 +33,7 @@ test "one series' `lacks` neither corrects nor closes the other's gap" {
     Partners { ash, elm, .. } = partners(lacking_one, "none")
     id = ask(ash, `{"volume":5,"year":1954}`).text_at("id")
     expect act(elm, id, "missing").status() == 204
-    expect elm.get("/corrections").text_at("holdings.0.suggested_statement")
-      == "{lacking_one}; lacks v.5(1954)"
+    expect suggested(elm) == "{lacking_one}; lacks v.5(1954)"
 
     expect correct(elm, two_series).int_at("gaps.size") == 1 and place_of(ash, id) == "waiting"
     expect standing(ash, "elm", "volume=5&year=1984") == "definite"
@@ -103,17 +105,17 @@ fn Journal.write(self, cited: Citation) -> Text {
 fn Journal.record(self, held: [Series], losses: [Loss]) -> Record {
   var statement =
     held.map(series => "{@write(@cite(series, 1))}-{@write(@cite(series, 3))}").join("; ")
-  var gaps = List<Gap>()
+  var gaps = List<Citation>()
   for loss in losses {
     cited = @cite(loss.series, loss.unit, loss.slip.map(off => Int(off)))
     match loss.way {
-      :gap => gaps.push(Gap { id: "", cited, reported_at: Moment.epoch() })
+      :gap => gaps.push(cited)
       :lacks => statement.add("; lacks {@write(cited)}")
       :may_lack => statement.add("; lacks {@write(cited)}?")
     }
   }
 
-  Record { statement: Statement(statement), gaps }
+  with_gaps(statement, gaps)
 }
 
 test "a loss takes away its own volume, and another series' only if it gives no year" (

@@ -1,7 +1,8 @@
 // A journal may number its issues both within each volume and straight through.
 import server/scenarios
 import ./citation { Citation, Number, Year }
-import ./record { Gap, Record, Statement }
+import ./record { Record, Statement }
+import ./samples { with_gaps }
 import ./shelf { Shelf }
 import ./scenes { Partners, ask, expect_standing, load, partners, report, suggested, with_server }
 
@@ -87,10 +88,7 @@ type Stretches = List<Stretch> where it.size <= 2
 
 fn shelf_of(held: Stretch, lacking: [Stretch], gaps: [Citation]) -> Shelf {
   statement = held.text() + lacking.map(run => "; lacks {run.text()}").join("")
-  Shelf("elm", Record {
-    statement: Statement(statement),
-    gaps: gaps.map(cited => Gap { id: "", cited, reported_at: Moment.epoch() }),
-  })
+  Shelf("elm", with_gaps(statement, gaps))
 }
 
 test "a definite holder has the issue, however it's cited or was reported" (

@@ -1,15 +1,8 @@
 import ./citation { Number, SeriesNumber, Year }
-import ./record { Gap }
+import ./samples { with_gaps }
 import ./shelf { Shelf }
 
-fn with_gaps(statement: Statement, missing: [Citation]) -> Record {
-  Record {
-    statement,
-    gaps: missing.map(cited => Gap { id: "", cited, reported_at: Moment.epoch() }),
-  }
-}
-
-fn suggested(statement: Statement, missing: [Citation]) -> Text? {
+fn suggested(statement: Str, missing: [Citation]) -> Text? {
   corrected_statement(with_gaps(statement, missing))
 }
 
@@ -50,11 +43,9 @@ test "a suggestion names the series that each gap was reported with, or takes fr
 test "a suggestion names no series unless its gap's year picks out a named one" {
   named = "v.1(1950)-v.30(1979); n.s. v.1(1980)-v.20(1999)"
   unnamed = "v.1(1950)-v.30(1979); v.1(1980)-v.20(1999)"
-  expect suggested(Statement(named), [Citation { volume: 5, year: 1984 }])
-    == "{named}; lacks ser.2:v.5(1984)"
-  expect suggested(Statement(named), [Citation { volume: 5 }]) == "{named}; lacks v.5"
-  expect suggested(Statement(unnamed), [Citation { volume: 5, year: 1954 }])
-    == "{unnamed}; lacks v.5(1954)"
+  expect suggested(named, [Citation { volume: 5, year: 1984 }]) == "{named}; lacks ser.2:v.5(1984)"
+  expect suggested(named, [Citation { volume: 5 }]) == "{named}; lacks v.5"
+  expect suggested(unnamed, [Citation { volume: 5, year: 1954 }]) == "{unnamed}; lacks v.5(1954)"
 
   // Both series have 1979.
   expect suggested("1950-1979; n.s. 1979-", [Citation { year: 1979 }])
@@ -62,7 +53,7 @@ test "a suggestion names no series unless its gap's year picks out a named one" 
 }
 
 test "a partial `lacks` doesn't correct a gap, as one with a doubt doesn't" {
-  statement = Statement(each("1990-2006 lacks 1994:spring", "1990-2006 lacks 1994?"))
+  statement = each("1990-2006 lacks 1994:spring", "1990-2006 lacks 1994?")
   expect needs_correction(with_gaps(statement, [Citation { year: 1994 }]))
 }
 
@@ -86,7 +77,7 @@ test "one series' `lacks` doesn't correct a gap that may be in another" {
   ]
 
   for (gap, statement, expected) in cases {
-    expect (gap, statement, needs_correction(with_gaps(Statement(statement), [gap])))
+    expect (gap, statement, needs_correction(with_gaps(statement, [gap])))
       == (gap, statement, expected)
   }
 }
@@ -139,7 +130,7 @@ test "saving a suggestion corrects its gap, and changes no answer in another ser
 
 test "a record stays on the list if there's nothing to suggest" {
   too_long = "v.1" + ",v.1".repeat(999)
-  record = with_gaps(Statement(each("1-19", too_long)), [Citation { volume: 1 }])
+  record = with_gaps(each("1-19", too_long), [Citation { volume: 1 }])
   expect needs_correction(record) and corrected_statement(record) is none
 }
 
@@ -152,7 +143,7 @@ test "any gap in a run of volumes gets a suggestion that no longer includes it" 
 
 test "a gap that can't be written doesn't take away the suggestion for the others" {
   missing = [Citation { issue: 45 }, Citation { volume: 3, issue: 1 }]
-  statement = Statement("no.1-250 (1990-2006); v.1-5 (2007-2011)")
+  statement = "no.1-250 (1990-2006); v.1-5 (2007-2011)"
   expect suggested(statement, missing) == "{statement}; lacks v.3:no.1"
 }
 

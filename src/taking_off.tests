@@ -1,9 +1,8 @@
 // The consortium may take a journal off a library's holdings.
-import json
-import server/scenarios { TestClient, anonymous, kill, start }
+import server/scenarios { anonymous, kill, start }
 import ./scenes {
-  Partners, act, ask, correct, join, journal, load, log_in, partners, place_of, report, standing,
-  take_off, with_server,
+  LoadRow, Partners, act, ask, correct, join, journal, load, load_row, log_in, partners, place_of,
+  report, standing, take_off, with_server,
 }
 
 with scenarios
@@ -11,15 +10,10 @@ with scenarios
 const nine = `{"volume":9}`
 const science = "0036-8075"
 
-fn load_untitled(admin: TestClient, library: Str, issn: Str, statement: Str) {
-  row = json.object().put("issn", issn).put("statement", statement).finish()
-  expect admin.post("/libraries/{library}/holdings", `{"holdings":[` + row + `]}`).status() == 200
-}
-
 test "a journal that's taken off leaves the library's lists, and its offers move on" {
   with_server(() => {
     Partners { admin, ash, elm, oak } = partners("v.3-19", "v.3-19")
-    load_untitled(admin, "elm", science, "v.1-")
+    _ = load_row(admin, "elm", LoadRow { issn: science, statement: "v.1-" })
     (oaks, second) = (oak.get("/holdings/{journal}").body, elm.get("/holdings/{science}").body)
     id = ask(ash, nine).text_at("id")
     expect place_of(ash, id) == "offered elm"
@@ -44,7 +38,7 @@ test "the same load puts a journal back, without its title, and its requests ret
     expect place_of(ash, id) == "offered elm"
     expect take_off(admin, "elm").status() == 204 and place_of(ash, id) == "waiting"
 
-    load_untitled(admin, "elm", journal, "v.3-19")
+    _ = load_row(admin, "elm", LoadRow { statement: "v.3-19" })
     expect place_of(ash, id) == "offered elm"
     expect elm.get("/holdings/{journal}").text_at("title") == ""
   })

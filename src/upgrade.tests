@@ -8,7 +8,7 @@ import ./article_request { Article, ArticleRequest, Status, Turn }
 import ./citation { Citation }
 import ./main
 import ./record { Gap, Record, Statement }
-import ./scenes { join, journal, log_in, place_of }
+import ./scenes { join, journal, log_in, place_of, suggested }
 
 with scenarios
 
@@ -123,9 +123,9 @@ test "a saved statement that used to be flagged gets offers, except for its gap"
       ash = join(admin, "ash")
       expect place_of(ash, "nine") == "offered elm" and place_of(ash, "four") == "waiting"
 
-      listed = join(admin, "elm").get("/corrections")
-      expect not listed.contains("unreadable")
-      expect listed.text_at("holdings.0.suggested_statement") == "v.3-present; lacks v.4"
+      elm = join(admin, "elm")
+      expect not elm.get("/corrections").contains("unreadable")
+      expect suggested(elm) == "v.3-present; lacks v.4"
     },
   )
 }
