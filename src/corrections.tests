@@ -1,7 +1,7 @@
 import server/scenarios
 import ./scenes {
-  Partners, act, ask, correct, find_gap, hire, journal, load, partners, place_of, standing,
-  suggested, with_server,
+  Partners, act, ask, correct, find_gap, hire, journal, load, partners, place_of, suggested,
+  with_server,
 }
 
 with scenarios
@@ -32,16 +32,6 @@ test "a cataloger accepts a suggestion, and puts the issue back once it's replac
   })
 }
 
-test "a slip in a statement, once it's undone, leaves the gap as it was" {
-  with_server(() => {
-    Partners { ash, elm, .. } = partners("v.3-19", "none")
-    id = ask(ash, issue).text_at("id")
-    _ = act(elm, id, "missing")
-    for statement in ["v.13-19", "v.3-19", "none", "v.3-19"] { _ = correct(elm, statement) }
-    expect place_of(ash, id) == "waiting"
-  })
-}
-
 test "only the library's cataloger says that an issue has been found" {
   with_server(() => {
     Partners { admin, ash, elm, oak } = partners("v.3-19?", "none")
@@ -69,35 +59,79 @@ test "an unreadable statement is on the list until it's rewritten" {
   })
 }
 
-test "a gap outlasts a statement that leaves its issue out in other terms" {
-  rewritten = each("1990-1993, 1995-2006", "v.3-6 (1990-1993), 8-19 (1995-2006); 2010-")
-  with_server(() => {
-    Partners { admin, ash, elm, .. } = partners("v.3-19", "none")
-    id = ask(ash, issue).text_at("id")
-    _ = act(elm, id, "missing")
-    for statement in ["v.3-19 lacks v.7", rewritten] { _ = correct(elm, statement) }
-    _ = load(admin, "elm", "v.3-20")
-    expect place_of(ash, id) == "waiting"
-  })
+// Elm is loaded with `first` and reports `cited` missing. Its cataloger then makes the `saves`, and
+// the consortium loads `last`. `lacks` is how a suggestion writes the gap.
+data History { first: Text, cited: Text, lacks: Text, saves: List<Text>, last: Text }
+
+const volumes = History {
+  first: "v.3-19",
+  cited: issue,
+  lacks: "v.7:no.2",
+  saves: [],
+  last: "v.3-20",
 }
 
-test "a gap outlasts a rewording of its `lacks`" {
+const histories: List<History> = [
+  History { ..volumes, saves: ["v.13-19", "v.3-19", "none", "v.3-19"] },
+  History { ..volumes, saves: ["v.3-19 lacks v.7", "1990-1993, 1995-2006"] },
+  History { ..volumes, saves: ["v.3-19 lacks v.7", "v.3-6 (1990-1993), 8-19 (1995-2006); 2010-"] },
+  History {
+    first: "1990-2006",
+    cited: `{"year":1994}`,
+    lacks: "1994",
+    saves: ["1990-2006; lacks 1994", "1990-2006; lacks 1994:Jan.-1994:Dec."],
+    last: "1990-2007",
+  },
+  History {
+    first: "v.1-30; ser.2:v.1-20",
+    cited: `{"volume":5,"issue":2,"series":2}`,
+    lacks: "ser.2:v.5:no.2",
+    saves: ["v.1-30; ser.2:v.1-20; lacks ser.2:v.5:no.2", "v.1-30; ser.2:v.1-20"],
+    last: "v.1-30; ser.2:v.1-21",
+  },
+  History {
+    first: "v.1-30; ser.2:v.1-20",
+    cited: `{"volume":5}`,
+    lacks: "v.5",
+    saves: ["v.1-30; ser.2:v.1-20 lacks v.5", "v.1-30; ser.2:v.1-20"],
+    last: "v.1-30; ser.2:v.1-21",
+  },
+  History {
+    first: "v.1(1950)-v.30(1979); n.s. v.1(1980)-v.20(1999)",
+    cited: `{"volume":5,"year":1954}`,
+    lacks: "ser.1:v.5(1954)",
+    saves: [
+      "v.1(1950)-v.30(1979); n.s. v.1(1980)-v.20(1999); lacks ser.1:v.5(1954)",
+      "v.1(1950)-v.30(1979); n.s. v.1(1980)-v.20(1999)",
+    ],
+    last: "v.1(1950)-v.30(1979); n.s. v.1(1980)-",
+  },
+  History {
+    first: "v.1(1950)-v.30(1979); v.1(1980)-v.20(1999) lacks v.5(1984)",
+    cited: `{"volume":5,"year":1954}`,
+    lacks: "v.5(1954)",
+    saves: ["v.1(1950)-v.30(1979); v.1(1980)-v.20(1999)"],
+    last: "v.1(1950)-v.30(1979); v.1(1980)-",
+  },
+]
+
+test "no save or load closes a gap" {
+  History { first, cited, lacks, saves, last } = each(histories)
   with_server(() => {
-    Partners { admin, ash, elm, .. } = partners("1990-2006", "none")
-    id = ask(ash, `{"year":1994}`).text_at("id")
-    _ = act(elm, id, "missing")
-    expect suggested(elm) == "1990-2006; lacks 1994"
-    for statement in ["1990-2006; lacks 1994", "1990-2006; lacks 1994:Jan.-1994:Dec."] {
+    Partners { admin, ash, elm, .. } = partners(first, "none")
+    id = ask(ash, cited).text_at("id")
+    expect act(elm, id, "missing").status() == 204 and suggested(elm) == "{first}; lacks {lacks}"
+    for statement in saves {
       expect correct(elm, statement).int_at("gaps.size") == 1 and place_of(ash, id) == "waiting"
     }
 
-    _ = load(admin, "elm", "1990-2007")
-    expect standing(ash, "elm", "year=1994") == "absent"
-    expect suggested(elm) == "1990-2007; lacks 1994"
+    _ = load(admin, "elm", last)
+    expect place_of(ash, id) == "waiting" and ask(ash, cited).text_at("status") == "waiting"
+    expect suggested(elm) == "{last}; lacks {lacks}"
   })
 }
 
-test "gaps outlast an out-of-date suggestion, until each is said to be found" {
+test "an issue is put back once it's found and has no `lacks`, and other gaps stay" {
   with_server(() => {
     Partners { ash, elm, .. } = partners("v.3-19", "none")
     (nine, five) = (ask(ash, `{"volume":9}`).text_at("id"), ask(ash, `{"volume":5}`).text_at("id"))

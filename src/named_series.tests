@@ -48,9 +48,8 @@ test "a report makes a gap in its request's series, and can't name another" {
 
     suggestion = suggested(elm)
     expect suggestion == "v.1-30; ser.2:v.1-20; lacks ser.2:v.5:no.2"
-    expect correct(elm, suggestion).int_at("gaps.size") == 1
+    _ = correct(elm, suggestion)
     expect elm.get("/corrections").int_at("holdings.size") == 0
-    expect correct(elm, undated).int_at("gaps.size") == 1
   })
 }
 
@@ -80,7 +79,7 @@ test "a gap without a series takes the one that has its year, or else hides both
   })
 }
 
-test "one series' `lacks` neither corrects nor closes a gap that may be in either" {
+test "one series' `lacks` doesn't correct a gap that may be in either" {
   with_server(() => {
     Partners { ash, elm, .. } = partners(undated, "none")
     report(elm, `{"volume":5}`)
@@ -88,7 +87,6 @@ test "one series' `lacks` neither corrects nor closes a gap that may be in eithe
 
     _ = correct(elm, "{undated} lacks v.5")
     expect suggested(elm) == "{undated} lacks v.5; lacks v.5"
-    expect correct(elm, undated).int_at("gaps.size") == 1
   })
 }
 
@@ -107,7 +105,5 @@ test "the suggestion for a gap that takes a series leaves the other series alone
     expect_standing(ash, "elm", "definite", ["series=2&volume=5"])
     expect_standing(ash, "elm", "absent", ["series=1&volume=5", "volume=5"])
     expect place_of(ash, id) == "offered elm"
-
-    expect correct(elm, dated).int_at("gaps.size") == 1
   })
 }

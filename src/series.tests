@@ -6,9 +6,7 @@ import ./record { Record }
 import ./samples { with_gaps }
 import ./shelf { Shelf }
 import ./suggestions
-import ./scenes {
-  Partners, act, ask, correct, partners, place_of, report, standing, suggested, with_server,
-}
+import ./scenes { Partners, act, ask, correct, partners, report, standing, suggested, with_server }
 
 with scenarios
 
@@ -28,14 +26,14 @@ test "a `lacks` leaves the same volume of another series alone" {
   })
 }
 
-test "one series' `lacks` neither corrects nor closes the other's gap" {
+test "a gap needs its own series' `lacks`, and leaves the other series alone" {
   with_server(() => {
     Partners { ash, elm, .. } = partners(lacking_one, "none")
     id = ask(ash, `{"volume":5,"year":1954}`).text_at("id")
     expect act(elm, id, "missing").status() == 204
     expect suggested(elm) == "{lacking_one}; lacks v.5(1954)"
 
-    expect correct(elm, two_series).int_at("gaps.size") == 1 and place_of(ash, id) == "waiting"
+    _ = correct(elm, two_series)
     expect standing(ash, "elm", "volume=5&year=1984") == "definite"
     for year in [1954, 1955] {
       expect standing(ash, "elm", "volume=5&year={year}") == "absent"
@@ -102,9 +100,9 @@ fn Journal.write(self, cited: Citation) -> Text {
   if cited.year is some(year) { "{unit}({year})" } else { unit }
 }
 
-fn Journal.record(self, held: [Series], losses: [Loss]) -> Record {
+fn Journal.record(self, losses: [Loss]) -> Record {
   var statement =
-    held.map(series => "{@write(@cite(series, 1))}-{@write(@cite(series, 3))}").join("; ")
+    Series.all.map(series => "{@write(@cite(series, 1))}-{@write(@cite(series, 3))}").join("; ")
   var gaps = List<Citation>()
   for loss in losses {
     cited = @cite(loss.series, loss.unit, loss.slip.map(off => Int(off)))
@@ -122,7 +120,7 @@ test "a loss takes away its own volume, and another series' only if it gives no 
   drawn: Journal,
   losses: Losses,
 ) {
-  shelf = Shelf("elm", drawn.record(Series.all, losses))
+  shelf = Shelf("elm", drawn.record(losses))
   for series in Series.all {
     for unit in 1..=3 {
       own = losses.filter(
@@ -142,7 +140,7 @@ test "a loss takes away its own volume, and another series' only if it gives no 
   }
 }
 
-test "only a `lacks` in its own series corrects a gap, and removing it closes none" (
+test "only a `lacks` in its own series corrects a gap" (
   drawn: Journal,
   unit: Unit,
   gap_slip: Slip,
@@ -154,13 +152,5 @@ test "only a `lacks` in its own series corrects a gap, and removing it closes no
 
   // Both may be a year off, but not in opposite ways, which could be taken for two series.
   if (gap_slip - lacks_slip).abs() > 1 { return }
-  both = drawn.record(Series.all, [gap, lacks])
-  expect suggestions.needs_correction(both) == (gap_in != lacks_in)
-
-  // The earlier statement may have left a series out, as after a mistake or an old load.
-  earlier: List<Series> = each([:first, :second], [:first], [:second])
-  keeps_lacks = each(false, true)
-  var record = drawn.record(earlier, [gap, lacks])
-  record.correct(drawn.record(Series.all, if keeps_lacks { [lacks] } else { [] }).statement)
-  expect record.gaps == both.gaps
+  expect suggestions.needs_correction(drawn.record([gap, lacks])) == (gap_in != lacks_in)
 }
