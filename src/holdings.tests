@@ -1,3 +1,5 @@
+import ./citation { Number, max_number }
+import ./runs { Place, Span }
 import ./shorthand
 
 fn whole(first: Int, last: Int) -> Span {

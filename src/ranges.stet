@@ -1,6 +1,6 @@
 // A run as a statement writes it, and the issues that it comes to.
 import ./citation { Number, Year, max_number }
-import ./holdings { Place, Run, Span }
+import ./runs { Place, Run, Span }
 import ./tokens { Problem }
 
 // What a run is counted in.

@@ -1,7 +1,8 @@
 // What's known about one library's shelf of one journal.
 import ./citation { Citation, differ }
-import ./holdings { Coverage, Holdings, Run }
+import ./holdings { Coverage, Holdings }
 import ./record { Record }
+import ./runs { Run }
 
 // It has no holdings if the journal has been taken off, or its statement can't be read. Each gap
 // has the series that it takes there.

@@ -2,8 +2,9 @@
 // Anything else is unreadable, and so is anything that a librarian could take in two ways. One bad
 // part makes the whole statement unreadable, since it may be the part that says what's lacking.
 import ./citation { Number, SeriesNumber, Year }
-import ./holdings { Holdings, Run }
+import ./holdings { Holdings }
 import ./ranges { Date, Dates, End, Issues, Range, Scale, to_run }
+import ./runs { Run }
 import ./tokens { Kind, Problem, Token, Unreadable }
 
 pub fn read(statement: Str) -> Holdings fails Unreadable {

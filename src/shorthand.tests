@@ -1,6 +1,6 @@
 import ./citation { Citation, max_number }
-import ./holdings { Place, Span }
 import ./ranges { open_end }
+import ./runs { Place, Span }
 
 // It has a ~ for each partial volume or year.
 fn show_place(place: Place, usual_issue: Int, partial_units: u8) -> Text {
