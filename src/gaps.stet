@@ -90,7 +90,7 @@ fn report_for_request(
     library = access.desk(state, tx.user_id).library
     var record = state.records.get((found.issn, library)) else panic("a lender has a record")
     holdings = record.as_stated()  // even if the journal has been taken off since it was claimed
-    series = found.cited.series else holdings?.with_series(found.cited).series
+    series = found.cited.series else holdings?.resolve(found.cited).cited.series
     missing = what_is_missing(found.cited, series, details, holds_by_number(holdings, found.cited))
     found.pass_on(:missing(missing), tx.now)
     record.report(new_gap(edit tx, missing))

@@ -59,14 +59,15 @@ pub fn Holdings.coverage(self, given: Citation) -> Coverage {
     }
   }
 
-  cited = @with_series(given)
+  resolved = @resolve(given)
+  cited = resolved.cited
   if not @held.any(run => run.reaches(cited)) { return :absent }
-  series = @series_of(cited)
-  if @lacking.any(run => run.takes_away(cited) and series.may_have_run(run)) { return :absent }
+  window = @window_of(resolved)
+  if @lacking.any(run => run.takes_away(cited) and window.may_have_run(run)) { return :absent }
 
   is_definite = @held.any(run => run.has_all_of(cited))
-    and @lacking.all(run => run.overlap(cited) is :apart or not series.may_have_run(run))
-    and @maybe_lacking.all(run => run.overlap(cited) is :apart or not series.may_have_run(run))
+    and @lacking.all(run => run.overlap(cited) is :apart or not window.may_have_run(run))
+    and @maybe_lacking.all(run => run.overlap(cited) is :apart or not window.may_have_run(run))
     and @doubted.all(run => run.overlap(cited) is :apart)
   if is_definite { :definite } else { :uncertain }
 }

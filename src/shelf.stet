@@ -14,7 +14,7 @@ pub fn Shelf.new(library: Str, record: Record) -> Shelf {
 
   holdings = record.holdings()
   gaps = if holdings is some(stated) and stated.names_series() {
-    record.gaps.map(gap => stated.with_series(gap.cited))
+    record.gaps.map(gap => stated.resolve(gap.cited).cited)
   } else {
     record.gaps.map(gap => gap.cited)
   }
@@ -59,21 +59,21 @@ pub fn Shelf.coverage(self, cited: Citation) -> Coverage {
   holdings = @holdings else return :absent
   coverage = holdings.coverage(cited)
   if coverage is :absent or @gaps.is_empty() { return coverage }
-  wanted = holdings.with_series(cited)
-  series = holdings.series_of(wanted)
-  if @gaps.any(gap => gap.covers(cited) and series.may_have_gap(gap)) { return :absent }
+  wanted = holdings.resolve(cited)
+  window = holdings.window_of(wanted)
+  if @gaps.any(gap => gap.covers(cited) and window.may_have_gap(gap)) { return :absent }
 
   // Where issues are numbered straight through, no.45 is one issue whatever year it's cited under.
   if cited.volume is none and cited.issue is some(issue) {
     is_reported =
-      @gaps.any(gap => gap.volume is none and gap.issue == issue and series.may_have_gap(gap))
+      @gaps.any(gap => gap.volume is none and gap.issue == issue and window.may_have_gap(gap))
     if is_reported and holdings.finds_by_number(cited) { return :absent }
   }
 
   is_numbered = holdings.may_number(wanted)
   is_clear = @gaps.all(
     gap => (gap.is_apart_from(cited) and not (is_numbered and gap.may_renumber(cited)))
-      or not series.may_have_gap(gap)
+      or not window.may_have_gap(gap)
   )
   if is_clear { coverage } else { :uncertain }
 }

@@ -20,7 +20,7 @@ pub fn corrected_statement(record: Record) -> Statement? {
     if holdings.rules_out(gap.cited) { continue }
 
     // A `lacks` takes no series from its year, so it has to name the one that the gap takes.
-    clause = "; lacks {write(holdings.with_series(gap.cited), holdings) else continue}"
+    clause = "; lacks {write(holdings.resolve(gap.cited).cited, holdings) else continue}"
     if stated.size + added.size + clause.size <= max_statement_bytes { added.add(clause) }
   }
 

@@ -119,9 +119,9 @@ test "saving a suggestion corrects its gap, and changes no answer in another ser
     expect record.has_gap(gap) and not needs_correction(record)
 
     after = Shelf("elm", record)
-    series = holdings.with_series(gap).series else continue
+    series = holdings.resolve(gap).cited.series else continue
     for cited in citations {
-      if holdings.with_series(cited).series is some(other) and other != series {
+      if holdings.resolve(cited).cited.series is some(other) and other != series {
         expect (gap, cited, after.coverage(cited)) == (gap, cited, before.coverage(cited))
       }
     }
