@@ -80,7 +80,7 @@ pub fn Citation.is_apart_from(self, other: Citation) -> Bool {
 
 // Whether the two may be one issue, in a journal that's numbered both within each volume and
 // straight through. Only their years can show that v.12:no.2 isn't no.42.
-pub fn Citation.may_renumber(self, other: Citation) -> Bool {
+pub fn Citation.may_match_across_numberings(self, other: Citation) -> Bool {
   claim result == ((@volume is none) != (other.volume is none) and not differ(@year, other.year))
 
   (@volume is none) != (other.volume is none) and @shares_unit_with(other) != false

@@ -6,7 +6,7 @@ import server/saved_state { Tx }
 import server/verbs { Verbs }
 import ./access
 import ./citation { Citation, Number, SeriesNumber, Year, differ }
-import ./holdings { Holdings }
+import ./holdings { Holdings, Numbering }
 import ./issn { Issn }
 import ./queue
 import ./record { Gap, Record }
@@ -29,18 +29,20 @@ data Details is Json {
 
 // A report may add to the request's citation, but has to stay about the same issue. A
 // straight-through number stays one, since with a volume it would be counted within that volume.
-// `series` is the one that the request has, or else takes at this library.
+// `series` is the one that the request has, or else takes at this library. `numbering` is
+// none if the statement no longer includes the request.
 fn what_is_missing(
   cited: Citation,
   series: SeriesNumber?,
   details: Details,
-  is_held_by_number: Bool,
+  numbering: Numbering?,
 ) -> Citation {
   proved require cited.series is none or cited.series == series
   claim if succeeds and (cited.issue is not none or details.issue is none) { result.covers(cited) }
 
   // The gap has all that the request and the report gave, but for such a number's volume.
-  spec keeps_number = cited.issue is not none and (cited.year is none or is_held_by_number)
+  spec keeps_number =
+    cited.issue is not none and (cited.year is none or numbering is some(:straight_through))
   claim if succeeds {
     result.volume == (if keeps_number { cited.volume } else { cited.volume else details.volume })
       and result.issue == (cited.issue else details.issue)
@@ -68,15 +70,14 @@ fn what_is_missing(
     and (series is none or details.series is none or series == details.series)
   error.check(agrees, "That isn't the issue that was requested.", code: "other_issue")
 
-  is_number = cited.issue is not none and (cited.year is none or is_held_by_number)
+  is_number =
+    cited.issue is not none and (cited.year is none or numbering is some(:straight_through))
   if is_number { Citation { ..missing, volume: cited.volume } } else { missing }
 }
 
-// Whether the statement has what's cited, and only in runs that are numbered straight through.
-fn holds_by_number(holdings: Holdings?, cited: Citation) -> Bool {
-  holdings is some(stated)
-    and stated.coverage(cited) is not :absent
-    and stated.finds_by_number(cited)
+fn numbering_if_held(holdings: Holdings?, cited: Citation) -> Numbering? {
+  stated = try holdings
+  if stated.coverage(cited) is :absent { none } else { stated.numbering_of(stated.resolve(cited)) }
 }
 
 fn report_for_request(
@@ -91,7 +92,8 @@ fn report_for_request(
     var record = state.records.get((found.issn, library)) else panic("a lender has a record")
     holdings = record.as_stated()  // even if the journal has been taken off since it was claimed
     series = found.cited.series else holdings?.resolve(found.cited).cited.series
-    missing = what_is_missing(found.cited, series, details, holds_by_number(holdings, found.cited))
+    missing =
+      what_is_missing(found.cited, series, details, numbering_if_held(holdings, found.cited))
     found.pass_on(:missing(missing), tx.now)
     record.report(new_gap(edit tx, missing))
     queue.save_report(edit state, id, found, library, record, tx.now)

@@ -1,6 +1,6 @@
 // What's known about one library's shelf of one journal.
 import ./citation { Citation, differ }
-import ./holdings { Coverage, Holdings }
+import ./holdings { Coverage, Holdings, Numbering }
 import ./record { Record }
 import ./runs { Run }
 
@@ -12,6 +12,8 @@ pub fn Shelf.new(library: Str, record: Record) -> Shelf {
   claim result == Shelf.of(library, record)
   claim every gap in record.gaps { result.gaps.has(taken(record.holdings(), gap.cited)) }
 
+  // `resolve` changes nothing if no series is named, but would search every run to find that out.
+  // A record may have 1,000 runs and 1,000 gaps, so this asks once for them all.
   holdings = record.holdings()
   gaps = if holdings is some(stated) and stated.names_series() {
     record.gaps.map(gap => stated.resolve(gap.cited).cited)
@@ -57,25 +59,33 @@ pub fn Shelf.coverage(self, cited: Citation) -> Coverage {
   }
 
   holdings = @holdings else return :absent
-  coverage = holdings.coverage(cited)
+  var coverage = holdings.coverage(cited)
   if coverage is :absent or @gaps.is_empty() { return coverage }
   wanted = holdings.resolve(cited)
-  window = holdings.window_of(wanted)
-  if @gaps.any(gap => gap.covers(cited) and window.may_have_gap(gap)) { return :absent }
-
-  // Where issues are numbered straight through, no.45 is one issue whatever year it's cited under.
-  if cited.volume is none and cited.issue is some(issue) {
-    is_reported =
-      @gaps.any(gap => gap.volume is none and gap.issue == issue and window.may_have_gap(gap))
-    if is_reported and holdings.finds_by_number(cited) { return :absent }
+  (window, numbering) = (holdings.window_of(wanted), holdings.numbering_of(wanted))
+  for gap in @gaps {
+    if not window.may_have_gap(gap) { continue }
+    if takes_away(gap, cited, numbering) { return :absent }
+    if may_touch(gap, cited, numbering) { coverage = :uncertain }
   }
 
-  is_numbered = holdings.may_number(wanted)
-  is_clear = @gaps.all(
-    gap => (gap.is_apart_from(cited) and not (is_numbered and gap.may_renumber(cited)))
-      or not window.may_have_gap(gap)
-  )
-  if is_clear { coverage } else { :uncertain }
+  coverage
+}
+
+// Whether a gap in the same series is all of what's cited. Where issues are numbered straight
+// through, no.45 is one issue whatever year it's cited under.
+fn takes_away(gap: Citation, cited: Citation, numbering: Numbering) -> Bool {
+  is_same_number = gap.volume is none
+    and cited.volume is none
+    and gap.issue is not none
+    and gap.issue == cited.issue
+  gap.covers(cited) or (numbering is :straight_through and is_same_number)
+}
+
+// Whether a gap in the same series may be any of what's cited.
+fn may_touch(gap: Citation, cited: Citation, numbering: Numbering) -> Bool {
+  not gap.is_apart_from(cited)
+    or (numbering is not :restarting and gap.may_match_across_numberings(cited))
 }
 
 // The rest is for claims.
@@ -146,9 +156,9 @@ pub spec fn Shelf.surely_has(self, cited: Citation) -> Bool {
 
 // It's in another series, or is another issue however the statement's runs number them.
 spec fn Shelf.is_elsewhere(self, gap: Citation, cited: Citation) -> Bool {
-  may_be_renumbered = gap.may_renumber(cited)
+  may_be_renumbered = gap.may_match_across_numberings(cited)
     and @holdings is some(stated)
-    and stated.may_have_by_number(stated.taken(cited))
+    and stated.may_have_straight_through(stated.taken(cited))
   @is_other_series(gap, cited) or (gap.is_apart_from(cited) and not may_be_renumbered)
 }
 
@@ -162,7 +172,7 @@ spec fn Shelf.has_reported(self, cited: Citation) -> Bool {
   is_known_by_number = cited.volume is none
     and cited.issue is not none
     and @holdings is some(stated)
-    and stated.has_only_by_number(cited)
+    and not stated.has_in_restarting_run(stated.taken(cited))
   any gap in @gaps {
     (gap.covers(cited) or (is_known_by_number and gap.covers(Citation { issue: cited.issue })))
       and not @is_other_series(gap, cited)

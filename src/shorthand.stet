@@ -277,7 +277,7 @@ fn Reader.read_first_end(edit self, previous: Range?) -> (Scale, End) {
 
     // "v.7, no.2" may be one issue or two runs, and "v.3-19 lacks no.2" doesn't say which no.2.
     is_straight_through =
-      @holdings.is_numbered_straight_through() and previous?.scale is none | some(:numbers)
+      @holdings.has_only_straight_through_runs() and previous?.scale is none | some(:numbers)
     if not is_straight_through { fail unclear }
     return (:numbers, @read_end(:numbers))
   }

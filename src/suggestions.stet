@@ -30,10 +30,11 @@ pub fn corrected_statement(record: Record) -> Statement? {
 // A journal that numbers its issues straight through has no.45(1994), and not 1994:no.45. For any
 // other, "lacks no.45" wouldn't say which no.45.
 fn write(cited: Citation, holdings: Holdings) -> Text? {
-  is_numbered = holdings.is_numbered_straight_through()
+  is_straight_through = holdings.has_only_straight_through_runs()
   match (cited.volume, cited.issue, cited.year) {
-    (none, some(issue), some(year)) if is_numbered => "{cited.series_prefix()}no.{issue}({year})"
-    (none, _, none) if not is_numbered => none
+    (none, some(issue), some(year)) if is_straight_through =>
+      "{cited.series_prefix()}no.{issue}({year})"
+    (none, _, none) if not is_straight_through => none
     else => "{cited}"
   }
 }

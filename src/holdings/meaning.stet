@@ -55,14 +55,11 @@ pub spec fn Holdings.puts_in_other_series(self, gap: Citation, cited: Citation) 
   gap.year is some(year) and @sets_apart(cited, year, year, leeway: 0)
 }
 
-pub spec fn Holdings.has_only_by_number(self, given: Citation) -> Bool {
-  cited = @taken(given)
-  every run in @held {
-    if run.lists_some_of(cited) and run.fits_year_of(cited) { run.numbers is not none }
-  }
+pub spec fn Holdings.has_in_restarting_run(self, cited: Citation) -> Bool {
+  @held.any(run => run.numbers is none and run.lists_some_of(cited) and run.fits_year_of(cited))
 }
 
-pub spec fn Holdings.may_have_by_number(self, cited: Citation) -> Bool {
+pub spec fn Holdings.may_have_straight_through(self, cited: Citation) -> Bool {
   @held.any(
     run => run.numbers is not none and not run.leaves_out(cited) and run.fits_year_of(cited)
   )
