@@ -95,10 +95,15 @@ fn Range.renumbers_within(self, dates: Dates) -> Bool {
     and (@first.issues is not none or last.issues is not none)
 }
 
-// Some of this end's year, without saying which issues.
+// Some of this end's year, or of both that it splits, without saying which issues.
 fn End.part_of_year(self) -> Span {
-  end = End { unit: @unit, is_bracketed: true, is_split: @is_split }
-  Range { scale: :years, first: end, last: end }.span()
+  year_count: u8 = if @is_split { 2 } else { 1 }
+  Span {
+    first: Place { unit: @unit, issue: 1 },
+    last: Place { unit: @last_unit(), issue: max_number },
+    partial_at_start: year_count,
+    partial_at_end: year_count,
+  }
 }
 
 spec fn Date.last_year(self) -> Int {

@@ -28,20 +28,13 @@ pub fn read(statement: Str) -> Holdings fails Unreadable {
 // How a held run counts. One with no name is in series 1 if any other has a name.
 data Counting { series: SeriesNumber, scale: Scale, has_years: Bool }
 
-// Adds a held run's way of counting to the earlier runs', and returns whether it lines up with
-// them. Without years on both, "1994, v.7" may be two runs, or one that's described twice.
-fn lines_up(edit countings: List<Counting>, scale: Scale, run: Run) -> Bool {
-  require countings.size < Size.max_items()
-
-  own = Counting { series: run.series else 1, scale, has_years: run.years is not none }
-  if countings.has(own) { return true }
-  countings.push(own)
-  countings.all(
-    other => other.series != own.series
-      or other.scale == scale
-      or (other.has_years and own.has_years)
-  )
+// Without years on both, "1994, v.7" may be two runs, or one that's described twice.
+fn Counting.lines_up_with(self, other: Counting) -> Bool {
+  @series != other.series or @scale == other.scale or (@has_years and other.has_years)
 }
+
+// One run of a list, as it's written and as it's meant.
+data Item { range: Range, run: Run, is_doubted: Bool }
 
 type Reader {
   tokens: List<Token>,
@@ -139,72 +132,96 @@ fn Reader.read_clause(edit self) {
   @series = none
   _ = @read_series()
   if @holdings.held.is_empty() or @peek() is not :lacks {
-    @read_runs(are_lacking: false)
+    @read_held_list()
     _ = @peek(1) is :lacks | :with_word and @skip(:comma)
   }
 
   if @skip(:lacks) {
-    @read_runs(are_lacking: true)
+    @read_lacking_list()
   } else if @skip(:with_word) {
-    @read_runs(are_lacking: true)
+    @read_lacking_list()
     @need(:lacks)
   } else if @peek(1) is :lacks and @skip(:open) {
     @need(:lacks)
-    @read_runs(are_lacking: true)
+    @read_lacking_list()
     @need(:close)
   }
 }
 
-// Reads runs with commas between them.
-fn Reader.read_runs(edit self, are_lacking: Bool) {
+fn Reader.read_held_list(edit self) {
   var previous: Range? = none
-
-  // For their years, all the held runs are one list, even with a semicolon between them.
-  var follows_undated =
-    not are_lacking and @holdings.held.last() is some(last) and last.years is none
   loop {
     decreases @tokens.size - @position
 
-    // The clause has read any name before its first held run.
+    // A name begins a new list. The clause has read any name before its first run.
     offset = @offset()
-    is_named = (are_lacking or previous is not none) and @read_series()
-    if not are_lacking { @begin_held_run() }
-    is_bracketed = @skip_run_bracket()
-    (range, run) = @read_run(if is_named { none } else { previous }, follows_undated)
-    if is_bracketed { @need(:close_bracket) }
-    is_doubted = is_bracketed or @skip_doubt()
+    if previous is not none and @read_series() { previous = none }
+    @begin_held_run()
 
-    // Nothing marks where a list of what's lacking ends, so the writer may have meant the 21 in
-    // "v.3-19 lacks v.7, v.21" as held, and the 9 in "v.3-19; lacks v.7; v.9" as lacking.
-    // A name in such a list may begin what's held of another series.
-    is_unclear = if are_lacking {
-      previous is not none
-        and not @holdings.held.any(
-          held => held.meets(run) and (held.series == run.series or not is_named)
-        )
-    } else {
-      @has_read_lacking and not is_doubted and @holdings.held.any(held => held.meets(run))
+    // For their years, all the held runs are one list, even with a semicolon between them.
+    follows_undated = @holdings.held.last() is some(last) and last.years is none
+    item = @read_item(previous, follows_undated)
+    if @may_be_meant_as_lacking(item) { fail Unreadable { offset, problem: :unclear_gap } }
+    @holdings.held.push(item.run)
+    if item.is_doubted { @holdings.doubted.push(item.run) }
+    @note_counting(item, offset)
+    previous = item.range
+    if not @skip_list_comma() { return }
+  }
+}
+
+fn Reader.read_lacking_list(edit self) {
+  @has_read_lacking = true
+  var previous: Range? = none, follows_undated = false
+  loop {
+    decreases @tokens.size - @position
+
+    offset = @offset()
+    is_named = @read_series()
+    item = @read_item(if is_named { none } else { previous }, follows_undated)
+    if previous is not none and @may_be_meant_as_held(item, is_named) {
+      fail Unreadable { offset, problem: :unclear_gap }
     }
 
-    if is_unclear { fail Unreadable { offset, problem: :unclear_gap } }
+    edit runs = if item.is_doubted { @holdings.maybe_lacking } else { @holdings.lacking }
+    runs.push(item.run)
+    (previous, follows_undated) = (item.range, item.run.years is none)
+    if not @skip_list_comma() { return }
+  }
+}
 
-    if not are_lacking {
-      @holdings.held.push(run)
-      if is_doubted { @holdings.doubted.push(run) }
-      if @mixed_at is none and not lines_up(edit @countings, range.scale, run) {
-        @mixed_at = offset
-      }
-    } else if is_doubted {
-      @holdings.maybe_lacking.push(run)
-    } else {
-      @holdings.lacking.push(run)
-    }
+// A comma before a `lacks` ends the list, and is the clause's to read.
+fn Reader.skip_list_comma(edit self) -> Bool {
+  @peek(1) is not :lacks | :with_word and @skip(:comma)
+}
 
-    (previous, follows_undated) = (range, run.years is none)
-    if @peek(1) is :lacks | :with_word or not @skip(:comma) { break }
+// Nothing marks where a list of what's lacking ends, so the writer may have meant the 9 in
+// "v.3-19; lacks v.7; v.9" as lacking.
+fn Reader.may_be_meant_as_lacking(self, item: Item) -> Bool {
+  @has_read_lacking and not item.is_doubted and @holdings.held.any(held => held.meets(item.run))
+}
+
+// In the same way, they may have meant the 21 in "v.3-19 lacks v.7, v.21" as held. And a name in
+// such a list may begin what's held of another series.
+fn Reader.may_be_meant_as_held(self, item: Item, is_named: Bool) -> Bool {
+  not @holdings.held.any(
+    held => held.meets(item.run) and (held.series == item.run.series or not is_named)
+  )
+}
+
+// Notes how a held run counts. Mixed counting is flagged only at the end, if nothing else is wrong.
+fn Reader.note_counting(edit self, item: Item, offset: Int) {
+  proved require @countings.size < @holdings.held.size
+
+  own = Counting {
+    series: item.run.series else 1,
+    scale: item.range.scale,
+    has_years: item.run.years is not none,
   }
 
-  if are_lacking { @has_read_lacking = true }
+  if @mixed_at is not none or @countings.has(own) { return }
+  if not @countings.all(other => other.lines_up_with(own)) { @mixed_at = offset }
+  @countings.push(own)
 }
 
 // Either every held run has a series or none does. The first name shows that what came before it
@@ -223,6 +240,14 @@ fn Reader.begin_held_run(edit self) {
 
 fn in_first_series(runs: [Run]) -> List<Run> {
   runs.map(run => Run { ..run, series: run.series else 1 })
+}
+
+// Reads a run, and any mark of doubt around it or after it.
+fn Reader.read_item(edit self, previous: Range?, follows_undated: Bool) -> Item {
+  is_bracketed = @skip_run_bracket()
+  (range, run) = @read_run(previous, follows_undated)
+  if is_bracketed { @need(:close_bracket) }
+  Item { range, run, is_doubted: is_bracketed or @skip_doubt() }
 }
 
 fn Reader.read_run(edit self, previous: Range?, follows_undated: Bool) -> (Range, Run) {
