@@ -2,10 +2,11 @@
 // synced to a log on disk before its response is sent.
 import server/saved_state { Tx }
 import server/store
-import ./article_request { ArticleRequest, Pass, Stage }
+import ./article_request { ArticleRequest, Stage }
 import ./promises
 import ./record { Record }
-import ./routing
+import ./record_rules
+import ./request_rules
 import ./shelf { Shelf }
 import ./suggestions
 
@@ -135,36 +136,8 @@ pub fn State.balance(self, library: Str) -> Int {
   @lending_count(library, :filled) + @in_hand_count(library) - @borrowing_count(library, :filled)
 }
 
-fn State.unclaimed_count(self, library: Str) -> Int {
+pub fn State.unclaimed_count(self, library: Str) -> Int {
   @borrowing_count(library, :waiting) + @borrowing_count(library, :offered)
-}
-
-// Looks at each request that has changed, and at all those for a journal whose records have.
-fn State.is_well_routed_since(self, before: State) -> Bool {
-  var journals = Set<Text>()
-  _ = @records.all_changes(before.records, ((issn, _), _, _) => {
-    journals.add(issn)
-    true
-  })
-
-  journals.all(issn => @is_journal_well_routed(issn))
-    and @requests.all_changes(before.requests, (_, _, saved) => {
-      request = saved else return true
-      if not request.is_unclaimed() or journals.has(request.issn) { return true }
-      routing.is_well_placed(request, @shelves(request.issn))
-    })
-}
-
-fn State.is_journal_well_routed(self, issn: Str) -> Bool {
-  unclaimed = @requests.all_with_key(it => it.unclaimed, issn).values()
-  if unclaimed.is_empty() { return true }
-  shelves = @shelves(issn)
-  unclaimed.all(request => routing.is_well_placed(request, shelves))
-}
-
-// Most changes leave a request's passes alone, so that's tried first.
-fn has_all(passes: [Pass], wanted: [Pass]) -> Bool {
-  passes == wanted or wanted.all(pass => passes.has(pass))
 }
 
 pub State is saved_state.Stored {
@@ -174,7 +147,7 @@ pub State is saved_state.Stored {
   // saved.
   fn rules(before: State, after: State, edit tx: Tx) {
     // A new table won't compile until it's listed here.
-    State { libraries, staff, records, requests } = after
+    State { libraries, staff, records: _, requests: _ } = after
 
     // This never runs. It's proved for every route and job, apart from the tests that break rules.
     if not tx.skips_proof {
@@ -188,154 +161,86 @@ pub State is saved_state.Stored {
       tx.keeps_rule("only the consortium manages libraries and staff", by_consortium)
     proved require kept_by_consortium
 
-    by_owner = records.all_changes(before.records, ((_, library), old_row, new_row) => {
-      is_consortium
-        or before.acts_for(tx.user_id, library, :cataloging)
-        or (before.acts_for(tx.user_id, library, :lending)
-          and old_row?.statement == new_row?.statement)
-    })
+    // ## Records
 
-    kept_by_owner = tx.keeps_rule("only its library or the consortium changes a record", by_owner)
-    proved require kept_by_owner
+    by_owner = tx.keeps_rule(
+      "only its library or the consortium changes a record",
+      record_rules.only_owner_changes_them(before, after, tx),
+    )
+    proved require by_owner
 
-    is_rightly_listed = records.all_changes(before.records, ((_, library), old_row, new_row) => {
-      match (old_row?.is_taken_off, new_row?.is_taken_off) {
-        (some(false), none) | (none | some(false), some(true)) => is_consortium
-        (some(true), some(false)) =>
-          is_consortium or before.acts_for(tx.user_id, library, :cataloging)
-        else => true
-      }
-    })
-
-    kept_is_rightly_listed = tx.keeps_rule(
+    rightly_listed = tx.keeps_rule(
       "only the consortium takes a journal off, and only it or the cataloger puts it back",
-      is_rightly_listed,
+      record_rules.only_consortium_takes_them_off(before, after, tx),
     )
-    proved require kept_is_rightly_listed
+    proved require rightly_listed
 
-    gaps_are_kept = records.all_changes(before.records, ((_, library), old_row, new_row) => {
-      earlier = old_row else return true
-      before.acts_for(tx.user_id, library, :cataloging)
-        or (new_row is some(later) and earlier.gaps.all(gap => later.has_gap(gap.cited)))
-    })
-
-    kept_gaps_are_kept = tx.keeps_rule("only its library's cataloger closes a gap", gaps_are_kept)
-    proved require kept_gaps_are_kept
-
-    // Saying that an issue is found closes its one gap, and does nothing else to the record. Any
-    // other change can only add gaps, after the ones that were there.
-    is_closed_alone = records.all_changes(before.records, (_, old_row, new_row) => {
-      (some(was), some(now)) = (old_row, new_row) else return true
-      now.gaps.first_items(was.gaps.size) == was.gaps
-        or (now == Record { ..was, gaps: now.gaps } and now.gaps.size == was.gaps.size - 1)
-    })
-
-    kept_is_closed_alone = tx.keeps_rule("a gap is closed only by itself", is_closed_alone)
-    proved require kept_is_closed_alone
-
-    closed_is_final = requests.all_old_rows(
-      before.requests,
-      request => request.status is not :filled(_) | :canceled,
+    by_cataloger = tx.keeps_rule(
+      "only its library's cataloger closes a gap",
+      record_rules.only_cataloger_closes_gaps(before, after, tx),
     )
-    kept_closed_is_final =
-      tx.keeps_rule("a filled or canceled request never changes", closed_is_final)
-    proved require kept_closed_is_final
+    proved require by_cataloger
 
-    by_lender = requests.all_changes(before.requests, (_, old_row, new_row) => {
-      match (old_row?.status, new_row?.status) {
-        (some(:offered(offer)), some(:claimed(turn))) =>
-          offer.lender == turn.lender and before.acts_for(tx.user_id, turn.lender, :lending)
-        (some(:claimed(earlier)), some(:claimed(turn))) => turn == earlier
-        (some(:claimed(turn)), some(:filled(delivery))) =>
-          turn.lender == delivery.lender and before.acts_for(tx.user_id, turn.lender, :lending)
-        (_, some(:claimed(_) | :filled(_))) => false
-        else => true
-      }
-    })
+    only_gap_changes = tx.keeps_rule(
+      "closing a gap changes nothing else in its record",
+      record_rules.closing_a_gap_changes_nothing_else(before, after),
+    )
+    proved require only_gap_changes
 
-    kept_by_lender = tx.keeps_rule(
+    // ## Requests
+
+    stays_closed = tx.keeps_rule(
+      "a filled or canceled request never changes",
+      request_rules.stay_closed(before, after),
+    )
+    proved require stays_closed
+
+    by_lender = tx.keeps_rule(
       "only the library that it's offered to claims a request, and then fills it",
-      by_lender,
+      request_rules.only_lender_claims_and_fills(before, after, tx),
     )
-    proved require kept_by_lender
+    proved require by_lender
 
-    is_same_request = requests.all_changes(before.requests, (_, old_row, new_row) => {
-      was = old_row else return true
-      ArticleRequest { status, passes, cancel_requested, .. } = new_row else return false
-      new_row == ArticleRequest { ..was, status, passes, cancel_requested }
-    })
+    stays_the_same = tx.keeps_rule(
+      "a request is never lost, or turned into another",
+      request_rules.stay_the_same_requests(before, after),
+    )
+    proved require stays_the_same
 
-    kept_is_same_request =
-      tx.keeps_rule("a request is never lost, or turned into another", is_same_request)
-    proved require kept_is_same_request
+    by_borrower = tx.keeps_rule(
+      "only its borrower makes, cancels or retries a request",
+      request_rules.only_borrower_makes_cancels_or_retries(before, after, tx),
+    )
+    proved require by_borrower
 
-    by_borrower = requests.all_changes(before.requests, (_, old_row, new_row) => {
-      now = new_row else return true
-      before.acts_for(tx.user_id, now.borrower, :borrowing)
-        or (old_row is some(was)
-          and (now.status is not :canceled or was.is_being_canceled())
-          and now.cancel_requested == was.cancel_requested
-          and has_all(now.passes, was.passes))
-    })
+    stays_canceled = tx.keeps_rule(
+      "a request that's being canceled is never offered again",
+      request_rules.stay_canceled(before, after),
+    )
+    proved require stays_canceled
 
-    kept_by_borrower =
-      tx.keeps_rule("only its borrower makes, cancels or retries a request", by_borrower)
-    proved require kept_by_borrower
+    own_pass = tx.keeps_rule(
+      "only its lender passes a request on, until its time is up",
+      request_rules.only_lender_passes_on(before, after, tx),
+    )
+    proved require own_pass
 
-    stays_canceled = requests.all_changes(before.requests, (_, old_row, new_row) => {
-      (some(was), some(now)) = (old_row, new_row) else return true
-      not was.is_being_canceled() or now.is_being_canceled() or now.is_closed()
-    })
+    recorded = tx.keeps_rule(
+      "a report of a missing issue records its gap",
+      request_rules.reports_record_their_gaps(before, after),
+    )
+    proved require recorded
 
-    kept_stays_canceled =
-      tx.keeps_rule("a request that's being canceled is never offered again", stays_canceled)
-    proved require kept_stays_canceled
+    // ## Requests, where the rule is checked but not proved
 
-    is_own_pass = requests.all_changes(before.requests, (_, old_row, new_row) => {
-      (some(was), some(now)) = (old_row, new_row) else return true
-      is_taken_back = was.status is :claimed(_) and now.status is not :claimed(_) | :filled(_)
-      if has_all(was.passes, now.passes) and not is_taken_back { return true }
-      :offered(turn) | :claimed(turn) = was.status else return false
-      pass = now.passes.last() else return false
-      now.passes[..now.passes.size - 1] == was.passes
-        and pass.lender == turn.lender
-        and if pass.reason is :lapsed {
-          turn.lapses_at <= tx.now
-        } else {
-          before.acts_for(tx.user_id, turn.lender, :lending)
-        }
-    })
-
-    kept_is_own_pass =
-      tx.keeps_rule("only its lender passes a request on, until its time is up", is_own_pass)
-    proved require kept_is_own_pass
-
-    is_recorded = requests.all_changes(before.requests, (_, old_row, new_row) => {
-      (some(was), some(now)) = (old_row, new_row) else return true
-      if now.passes.size <= was.passes.size { return true }
-      pass = now.passes[now.passes.size - 1]
-      :missing(missing) = pass.reason else return true
-      records.get((now.issn, pass.lender)) is some(record) and record.has_gap(missing)
-    })
-
-    kept_is_recorded = tx.keeps_rule("a report of a missing issue records its gap", is_recorded)
-    proved require kept_is_recorded
-
-    is_well_routed = after.is_well_routed_since(before)
-    tx.guard_rule("an unclaimed request is with a best holder, if there is one", is_well_routed)
-
-    // This bounds the work of moving a journal's requests.
-    within_quota = requests.all_changes(before.requests, (_, old_row, new_row) => {
-      if old_row is none and new_row is some(request) {
-        after.unclaimed_count(request.borrower) <= 1_000
-      } else {
-        true
-      }
-    })
+    tx.guard_rule(
+      "an unclaimed request is with a best holder, if there is one",
+      request_rules.are_well_routed(before, after),
+    )
 
     tx.guard_rule(
       "a library can't add to 1,000 unclaimed requests",
-      within_quota,
+      request_rules.are_within_quota(before, after),
       message: "Your library has 1,000 unclaimed requests. Cancel some first.",
     )
   }

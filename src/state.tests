@@ -1,6 +1,6 @@
 // These tests break each rule in `State.rules` on purpose. The routes never do, so nothing else
 // would notice if a rule were weakened or removed.
-import ./article_request { Article, Delivery, Reason, Status, Turn }
+import ./article_request { Article, Delivery, Pass, Reason, Status, Turn }
 import ./citation { Citation }
 import ./record { Gap, Statement }
 
@@ -133,14 +133,14 @@ test "only its library's cataloger closes a gap" {
   expect is_closed == (user_id == "elm cataloging")
 }
 
-test "a gap is closed only by itself" {
+test "closing a gap changes nothing else in its record" {
   saved = each(
     Record { statement: "v.3-20" },
     Record { statement: "v.3-19", title: "Nature" },
     Record { statement: "v.3-19", last_loaded: "v.3-19" },
   )
   expect broken_rule("elm cataloging", state => state.records.put((issn, "elm"), saved))
-    == "a gap is closed only by itself"
+    == "closing a gap changes nothing else in its record"
 }
 
 test "a request is claimed and then filled, by the library that it's with" {
