@@ -18,8 +18,12 @@ pub type Coverage = absent | uncertain | definite
 pub Coverage is Json
 
 pub fn Holdings.coverage(self, given: Citation) -> Coverage {
+  // These two say exactly what the answer is, and the proofs about routing rest on them.
   claim (result is not :absent) == @may_have(given)
   claim (result is :definite) == @surely_has(given)
+
+  // But they take the same steps as the code, and could share a mistake with it. So the rest say,
+  // an issue at a time, what a borrower and a lender count on. They don't use either of those two.
   spec wanted = @taken(given)
 
   // A holder lists at least one issue of what's cited, and doesn't say that it lacks a cited issue

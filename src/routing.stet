@@ -17,40 +17,18 @@ pub fn route(
   claim request.is_unclaimed()
   claim request == ArticleRequest { ..old request, status: request.status }
 
+  // It goes to a holder that hasn't reported it missing, and to an uncertain one only if no
+  // definite one can be asked. It waits only if nobody can be. `promises.no_offer_does_harm` says
+  // what that rules out.
   claim is_rightly_placed(request, shelves)
 
-  // One that's already in a right place stays there, and a lender gets its full time to answer.
+  // Several places may be right, and the other claims choose among them. First, a request that's
+  // already in one stays there, with its deadline.
   claim if is_rightly_placed(old request, shelves) { request == old request }
+
+  // A new offer gives its lender the full time to answer.
   claim if request.status is :offered(turn) and request.status != old request.status {
     turn.lapses_at == now + 96h
-  }
-
-  // It goes to a holder, and to an uncertain one only if no definite one can be asked.
-  claim if request.status is :offered(turn) {
-    any shelf in shelves {
-      shelf.library == turn.lender
-        and shelf.library != request.borrower
-        and may_ask(old request, shelf)
-        and match shelf.coverage(request.cited) {
-          :absent => false
-          :uncertain => every other in shelves { standing(old request, other) is not :definite }
-          :definite => true
-        }
-    }
-  }
-
-  // It doesn't go to a library on the strength of an unreadable statement, or against its report.
-  claim if request.status is :offered(turn) {
-    any shelf in shelves {
-      shelf.library == turn.lender and shelf.holdings is not none and every gap in shelf.gaps {
-        not gap.covers(request.cited) or shelf.is_other_series(gap, request.cited)
-      }
-    }
-  }
-
-  // It doesn't wait while a holder could be asked.
-  claim if request.status is :waiting {
-    every shelf in shelves { standing(old request, shelf) is :absent }
   }
 
   // A new offer passes over no equally good holder with a lower balance.
