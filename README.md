@@ -1,20 +1,29 @@
 # Who Has That Issue
 
-An HTTP service that queues article requests among partner libraries. It reads each library's
-holdings shorthand, and offers a request to one holder at a time: definite holders first, and of
-those, the one that has given least for what it has received. When a lender finds an issue missing,
-the request moves on, the gap is recorded, and its catalogers get a suggested correction.
+This is an HTTP service for a consortium of libraries that copy journal articles for one another. It
+works out which library has the issue that a borrower needs, and keeps the queue of requests.
+
+Each library describes what it holds of a journal in a *statement*, such as `v.3-19 lacks v.7`. From
+that, it's a *definite* holder of an issue, an *uncertain* one, or no holder. The service offers a
+request to one holder at a time. Definite holders come first, and of those, the one that has given
+least for what it has received. When a lender finds an issue missing, the request moves on, the service
+records a *gap*, and the library's catalogers get a suggested correction.
 
 ## Running it
+
+Build the server, and start it:
 
     stet build
     ADMIN_NAME=admin ADMIN_PASSWORD='a long password' tmp/main
 
 It listens on `HOST` and `PORT` (127.0.0.1:8080), and saves to the folder `DATA` (data/). The two
-`ADMIN_` settings create the consortium's account. In another shell:
+`ADMIN_` settings create the consortium's account.
+
+This example follows one request as far as a suggested correction. Run it in another shell, on a server that has
+no data yet. It needs bash, curl and python3.
 
 ```sh
-call() { curl -s -H "Authorization: Bearer $1" "127.0.0.1:8080$2" ${3:+--json "$3"}; }
+call() { curl -s -w '\n' -H "Authorization: Bearer $1" "127.0.0.1:8080$2" ${3:+--json "$3"}; }
 field() { python3 -c "import json, sys; print(json.load(sys.stdin)['$1'])"; }
 log_in() { curl -s 127.0.0.1:8080/login -d "name=$1&password=a+long+password" | field token; }
 
@@ -32,15 +41,16 @@ id=$(call $ann /requests '{"issn":"0028-0836","citation":{"volume":9,"issue":2},
 call $eve /lending
 call $eve /requests/$id/claim '{}'
 call $eve /requests/$id/missing '{}'
-call $eve /corrections    # suggests "v.3-19 lacks v.7; lacks v.9:no.2"
+call $ann /requests/$id    # It's "waiting", since no other library has the issue.
+call $eve /corrections     # This suggests "v.3-19 lacks v.7; lacks v.9:no.2".
 ```
 
 ## Routes
 
 Bodies are JSON, and a field marked ? is optional. A *citation* has one or more of `volume`, `issue`
 and `year`, and may add a `series` from 1 to 99. "Staff" is anyone who works at a library, and the
-three duties are `borrowing`, `lending` and `cataloging`. Lists of holdings and requests take `limit`,
-and a page's `next` as `from`.
+three duties are `borrowing`, `lending` and `cataloging`. Lists of holdings and requests take a
+`limit` from 1 to 200, which is 50 if it's left out, and a page's `next` as `from`.
 
 | Route | Who | What it does |
 |-|-|-|
@@ -224,13 +234,28 @@ and cite either in requests and reports.
 
 ## What's proved, and what's tested
 
-The rules are numbered as in NOTES.md. The proofs take the store's own code on trust, and the
-sign-in that says who a caller is. They also start from what the service reads a statement to mean.
-That it reads statements rightly, and flags the unclear ones, is only tested.
+Stet's compiler proves some things for every input, and tests try others on examples.
 
-**Proved of the saved data,** for every route and job:
+**It's proved** that a request is offered only to a library whose holdings include it, to definite
+holders first, and never to one that still has it on record as missing. A request doesn't wait while a
+holder could be asked, and is never lost or filled twice. Only a library's cataloger can close one of
+its gaps. No library can change another's holdings, or act on a request that it didn't make and doesn't
+have.
+
+**It's only tested** that the service reads a statement as a librarian would, and flags the unclear
+ones. The proofs start from that reading, so a misread statement could still send a request to the
+wrong library. Counting what each library has given, writing suggestions, ending offers on time, and
+surviving crashes and upgrades are only tested too. The proofs also take on trust the store's own code,
+and the sign-in that says who a caller is.
+
+The rest of this section gives the details. Numbers in parentheses are those of the rules in NOTES.md.
+
+### Proved of the saved data
+
+These hold for every route and job.
+
 - A request is offered only to another library whose statement can be read, and lists at least part
-  of what's cited, in a year and a series that fit (rule 1).
+  of what's cited, in a year and a series that fit (1).
 - It's never offered to a library that has a `lacks` or a reported gap for all of what's cited, unless
   that's in another series, by its name or by the statement's years (1 and 3).
 - No offer is with a library whose record of the journal is marked as taken off. Only the consortium
@@ -252,7 +277,10 @@ The rules on where a request is offered or waits (src/promises.stet) are proved 
 version wrote. Requests that an older version saved are routed again as the server starts, and that's
 only tested.
 
-**Proved of single functions.** That the routes call these, and with what, is only tested:
+### Proved of single functions
+
+That the routes call these functions, and with what, is only tested.
+
 - A library is a definite holder, an uncertain one or neither, just as its statement and gaps say. A
   definite one lists every issue that the citation could mean, in a volume or a year that isn't
   partial, and lacks or doubts none of them in that series (10).
@@ -277,29 +305,35 @@ only tested.
 - `GET /requests` lists only a library's own requests, and `GET /lending` only those that are with it.
   Reading any other request by id gets the same answer as if it didn't exist.
 
-**Checked on every change,** which isn't saved if a check fails:
+### Checked on every change
+
+A change isn't saved if one of these checks fails.
+
 - The proved rules on who may change what, on recording and keeping gaps, and on claimed, filled and
-  canceled requests.
+  canceled requests are all checked as well.
 - Each unclaimed request is with a best holder, by the routing's own test.
 - A library with 1,000 unclaimed requests can't add another.
 
-**Only tested:**
-- What a statement means, including which ends are partial and which series each run is in, and which
-  statements are flagged (4, 10, 11 and 16). Drawn statements are compared with models that count issues
-  one by one. None has come from a real catalog.
-  A list's years, a year after a colon and a thousands comma are drawn too, and have to be flagged or
-  read rightly. So are runs that count in different ways, in any order and series.
-- That no definite holder rests on taking one numbering for the other (16). Shelves are drawn from a
-  journal with both, in which it's known which issue each citation is.
-- That the rule on series tells real ones apart, and which records are on the list of corrections.
-  Journals with two series are drawn, with each gap and `lacks` known to be in one of them.
-- Counting balances and breaking ties (5), suggestions, and that lapses happen on time. Generated
-  weeks at four libraries are compared with a plain model of their records, offers and balances.
-- That a saved suggestion leaves other series alone (15). Seven statements are tried with about a
+### Only tested
+
+- Tests check what a statement means, including which ends are partial and which series each run is
+  in, and which statements are flagged (4, 10, 11 and 16). They generate statements, and compare the
+  answers with models that count issues one by one. None has come from a real catalog.
+- Generated statements also have a list's years, a year after a colon, a thousands comma, or runs that
+  count in different ways. Each has to be flagged or read rightly.
+- No definite holder should rest on taking one numbering for the other (16). Tests generate shelves of
+  a journal with both, in which it's known which issue each citation is.
+- Tests check that the rule on series tells real ones apart, and which records are on the list of
+  corrections. They generate journals with two series, with each gap and `lacks` known to be in one.
+- Generated weeks at four libraries are compared with a plain model of their records, offers and
+  balances. That covers counting balances and breaking ties (5), suggestions, and lapsing on time.
+- A saved suggestion should leave other series alone (15). Seven statements are tried with about a
   hundred citations, each as the gap and as the request.
-- That a journal that's off is out of its library's holdings, its corrections and the lookups, and that
-  the lender of a claimed request for it can still fill it, get the credit, or pass it on (8 and 13).
-- That valid requests are accepted, and that no other reply gives away an article or a lender's note.
-  Balances do show every partner that a library has one more request in hand.
-- Surviving crashes and races. test/run.stet also runs the built server with 200 holders and 1,000
-  requests for one journal.
+- Tests check that a journal that's off is out of its library's holdings, its corrections and the
+  lookups. They also check that the lender of a claimed request for it can still fill it, get the
+  credit, or pass it on (8 and 13).
+- Tests check that valid requests are accepted, up to each limit on size, and that no other reply gives
+  away an article or a lender's note. Balances do show every partner that a library has one more
+  request in hand.
+- Simulations try crashes and races. test/run.stet also runs the built server with 200 holders and
+  1,000 requests for one journal.
