@@ -16,6 +16,10 @@ pub fn Place.is_before(self, other: Place) -> Bool {
 pub data Span { first: Place, last: Place, partial_at_start: u8 = 0, partial_at_end: u8 = 0 }
   where not last.is_before(first)
 
+fn Span.meets(self, other: Span) -> Bool {
+  not (@last.is_before(other.first) or other.last.is_before(@first))
+}
+
 // How much of a citation lies in a run. It's unknown if, say, one gives only a volume and the other
 // only years. In a partial volume or year, even one issue is never more than part.
 pub type Overlap = apart | unknown | part | whole
@@ -77,13 +81,9 @@ pub fn Run.takes_away(self, cited: Citation) -> Bool {
 // Whether two runs surely have an issue in common.
 pub fn Run.meets(self, other: Run) -> Bool {
   if @is_outside(other.series) { return false }
-  for pair in [(@volumes, other.volumes), (@numbers, other.numbers), (@years, other.years)] {
-    if pair is (some(a), some(b)) {
-      return not (a.last.is_before(b.first) or b.last.is_before(a.first))
-    }
-  }
-
-  false
+  if @volumes is some(own) and other.volumes is some(others) { return own.meets(others) }
+  if @numbers is some(own) and other.numbers is some(others) { return own.meets(others) }
+  @years is some(own) and other.years is some(others) and own.meets(others)
 }
 
 // Whether a library that holds this run has at least some of what's cited. The year has to agree

@@ -1,6 +1,6 @@
 // What's known about one library's shelf of one journal.
 import ./citation { Citation, differ }
-import ./holdings { Coverage, Holdings, Numbering }
+import ./holdings { Coverage, Holdings, Numbering, SeriesWindow }
 import ./record { Record }
 import ./runs { Run }
 
@@ -59,33 +59,45 @@ pub fn Shelf.coverage(self, cited: Citation) -> Coverage {
   }
 
   holdings = @holdings else return :absent
-  var coverage = holdings.coverage(cited)
+  coverage = holdings.coverage(cited)
   if coverage is :absent or @gaps.is_empty() { return coverage }
   wanted = holdings.resolve(cited)
   (window, numbering) = (holdings.window_of(wanted), holdings.numbering_of(wanted))
-  for gap in @gaps {
-    if not window.may_have_gap(gap) { continue }
-    if takes_away(gap, cited, numbering) { return :absent }
-    if may_touch(gap, cited, numbering) { coverage = :uncertain }
+  if @has_lost(cited, window, numbering) { return :absent }
+  if @may_have_lost_some(cited, window, numbering) { :uncertain } else { coverage }
+}
+
+// Whether a gap is all of what's cited. Where issues are numbered straight through, no.45 is one
+// issue whatever year it's cited under.
+fn Shelf.has_lost(self, cited: Citation, window: SeriesWindow, numbering: Numbering) -> Bool {
+  if numbering is :straight_through and cited.volume is none and cited.issue is some(number) {
+    @any_gap_in(window, gap => gap.covers(cited) or (gap.volume is none and gap.issue == number))
+  } else {
+    @any_gap_in(window, gap => gap.covers(cited))
   }
-
-  coverage
 }
 
-// Whether a gap in the same series is all of what's cited. Where issues are numbered straight
-// through, no.45 is one issue whatever year it's cited under.
-fn takes_away(gap: Citation, cited: Citation, numbering: Numbering) -> Bool {
-  is_same_number = gap.volume is none
-    and cited.volume is none
-    and gap.issue is not none
-    and gap.issue == cited.issue
-  gap.covers(cited) or (numbering is :straight_through and is_same_number)
+// Whether a gap may be any of what's cited.
+fn Shelf.may_have_lost_some(
+  self,
+  cited: Citation,
+  window: SeriesWindow,
+  numbering: Numbering,
+) -> Bool {
+  if numbering is :restarting {
+    @any_gap_in(window, gap => not gap.is_apart_from(cited))
+  } else {
+    @any_gap_in(
+      window,
+      gap => not gap.is_apart_from(cited) or gap.may_match_across_numberings(cited),
+    )
+  }
 }
 
-// Whether a gap in the same series may be any of what's cited.
-fn may_touch(gap: Citation, cited: Citation, numbering: Numbering) -> Bool {
-  not gap.is_apart_from(cited)
-    or (numbering is not :restarting and gap.may_match_across_numberings(cited))
+// Whether any gap in the citation's series fits. A record may have 1,000 gaps, so callers test the
+// numbering once, outside `fits`.
+fn Shelf.any_gap_in(self, window: SeriesWindow, fits: pure fn(Citation) -> Bool) -> Bool {
+  @gaps.any(gap => fits(gap) and window.may_have_gap(gap))
 }
 
 // The rest is for claims.

@@ -101,7 +101,8 @@ fn Reader.skip_run_bracket(edit self) -> Bool {
   (@bracketed_number() is none or not goes_on) and @skip(:open_bracket)
 }
 
-fn Reader.skip_doubt(edit self) -> Bool {
+// This follows every run, and a call would make a long statement slower to read.
+inline fn Reader.skip_doubt(edit self) -> Bool {
   if @peek(1) is :incomplete and @skip(:open) {
     @need(:incomplete)
     @need(:close)
@@ -150,22 +151,22 @@ fn Reader.read_clause(edit self) {
 
 fn Reader.read_held_list(edit self) {
   var previous: Range? = none
+
+  // For their years, all the held runs are one list, even with a semicolon between them.
+  var follows_undated = @holdings.held.last() is some(last) and last.years is none
   loop {
     decreases @tokens.size - @position
 
     // A name begins a new list. The clause has read any name before its first run.
     offset = @offset()
     if previous is not none and @read_series() { previous = none }
-    @begin_held_run()
-
-    // For their years, all the held runs are one list, even with a semicolon between them.
-    follows_undated = @holdings.held.last() is some(last) and last.years is none
+    if previous is none { @begin_held_list() }
     item = @read_item(previous, follows_undated)
     if @may_be_meant_as_lacking(item) { fail Unreadable { offset, problem: :unclear_gap } }
     @holdings.held.push(item.run)
     if item.is_doubted { @holdings.doubted.push(item.run) }
     @note_counting(item, offset)
-    previous = item.range
+    (previous, follows_undated) = (item.range, item.run.years is none)
     if not @skip_list_comma() { return }
   }
 }
@@ -226,7 +227,7 @@ fn Reader.note_counting(edit self, item: Item, offset: Int) {
 
 // Either every held run has a series or none does. The first name shows that what came before it
 // was series 1.
-fn Reader.begin_held_run(edit self) {
+fn Reader.begin_held_list(edit self) {
   is_after_name = @holdings.held.last()?.series is not none
   if is_after_name and @series is none { fail @trouble(:unclear_series) }
   if is_after_name or @series is none { return }
