@@ -19,8 +19,8 @@ Build the server, and start it:
 It listens on `HOST` and `PORT` (127.0.0.1:8080), and saves to the folder `DATA` (data/). The two
 `ADMIN_` settings create the consortium's account.
 
-This example follows one request as far as a suggested correction. Run it in another shell, on a server that has
-no data yet. It needs bash, curl and python3.
+This example follows one request as far as a suggested correction. Run it in another shell, on a server
+that has no data yet. It needs bash, curl and python3.
 
 ```sh
 call() { curl -s -w '\n' -H "Authorization: Bearer $1" "127.0.0.1:8080$2" ${3:+--json "$3"}; }
@@ -236,11 +236,11 @@ and cite either in requests and reports.
 
 Stet's compiler proves some things for every input, and tests try others on examples.
 
-**It's proved** that a request is offered only to a library whose holdings include it, to definite
-holders first, and never to one that still has it on record as missing. A request doesn't wait while a
-holder could be asked, and is never lost or filled twice. Only a library's cataloger can close one of
-its gaps. No library can change another's holdings, or act on a request that it didn't make and doesn't
-have.
+**It's proved** that a request is offered only to a library whose statement has at least part of what's
+cited, to definite holders first, and never to one whose reported gap covers it in the same series. A
+request doesn't wait while a holder could be asked, and is never lost or filled twice. Only a library's
+cataloger can close one of its gaps. No library can change another's holdings, or act on a request that
+it didn't make and doesn't have.
 
 **It's only tested** that the service reads a statement as a librarian would, and flags the unclear
 ones. The proofs start from that reading, so a misread statement could still send a request to the
